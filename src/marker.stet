@@ -1,0 +1,127 @@
+// Reads and writes a single marker, such as `//~ warning@-1 5-9 "unused variable"`.
+import scan { Scanner }
+import ./diagnostic { Columns, Expectation, Severity }
+
+pub const blanks = ascii_set(" \t")
+const digits = ascii_set("0123456789")
+const letters = ascii_set_where(c => c is 'a'..='z' | 'A'..='Z')
+
+// The text that opens a marker, and the text that closes it if it's a block comment.
+pub data Style { open: Text = "//~", close: Text = "" }
+  where not open.is_empty() and is_delimiter(open) and is_delimiter(close)
+
+// Blanks around a delimiter couldn't be told from those around the marker.
+fn is_delimiter(text: Str) -> Bool { text == text.trim() and not text.has('\n') }
+
+pub table Mistake | advice: Str {
+  bad_severity    | "expected hint, note, info, warning or error"
+  bad_offset      | "expected a line offset such as @+1 or @-2"
+  bad_columns     | "expected columns such as 5 or 5-9"
+  no_fragment     | "expected a piece of the message in double quotes"
+  unclosed_quote  | "the closing quote is missing"
+  bad_escape      | `a backslash has to begin \\, \" or \x{HEX}`
+  unclosed_marker | "the comment has to be closed after the quoted text"
+  trailing_text   | "only another marker can follow a marker on its line"
+}
+
+pub data BadMarker { line: Size, mistake: Mistake }
+
+BadMarker is Shown {
+  fn text(self) -> Text { "line {@line}: bad marker: {@mistake.advice}" }
+}
+
+// Reads a marker that's on the given line, starting just after its opening text.
+pub fn read_marker(edit scanner: Scanner, marker_line: Size, style: Style) -> Expectation
+    fails Mistake {
+  claim scanner.remaining() <= old scanner.remaining()
+
+  severity = Severity.from_name(scanner.eat_word(letters)) else fail Mistake.bad_severity
+  offset = if scanner.eat_token("@") { read_offset(edit scanner) } else { 0 }
+  columns = read_columns(edit scanner)
+  fragment = read_fragment(edit scanner)
+  if not style.close.is_empty() and not scanner.eat_token(style.close) {
+    fail Mistake.unclosed_marker
+  }
+
+  Expectation { marker_line, line: marker_line + offset, severity, columns, fragment }
+}
+
+// The sign is required, since `@3` could be taken to mean the third line of the sample.
+fn read_offset(edit scanner: Scanner) -> Int fails Mistake {
+  is_below = scanner.eat("+")
+  if not is_below and not scanner.eat("-") { fail Mistake.bad_offset }
+  distance = read_number(edit scanner) else fail Mistake.bad_offset
+  if is_below { distance } else { -distance }
+}
+
+fn read_columns(edit scanner: Scanner) -> Columns? fails Mistake {
+  first = try scanner.skip_to_token()
+  if not first.is_digit() { return none }
+  start = read_number(edit scanner) else fail Mistake.bad_columns
+  if not scanner.eat("-") { return Columns { start, end: start } }
+  end = read_number(edit scanner) else fail Mistake.bad_columns
+  Columns { start, end }
+}
+
+fn read_number(edit scanner: Scanner) -> Size? { Size.of(try scanner.eat_while(digits).to_int()) }
+
+fn read_fragment(edit scanner: Scanner) -> Text fails Mistake {
+  if not scanner.eat_token("\"") { fail Mistake.no_fragment }
+  var fragment = ""
+  while scanner.next() is some(char) {
+    match char {
+      '"' => return fragment
+      '\\' => fragment.push_char(read_escape(edit scanner) else fail Mistake.bad_escape)
+      else => fragment.push_char(char)
+    }
+  }
+
+  fail Mistake.unclosed_quote
+}
+
+// This isn't spelled with a u, because Java acts on a backslash and a u even inside a comment.
+fn read_escape(edit scanner: Scanner) -> Char? {
+  char = try scanner.next()
+  if char is '"' | '\\' { return char }
+  if char != 'x' or not scanner.eat("\{") { return none }
+  code = try scanner.eat_until('}').parse_digits(16)
+  if not scanner.eat("}") { return none }
+  Char.of(try u32.of(code))
+}
+
+pub fn write_marker(expectation: Expectation, style: Style) -> Text {
+  var marker = "{style.open} {expectation.severity.name}"
+  offset = expectation.line - expectation.marker_line
+  if offset > 0 { marker.add("@+{offset}") } else if offset < 0 { marker.add("@{offset}") }
+  if expectation.columns is some(columns) { marker.add(" {write_columns(columns)}") }
+  marker.add(" {quote(expectation.fragment, avoided_in(style))}")
+  if not style.close.is_empty() { marker.add(" {style.close}") }
+  marker
+}
+
+pub fn write_columns(columns: Columns) -> Text {
+  if columns.start == columns.end { "{columns.start}" } else { "{columns.start}-{columns.end}" }
+}
+
+// What the sample's own language mustn't see inside a block comment. The first two characters of
+// each delimiter cover an early `*/`, a nested `/*` and XML's `--`.
+fn avoided_in(style: Style) -> List<Str> {
+  if style.close.is_empty() { [] } else { [style.open.first_chars(2), style.close.first_chars(2)] }
+}
+
+// Puts the text in quotes, on one line. Escapes break up each of the `avoided` texts.
+pub fn quote(text: Str, avoided: [Str] = []) -> Text {
+  var quoted = "\"", at = 0
+  for char in text.chars {
+    if char.is_unsafe_to_print() or avoided.any(each => text.bytes[at..].starts_with(each)) {
+      quoted.add("\\x\{{Int(char).hex(1)}}")
+    } else {
+      if char is '"' | '\\' { quoted.push('\\') }
+      quoted.push_char(char)
+    }
+
+    at += char.utf8_size()
+  }
+
+  quoted + "\""
+}

@@ -1,0 +1,74 @@
+import scan
+
+const block = Style { open: "/*~", close: "*/" }
+
+// Reads a whole marker, as if it were on line 10.
+fn parsed(text: Str, style: Style = Style {}) -> Expectation {
+  var scanner = scan.new(text)
+  expect scanner.eat(style.open)
+  expectation = read_marker(edit scanner, 10, style)
+  expect scanner.is_at_end()
+  expectation
+}
+
+fn saying(fragment: Str) -> Expectation {
+  Expectation { marker_line: 10, line: 10, severity: :error, fragment }
+}
+
+test "a marker needs only a severity and a fragment" {
+  expect parsed(`//~ error "unknown name"`) == saying("unknown name")
+  expect parsed(`//~error""`) == saying("")
+  expect parsed(`/*~ error "unknown name" */`, block) == saying("unknown name")
+}
+
+test "an offset counts from the marker's own line" {
+  expect parsed(`//~ note@+2 "a"`).line == 12
+  expect parsed(`//~ note@-1 "a"`).line == 9
+}
+
+test "columns are one number or a range" {
+  expect parsed(`//~ hint 5 "a"`).columns == Columns { start: 5, end: 5 }
+  expect parsed(`//~ hint@-1 0-9 "a"`).columns == Columns { start: 0, end: 9 }
+}
+
+expect parsed(`//~ error "\"a\\b\"\x{a}\x{E9} //~"`).fragment == "\"a\\b\"\né //~"
+
+test "each mistake is named" {
+  expect parsed(each(`//~`, `//~ eror "a"`, `//~ ERROR "a"`, `//~ "a"`)) fails :bad_severity
+  expect parsed(each(`//~ error@1 "a"`, `//~ error@+ "a"`)) fails :bad_offset
+  expect parsed(`//~ error@+99999999999999999999 "a"`) fails :bad_offset
+  expect parsed(each(`//~ error 5- "a"`, `//~ error 99999999999999999 "a"`)) fails :bad_columns
+  expect parsed(each(`//~ error`, `//~ error: a`, `//~ error 5..9 "a"`)) fails :no_fragment
+  expect parsed(`//~ error "a\"`) fails :unclosed_quote
+  expect parsed(`/*~ error "a"`, block) fails :unclosed_marker
+}
+
+test "an escape that stands for no character is refused" {
+  escape = each(`\d`, `\x41`, `\x{}`, `\x{41`, `\x{d800}`, `\x{110000}`, `\x{100000041}`)
+  expect parsed("//~ error \"{escape}\"") fails :bad_escape
+}
+
+test "a marker is written with only the parts that it has" {
+  expect write_marker(saying("a"), Style {}) == `//~ error "a"`
+  full = Expectation { ..saying(`no "b"`), line: 11, columns: Columns { start: 5, end: 9 } }
+  expect write_marker(full, block) == `/*~ error@+1 5-9 "no \"b\"" */`
+}
+
+test "a fragment can't end or nest the comment that it's in" {
+  expect write_marker(saying("/* a */"), block) == `/*~ error "\x{2f}* a \x{2a}/" */`
+  xml = Style { open: "<!--~", close: "-->" }
+  expect write_marker(saying("try --all"), xml) == `<!--~ error "try \x{2d}-all" -->`
+}
+
+test "whatever is written reads back the same" (
+  line: Size,
+  severity: Severity,
+  columns: Columns?,
+  fragment: Text,
+  style: Style,
+) {
+  expectation = Expectation { marker_line: 10, line, severity, columns, fragment }
+  written = write_marker(expectation, style)
+  expect not written.has('\n')
+  expect parsed(written, style) == expectation
+}
