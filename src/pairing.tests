@@ -1,0 +1,79 @@
+import ./diagnostic { Columns }
+
+fn wanted(fragment: Str, columns: Columns? = none, line: Int = 1) -> Expectation {
+  Expectation { marker_line: 1, line, severity: :error, columns, fragment }
+}
+
+fn reported(message: Str, columns: Columns? = none, line: Size = 1) -> Diagnostic {
+  Diagnostic { severity: :error, line, columns, message }
+}
+
+test "a vague marker gives way to a precise one" {
+  partners =
+    pair([wanted("un"), wanted("unused")], [reported("unused"), reported("unknown")], :satisfied)
+  expect partners == [some(1), some(0)]
+}
+
+test "making room can move a whole chain of pairs" {
+  expectations = [wanted("a"), wanted("b"), wanted("c"), wanted("d")]
+  diagnostics = [reported("ad"), reported("ab"), reported("bc"), reported("c")]
+  expect pair(expectations, diagnostics, :satisfied) == [some(1), some(2), some(3), some(0)]
+}
+
+test "nothing is used twice" {
+  expect pair([wanted("a"), wanted("a")], [reported("a")], :satisfied) == [some(0), none]
+  expect pair([wanted("a")], [reported("a"), reported("a")], :satisfied) == [some(0)]
+}
+
+test "the line, the severity, the fragment and any columns all have to agree" {
+  columns = Columns { start: 2, end: 4 }
+  right = reported("an unused name", columns)
+  expect pair([wanted("unused", each(none, some(columns)))], [right], :satisfied) == [some(0)]
+
+  wrong = each(
+    Diagnostic { ..right, line: 2 },
+    Diagnostic { ..right, severity: :warning },
+    Diagnostic { ..right, message: "an Unused name" },
+    Diagnostic { ..right, columns: Columns { start: 2, end: 3 } },
+    Diagnostic { ..right, columns: none },
+  )
+
+  expect pair([wanted("unused", columns)], [wrong], :satisfied) == [none]
+}
+
+// The most pairs that can be made, found by trying every way. Bit i of a diagnostic's mask says
+// whether it fits expectation i.
+fn most_pairs(masks: [Int], used: Int) -> Int {
+  mask = masks.first() else return 0
+  var most = most_pairs(masks[1..], used)
+  for bit in [1, 2, 4, 8] {
+    if (mask & bit) != 0 and (used & bit) == 0 {
+      most = max(most, 1 + most_pairs(masks[1..], used | bit))
+    }
+  }
+
+  most
+}
+
+test "every way that four diagnostics can fit four markers is paired as well as it can be" {
+  names = ["a", "b", "c", "d"]
+  expectations = names.map(name => wanted(name))
+  by_mask = List.filled_by(16, mask => {
+    var message = ""
+    for bit, name in names {
+      if ((mask >> bit) & 1) == 1 { message.add(name) }
+    }
+
+    reported(message)
+  })
+
+  for world in 0..1 << 16 {
+    masks = [world & 15, (world >> 4) & 15, (world >> 8) & 15, world >> 12]
+    partners = pair(expectations, masks.map(mask => by_mask[mask]), :satisfied)
+    taken = partners.filter_map(partner => partner)
+    expect taken.size == most_pairs(masks, 0) and Set.of(taken).size == taken.size
+    for bit, partner in partners {
+      if partner is some(at) { expect ((masks[at] >> bit) & 1) == 1 }
+    }
+  }
+}
