@@ -48,6 +48,8 @@ pub fn read_marker(edit scanner: Scanner, marker_line: Size, style: Style) -> Ex
 
 // The sign is required, since `@3` could be taken to mean the third line of the sample.
 fn read_offset(edit scanner: Scanner) -> Int fails Mistake {
+  claim scanner.remaining() <= old scanner.remaining()
+
   is_below = scanner.eat("+")
   if not is_below and not scanner.eat("-") { fail Mistake.bad_offset }
   distance = read_number(edit scanner) else fail Mistake.bad_offset
@@ -55,6 +57,8 @@ fn read_offset(edit scanner: Scanner) -> Int fails Mistake {
 }
 
 fn read_columns(edit scanner: Scanner) -> Columns? fails Mistake {
+  claim scanner.remaining() <= old scanner.remaining()
+
   first = try scanner.skip_to_token()
   if not first.is_digit() { return none }
   start = read_number(edit scanner) else fail Mistake.bad_columns
@@ -63,9 +67,15 @@ fn read_columns(edit scanner: Scanner) -> Columns? fails Mistake {
   Columns { start, end }
 }
 
-fn read_number(edit scanner: Scanner) -> Size? { Size.of(try scanner.eat_while(digits).to_int()) }
+fn read_number(edit scanner: Scanner) -> Size? {
+  claim scanner.remaining() <= old scanner.remaining()
+
+  Size.of(try scanner.eat_while(digits).to_int())
+}
 
 fn read_fragment(edit scanner: Scanner) -> Text fails Mistake {
+  claim scanner.remaining() <= old scanner.remaining()
+
   if not scanner.eat_token("\"") { fail Mistake.no_fragment }
   var fragment = ""
   while scanner.next() is some(char) {
@@ -81,6 +91,8 @@ fn read_fragment(edit scanner: Scanner) -> Text fails Mistake {
 
 // This isn't spelled with a u, because Java acts on a backslash and a u even inside a comment.
 fn read_escape(edit scanner: Scanner) -> Char? {
+  claim scanner.remaining() <= old scanner.remaining()
+
   char = try scanner.next()
   if char is '"' | '\\' { return char }
   if char != 'x' or not scanner.eat("\{") { return none }

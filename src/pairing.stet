@@ -14,6 +14,13 @@ pub fn Fit.accepts(self, expectation: Expectation, diagnostic: Diagnostic) -> Bo
 
 // Returns the index of each expectation's diagnostic, if it has one.
 pub fn pair(expectations: [Expectation], diagnostics: [Diagnostic], fit: Fit) -> List<Size?> {
+  claim is_pairing(expectations, diagnostics, fit, result)
+  claim every other: List<Size?> {
+    if is_pairing(expectations, diagnostics, fit, other) {
+      paired(other).size <= paired(result).size
+    }
+  }
+
   by_line = index_by_line(diagnostics)
   var search = Search {
     partners: List.filled(expectations.size, none),
@@ -22,12 +29,28 @@ pub fn pair(expectations: [Expectation], diagnostics: [Diagnostic], fit: Fit) ->
   }
 
   for start in 0..expectations.size { search.place(start, expectations, diagnostics, by_line, fit) }
+  if not search.is_best(expectations, diagnostics, by_line, fit) { panic("the pairing is wrong") }
+  prove every other: List<Size?> {
+    if is_pairing(expectations, diagnostics, fit, other) {
+      paired(other).size <= paired(search.partners).size
+    }
+  } by {
+    none_is_larger(expectations, diagnostics, fit, search, other)
+  }
+
   search.partners
 }
 
 fn index_by_line(diagnostics: [Diagnostic]) -> Map<Int, List<Size>> {
+  claim is_index(result, diagnostics)
+
   var by_line = Map<Int, List<Size>>()
-  for at, diagnostic in diagnostics { by_line.get_or_insert(diagnostic.line, []).push(at) }
+  for at, diagnostic in diagnostics {
+    invariant is_index(by_line, diagnostics[..at])
+
+    by_line.get_or_insert(diagnostic.line, []).push(at)
+  }
+
   by_line
 }
 
@@ -76,5 +99,139 @@ fn Search.shift_along(edit self, steps: [Step], last: Size, free: Size) {
     @owners[vacant] = step.expectation
     vacant = replace(edit @partners[step.expectation], vacant) else return
     at = step.previous else panic("only the first step has no diagnostic")
+  }
+}
+
+// Checks the search's answer, so that the claims of `pair` don't depend on how it was found.
+fn Search.is_best(
+  self,
+  expectations: [Expectation],
+  diagnostics: [Diagnostic],
+  by_line: Map<Int, List<Size>>,
+  fit: Fit,
+) -> Bool {
+  proved require is_index(by_line, diagnostics)
+  claim if result { is_pairing(expectations, diagnostics, fit, @partners) }
+  claim if result { @is_cover(expectations, diagnostics, fit) }
+
+  if @partners.size != expectations.size { return false }
+  if @owners.size != diagnostics.size or @is_reached.size != diagnostics.size { return false }
+  for at, partner in @partners {
+    if partner is some(taken) {
+      if taken >= diagnostics.size or @owners[taken] != at { return false }
+      if not fit.accepts(expectations[at], diagnostics[taken]) { return false }
+    }
+  }
+
+  for at, is_reached in @is_reached {
+    if not is_reached { continue }
+    owner = @owners[at] else return false
+    if owner >= @partners.size or @partners[owner] != at { return false }
+  }
+
+  for at, expectation in expectations {
+    if @partners[at] is some(taken) and not @is_reached[taken] { continue }
+    candidates = by_line.get(expectation.line) else continue
+    if candidates.any(
+      each => not @is_reached[each] and fit.accepts(expectation, diagnostics[each])
+    ) {
+      return false
+    }
+  }
+
+  true
+}
+
+// Each expectation has at most one diagnostic, which fits it and which no other has.
+pub spec fn is_pairing(
+  expectations: [Expectation],
+  diagnostics: [Diagnostic],
+  fit: Fit,
+  partners: [Size?],
+) -> Bool {
+  partners.size == expectations.size and every at in 0..partners.size {
+    if partners[at] is some(taken) {
+      taken < diagnostics.size
+        and fit.accepts(expectations[at], diagnostics[taken])
+        and every earlier in 0..at { partners[earlier] != some(taken) }
+    }
+  }
+}
+
+// The indexes of the expectations that have a diagnostic.
+pub spec fn paired(partners: [Size?]) -> [Int] {
+  claim result.all_distinct(at => at)
+  claim every at: Int { result.has(at) == (partners.get(at) is some(some(_))) }
+
+  range_list(0, partners.size).filter(at => partners.get(at) is some(some(_)))
+}
+
+spec fn is_index(by_line: Map<Int, List<Size>>, diagnostics: [Diagnostic]) -> Bool {
+  every at in 0..diagnostics.size {
+    by_line.get(diagnostics[at].line) is some(same) and same.has(at)
+  }
+}
+
+// Every diagnostic that was reached is paired, and an expectation that fits one that wasn't reached
+// is paired with one that wasn't.
+spec fn Search.is_cover(
+  self,
+  expectations: [Expectation],
+  diagnostics: [Diagnostic],
+  fit: Fit,
+) -> Bool {
+  @partners.size == expectations.size
+    and @owners.size == diagnostics.size
+    and @is_reached.size == diagnostics.size
+    and (every at in 0..diagnostics.size {
+      if @is_reached[at] {
+        @owners[at] is some(owner)
+          and owner < @partners.size
+          and @partners[owner] is some(taken)
+          and taken == at
+      }
+    })
+    and every at in 0..expectations.size {
+      every each in 0..diagnostics.size {
+        if not @is_reached[each] and fit.accepts(expectations[at], diagnostics[each]) {
+          @partners[at] is some(taken) and taken < diagnostics.size and not @is_reached[taken]
+        }
+      }
+    }
+}
+
+// This is the easy half of König's theorem. Each of the other pairing's pairs stands for a
+// different one of ours: the one that has its diagnostic if that was reached, and otherwise its
+// expectation.
+proof fn none_is_larger(
+  expectations: [Expectation],
+  diagnostics: [Diagnostic],
+  fit: Fit,
+  search: Search,
+  other: [Size?],
+) {
+  require search.is_cover(expectations, diagnostics, fit)
+  require is_pairing(expectations, diagnostics, fit, other)
+  claim paired(other).size <= paired(search.partners).size
+
+  prove every at in paired(other) { paired(search.partners).has(search.stand_in(other, at)) }
+  prove every a in paired(other) {
+    every b in paired(other) {
+      if a != b { search.stand_in(other, a) != search.stand_in(other, b) }
+    }
+  }
+
+  prove paired(other).all_distinct(at => search.stand_in(other, at))
+
+  pigeonhole(paired(other), at => search.stand_in(other, at), paired(search.partners))
+}
+
+spec fn Search.stand_in(self, other: [Size?], at: Int) -> Int {
+  if other.get(at) is some(some(taken))
+      and @is_reached.get(taken) == some(true)
+      and @owners.get(taken) is some(some(owner)) {
+    owner
+  } else {
+    at
   }
 }
