@@ -3,8 +3,10 @@
 
 pub module
 
+import ./src/comparing
 import ./src/diagnostic
 import ./src/marker
+import ./src/report
 import ./src/sample as samples
 
 pub type Severity = diagnostic.Severity
@@ -15,6 +17,20 @@ pub type Expectation = diagnostic.Expectation
 pub type Style = marker.Style
 pub type Mistake = marker.Mistake
 pub type BadMarker = marker.BadMarker
+
+pub type Report = report.Report
+pub type Finding = report.Finding
+pub type Outcome = report.Outcome
+
+// An unexpected diagnostic that's milder than `tolerate_below` doesn't fail the check, and isn't
+// given a marker by a rewrite. Since an error is the most severe, it's never tolerated.
+pub data Options { style: Style = Style {}, tolerate_below: Severity = :hint }
+
+// Pairs the sample's markers with the diagnostics, and accounts for every one of them.
+pub fn compare(sample: Str, diagnostics: [Diagnostic], options: Options = Options {}) -> Report
+    fails BadMarker {
+  comparing.compare(expectations(sample, options.style), diagnostics, options.tolerate_below)
+}
 
 // Returns what the sample's markers expect, in the order in which they're written.
 pub fn expectations(sample: Str, style: Style = Style {}) -> List<Expectation> fails BadMarker {
