@@ -1,5 +1,6 @@
 // Sorts expectations and diagnostics into a report.
 import ./diagnostic { Diagnostic, Expectation, Severity }
+import ./nearest { pair_nearest }
 import ./pairing { pair }
 import ./report { Finding, Report }
 
@@ -9,6 +10,12 @@ pub fn compare(
   tolerate_below: Severity,
 ) -> Report {
   var report = match_up(expectations, in_order(diagnostics))
+
+  // The other way around, diagnostics that had all moved by a line would look like rewordings of
+  // their neighbors.
+  explain(edit report, :misplaced)
+  explain(edit report, :reworded)
+
   report.tolerated = report.unexpected.filter(each => is_tolerated(each, tolerate_below))
   report.unexpected.retain(each => not is_tolerated(each, tolerate_below))
   report
@@ -41,6 +48,34 @@ fn match_up(expectations: [Expectation], diagnostics: [Diagnostic]) -> Report {
   })
 
   Report { findings, unexpected: unpaired(diagnostics, partners) }
+}
+
+type Explanation = misplaced | reworded
+
+// Pairs markers that are still missing with diagnostics that are still unexpected.
+fn explain(edit report: Report, explanation: Explanation) {
+  var missing = List<Size>()
+  for at, finding in report.findings {
+    if finding.outcome is :missing { missing.push(at) }
+  }
+
+  if missing.is_empty() { return }
+
+  expectations = missing.map(at => report.findings[at].expectation)
+  partners = match explanation {
+    :misplaced => pair_nearest(expectations, report.unexpected)
+    :reworded => pair(expectations, report.unexpected, :reworded)
+  }
+
+  for index, at in missing {
+    taken = partners[index] else continue
+    report.findings[at].outcome = match explanation {
+      :misplaced => :misplaced(report.unexpected[taken])
+      :reworded => :reworded(report.unexpected[taken])
+    }
+  }
+
+  report.unexpected = unpaired(report.unexpected, partners)
 }
 
 fn unpaired(diagnostics: [Diagnostic], partners: [Size?]) -> List<Diagnostic> {

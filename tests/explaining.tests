@@ -1,0 +1,73 @@
+import expected { Diagnostic, Options, Outcome, compare }
+import ./helpers { error, span, warning }
+import ./worlds { Mark, Said, sample_with }
+
+fn outcomes(sample: Str, diagnostics: [Diagnostic]) -> List<Outcome> {
+  report = compare(sample, diagnostics)
+  expect not report.passed()
+  report.findings.map(finding => finding.outcome)
+}
+
+test "the right words on another line, or in other columns, are misplaced" {
+  moved = each(error(2, "a", span(1, 4)), error(1, "a", span(1, 5)), error(1, "a"))
+  expect outcomes(`x //~ error 1-4 "a"`, [moved]) == [:misplaced(moved)]
+}
+
+test "other words in the right place are reworded" {
+  changed = error(1, "b", span(1, 4))
+  sample = each(`x //~ error 1-4 "a"`, `x //~ error "a"`)
+  expect outcomes(sample, [changed]) == [:reworded(changed)]
+}
+
+test "another severity, or other words in another place, is a different diagnostic" {
+  other = each(warning(1, "a", span(1, 4)), error(2, "b", span(1, 4)), error(1, "b", span(2, 4)))
+  report = compare(`x //~ error 1-4 "a"`, [other])
+  expect report.findings[0].outcome == :missing and report.unexpected == [other]
+}
+
+test "a misplaced diagnostic goes to the nearest marker, and not the first" {
+  sample = "x //~ error \"a\"\n\n\ny //~ error \"a\"\n"
+  expect outcomes(sample, [error(5, "a")]) == [:missing, :misplaced(error(5, "a"))]
+}
+
+test "diagnostics that all moved by a line aren't taken for rewordings" {
+  sample = "x //~ error \"a\"\ny //~ error \"b\"\n"
+  expect outcomes(sample, [error(2, "a"), error(3, "b")])
+    == [:misplaced(error(2, "a")), :misplaced(error(3, "b"))]
+}
+
+test "a diagnostic that explains a marker isn't tolerated" {
+  report = compare(`x //~ warning "a"`, [warning(2, "a")], Options { tolerate_below: :error })
+  expect not report.passed() and report.tolerated.is_empty()
+  expect report.findings[0].outcome == :misplaced(warning(2, "a"))
+}
+
+test "every diagnostic is accounted for exactly once" (marks: List<Mark>, said: List<Said>) {
+  diagnostics = said.map(each => each.diagnostic())
+  report = compare(sample_with(marks), diagnostics, Options { tolerate_below: :error })
+  listed = report.findings.filter_map(finding => finding.outcome.diagnostic())
+    + report.unexpected
+    + report.tolerated
+
+  expect report.findings.size == marks.size and listed.size == diagnostics.size
+  for one in diagnostics {
+    expect listed.count(each => each == one) == diagnostics.count(each => each == one)
+  }
+}
+
+test "each explanation is true, and none is overlooked" (marks: List<Mark>, said: List<Said>) {
+  report = compare(sample_with(marks), said.map(each => each.diagnostic()))
+  for finding in report.findings {
+    want = finding.expectation
+    match finding.outcome {
+      :satisfied(got) => expect want.describes(got) and want.is_at(got)
+      :misplaced(got) => expect want.describes(got) and not want.is_at(got)
+      :reworded(got) => {
+        expect want.is_at(got) and want.severity == got.severity and not want.describes(got)
+      }
+      :missing => for got in report.unexpected {
+        expect not want.describes(got) and not (want.is_at(got) and want.severity == got.severity)
+      }
+    }
+  }
+}
