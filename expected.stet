@@ -21,12 +21,20 @@ pub type BadMarker = marker.BadMarker
 pub type Report = report.Report
 pub type Finding = report.Finding
 pub type Outcome = report.Outcome
+pub type Mismatch = report.Mismatch
 
 // An unexpected diagnostic that's milder than `tolerate_below` doesn't fail the check, and isn't
 // given a marker by a rewrite. Since an error is the most severe, it's never tolerated.
 pub data Options { style: Style = Style {}, tolerate_below: Severity = :hint }
 
-// Pairs the sample's markers with the diagnostics, and accounts for every one of them.
+// Fails with a Report of what's wrong, unless the diagnostics are the ones that the sample expects.
+pub fn check(sample: Str, diagnostics: [Diagnostic], options: Options = Options {})
+    fails BadMarker | Report {
+  found = compare(sample, diagnostics, options)
+  if not found.passed() { fail found }
+}
+
+// Like `check`, but it returns the report whether or not it passed.
 pub fn compare(sample: Str, diagnostics: [Diagnostic], options: Options = Options {}) -> Report
     fails BadMarker {
   comparing.compare(expectations(sample, options.style), diagnostics, options.tolerate_below)

@@ -1,0 +1,47 @@
+import expected { BadMarker, Options, Report, check, compare }
+import ./helpers { error, span, warning }
+
+const sample = """
+  one    //~ error "fine"
+  two    //~ warning 1-3 "moved"
+  three  //~ error "old words"
+  //~ error@+1 "gone"
+  five
+  """
+
+test "a report lists each kind of mismatch, in order of line" {
+  report = compare(sample, [
+    warning(4, "moved", span(2, 2)),
+    error(3, "new words"),
+    error(1, "fine"),
+    warning(1, "stray", span(1, 3)),
+  ])
+
+  expect report.mismatches()[0] == :unexpected(warning(1, "stray", span(1, 3)))
+  expect "{report}" == """
+    failed: 1 of 4 markers satisfied
+      line 1:1-3: unexpected warning "stray"
+      line 2:1-3: misplaced warning "moved": it was reported at line 4:2
+      line 3: reworded error "old words": it now says "new words"
+      line 5: missing error "gone" (marker on line 4)
+    """
+}
+
+test "a report that passed says what it tolerated" {
+  options = Options { tolerate_below: :error }
+  report = compare(`x //~ error "a"`, [error(1, "a"), warning(1, "b")], options)
+  expect report.mismatches().is_empty()
+  expect "{report}" == "passed: 1 of 1 marker satisfied, 1 diagnostic tolerated"
+}
+
+test "a message can't add lines to a report, or control the terminal" {
+  report = compare("x", [error(1, "a\n\u{1b}[2J")])
+  expect "{report.mismatches()[0]}" == `line 1: unexpected error "a\x{a}\x{1b}[2J"`
+}
+
+test "check fails with the report, or with the bad marker" {
+  check(`x //~ error "a"`, [error(1, "a")])
+  expect check("x", [error(1, "a")]) fails Report { .. }
+  expect check(`x //~ error "a"`, []) fails Report { .. }
+  expect check("x //~ error", []) fails BadMarker { line: 1, mistake: :no_fragment }
+}
