@@ -7,6 +7,7 @@ import ./src/comparing
 import ./src/diagnostic
 import ./src/marker
 import ./src/report
+import ./src/rewriting
 import ./src/sample as samples
 
 pub type Severity = diagnostic.Severity
@@ -22,6 +23,7 @@ pub type Report = report.Report
 pub type Finding = report.Finding
 pub type Outcome = report.Outcome
 pub type Mismatch = report.Mismatch
+pub type Rewritten = rewriting.Rewritten
 
 // An unexpected diagnostic that's milder than `tolerate_below` doesn't fail the check, and isn't
 // given a marker by a rewrite. Since an error is the most severe, it's never tolerated.
@@ -38,6 +40,15 @@ pub fn check(sample: Str, diagnostics: [Diagnostic], options: Options = Options 
 pub fn compare(sample: Str, diagnostics: [Diagnostic], options: Options = Options {}) -> Report
     fails BadMarker {
   comparing.compare(expectations(sample, options.style), diagnostics, options.tolerate_below)
+}
+
+// Returns the sample with its markers corrected, removed and added so that it passes, and the
+// diagnostics with the lines that they have in it.
+pub fn rewrite(sample: Str, diagnostics: [Diagnostic], options: Options = Options {}) -> Rewritten
+    fails BadMarker {
+  parsed = samples.parse(sample, options.style)
+  found = comparing.compare(parsed.expectations(), diagnostics, options.tolerate_below)
+  rewriting.rewrite(parsed, found, diagnostics, options.style)
 }
 
 // Returns what the sample's markers expect, in the order in which they're written.

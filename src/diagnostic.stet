@@ -19,6 +19,8 @@ pub data Expectation {
   fragment: Text,
 }
 
+pub fn Expectation.offset(self) -> Int { @line - @marker_line }
+
 // Whether the diagnostic is where the marker says. A marker without columns accepts any.
 pub fn Expectation.is_at(self, diagnostic: Diagnostic) -> Bool {
   @line == diagnostic.line and (@columns is none or @columns == diagnostic.columns)

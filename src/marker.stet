@@ -103,7 +103,7 @@ fn read_escape(edit scanner: Scanner) -> Char? {
 
 pub fn write_marker(expectation: Expectation, style: Style) -> Text {
   var marker = "{style.open} {expectation.severity.name}"
-  offset = expectation.line - expectation.marker_line
+  offset = expectation.offset()
   if offset > 0 { marker.add("@+{offset}") } else if offset < 0 { marker.add("@{offset}") }
   if expectation.columns is some(columns) { marker.add(" {write_columns(columns)}") }
   marker.add(" {quote(expectation.fragment, avoided_in(style))}")

@@ -13,7 +13,8 @@ pub data Sample { preamble: Str, lines: List<Line> }
 // marker aren't part of the code, so that removing the marker leaves none behind.
 pub data Line { code: Str, markers: List<Marker>, trailing_blanks: Str, ending: Str }
 
-pub data Marker { leading_blanks: Str, source: Str, expectation: Expectation }
+// A marker that a rewrite added or changed has no source.
+pub data Marker { leading_blanks: Str, source: Str?, expectation: Expectation }
 
 pub fn parse(text: Str, style: Style) -> Sample fails BadMarker {
   (preamble, body) = if text.strip_prefix(byte_order_mark) is some(rest) {

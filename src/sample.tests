@@ -2,7 +2,7 @@ fn joined(sample: Sample) -> Text {
   var text = "{sample.preamble}"
   for line in sample.lines {
     text.add(line.code)
-    for each in line.markers { text.add(each.leading_blanks + each.source) }
+    for each in line.markers { text.add(each.leading_blanks + (each.source else "")) }
     text.add(line.trailing_blanks + line.ending)
   }
 

@@ -1,0 +1,101 @@
+import expected { BadMarker, Diagnostic, Options, Style, check, rewrite }
+import ./helpers { error, span, warning }
+
+// The new sample, which has to pass.
+fn rewritten(sample: Str, diagnostics: [Diagnostic], options: Options = Options {}) -> Text {
+  result = rewrite(sample, diagnostics, options)
+  check(result.sample, result.diagnostics, options)
+  result.sample
+}
+
+test "a sample that passes is left exactly as it is" {
+  sample = "x\t//~error@+0  1-1\"\\x\{61}\"  \r\ny"
+  expect rewritten(sample, [error(1, "abc", span(1, 1))]) == sample
+}
+
+test "a new marker goes under its line, after those that are there, and is indented to match" {
+  sample = "  x\n  //~ error@-1 \"a\"\ny\n"
+  expect rewritten(sample, [warning(1, "b", span(3, 4)), error(1, "a")])
+    == "  x\n  //~ error@-1 \"a\"\n  //~ warning@-2 3-4 \"b\"\ny\n"
+}
+
+test "a missing marker goes, with its blanks, and so does a line that had nothing else" {
+  sample = "x // why  //~ error \"a\" \n  //~ error@-1 \"b\"\n\ny\n"
+  expect rewritten(sample, []) == "x // why\n\ny\n"
+}
+
+test "a marker takes the place of one that's removed before it" {
+  expect rewritten(`x   //~ error "a" //~ warning "b"`, [warning(1, "b")]) == `x   //~ warning "b"`
+}
+
+test "a misplaced marker keeps its fragment, and has columns only if it had them" {
+  moved = error(2, "a b", span(3, 4))
+  expect rewritten("x //~ error \"a\"\ny", [moved]) == "x //~ error@+1 \"a\"\ny"
+  expect rewritten("x //~ error 1 \"a\"\ny", [moved]) == "x //~ error@+1 3-4 \"a\"\ny"
+  expect rewritten(`x //~ error 1 "a"`, [error(1, "a")]) == `x //~ error "a"`
+}
+
+test "a reworded marker gets the first line of the new message" {
+  expect rewritten(`x //~ error "a"`, [error(1, "\n no \"x\" \r\nhelp: y", span(1, 1))])
+    == `x //~ error "no \"x\""`
+}
+
+test "offsets and diagnostics follow their lines as others come and go" {
+  sample = """
+    //~ error@+5 "last"
+    //~ error@+1 "gone"
+    //~ error@+1 "gone too"
+    x
+    y
+    z
+    """
+
+  result = rewrite(sample, [error(6, "last"), warning(4, "new")])
+  expect result.diagnostics == [error(5, "last"), warning(2, "new")]
+  expect result.sample == """
+    //~ error@+4 "last"
+    x
+    //~ warning@-1 "new"
+    y
+    z
+    """
+}
+
+test "line endings, a final newline or its lack, and a byte order mark are kept" {
+  expect rewritten("x\r\ny", [error(2, "a")]) == "x\r\ny\r\n//~ error@-1 \"a\""
+  expect rewritten("x\r\n//~ error \"a\"", []) == "x"
+  expect rewritten("\u{feff}//~ error \"a\"\nx\n", []) == "\u{feff}x\n"
+}
+
+test "a continued line isn't cut in two" {
+  expect rewritten("x \\\n  y\nz\n", [error(1, "a")]) == "x \\\n  y\n//~ error@-2 \"a\"\nz\n"
+}
+
+test "a diagnostic about the whole file, or its end, gets a marker too" {
+  expect rewritten("#!sh\nx\n", [error(0, "a")]) == "#!sh\n//~ error@-2 \"a\"\nx\n"
+  expect rewritten("x\n", [error(2, "a")]) == "x\n//~ error@+1 \"a\"\n"
+  expect rewritten("x", [error(2, "a")]) == "x\n//~ error@+1 \"a\""
+  expect rewritten("", [error(1, "a")]) == "//~ error@+1 \"a\"\n"
+  expect rewritten("x\n", [error(1 << 56, "a")]) == "x\n//~ error@+{(1 << 56) - 2} \"a\"\n"
+}
+
+test "a diagnostic on a line that's removed moves to what comes next" {
+  result = rewrite("x\n//~ error@-1 \"a\"\ny\n", [warning(2, "b")])
+  expect result.sample == "x\n//~ warning \"b\"\ny\n" and result.diagnostics == [warning(2, "b")]
+}
+
+test "a tolerated diagnostic gets no marker, but its line is adjusted" {
+  result = rewrite("x\ny\n", [warning(2, "b"), error(1, "a")], Options { tolerate_below: :error })
+  expect result.sample == "x\n//~ error@-1 \"a\"\ny\n"
+  expect result.diagnostics == [warning(3, "b"), error(1, "a")]
+}
+
+test "new markers are in the caller's style" {
+  options = Options { style: Style { open: "/*~", close: "*/" } }
+  expect rewritten("x\n", [error(1, "stray */")], options)
+    == "x\n" + `/*~ error@-1 "stray \x{2a}/" */` + "\n"
+}
+
+test "a sample with a bad marker isn't rewritten" {
+  expect rewrite(`x //~ eror "a"`, []) fails BadMarker { line: 1, mistake: :bad_severity }
+}
