@@ -2,6 +2,7 @@
 import scan { Scanner }
 import ./diagnostic { Columns, Expectation, Severity }
 
+pub const byte_order_mark = "\u{feff}"
 pub const blanks = ascii_set(" \t")
 const digits = ascii_set("0123456789")
 const letters = ascii_set_where(c => c is 'a'..='z' | 'A'..='Z')
@@ -10,8 +11,11 @@ const letters = ascii_set_where(c => c is 'a'..='z' | 'A'..='Z')
 pub data Style { open: Text = "//~", close: Text = "" }
   where not open.is_empty() and is_delimiter(open) and is_delimiter(close)
 
-// Blanks around a delimiter couldn't be told from those around the marker.
-fn is_delimiter(text: Str) -> Bool { text == text.trim() and not text.has('\n') }
+// Blanks around a delimiter couldn't be told from those around the marker, nor a byte order mark
+// from the sample's own.
+fn is_delimiter(text: Str) -> Bool {
+  text == text.trim() and not text.has('\n') and not text.starts_with(byte_order_mark)
+}
 
 pub table Mistake | advice: Str {
   bad_severity    | "expected hint, note, info, warning or error"

@@ -60,6 +60,11 @@ test "a fragment can't end or nest the comment that it's in" {
   expect write_marker(saying("try --all"), xml) == `<!--~ error "try \x{2d}-all" -->`
 }
 
+test "a style that couldn't be read back is refused" {
+  expect not is_delimiter(each(" #", "# ", "#\n#", "\u{feff}"))
+  expect is_delimiter(each("#", "# expect:", "※"))
+}
+
 test "whatever is written reads back the same" (
   line: Size,
   severity: Severity,

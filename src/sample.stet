@@ -1,9 +1,7 @@
 // Takes a sample apart into lines, and each line into its code and its markers.
 import scan
 import ./diagnostic { Expectation }
-import ./marker { BadMarker, Mistake, Style, blanks, read_marker }
-
-const byte_order_mark = "\u{feff}"
+import ./marker { BadMarker, Mistake, Style, blanks, byte_order_mark, read_marker }
 
 // There's one more line than there are line endings, so a sample that ends with one has an empty
 // last line. That's where checkers report the end of the file.
