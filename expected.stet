@@ -32,6 +32,10 @@ pub data Options { style: Style = Style {}, tolerate_below: Severity = :hint }
 // Fails with a Report of what's wrong, unless the diagnostics are the ones that the sample expects.
 pub fn check(sample: Str, diagnostics: [Diagnostic], options: Options = Options {})
     fails BadMarker | Report {
+  claim if succeeds {
+    comparing.is_nothing_overlooked(expectations(sample, options.style), diagnostics)
+  }
+
   found = compare(sample, diagnostics, options)
   if not found.passed() { fail found }
 }

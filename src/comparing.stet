@@ -9,6 +9,18 @@ pub fn compare(
   diagnostics: [Diagnostic],
   tolerate_below: Severity,
 ) -> Report {
+  spec ordered = in_order(diagnostics)
+  spec partners = pair(expectations, ordered, :satisfied)
+
+  // The report has just the pairs that `pair` found, so its claims hold of the report too.
+  claim shows_pairs(result.findings, expectations, ordered, partners)
+  claim result.passed()
+    == (partners.all(partner => partner is not none) and every at in 0..ordered.size {
+      partners.has(some(at)) or is_tolerated(ordered[at], tolerate_below)
+    })
+
+  claim if result.passed() { is_nothing_overlooked(expectations, diagnostics) }
+
   var report = match_up(expectations, in_order(diagnostics))
 
   // The other way around, diagnostics that had all moved by a line would look like rewordings of
@@ -29,6 +41,8 @@ fn is_tolerated(diagnostic: Diagnostic, tolerate_below: Severity) -> Bool {
 
 // The key has every field, so nothing that follows can tell what order the diagnostics came in.
 fn in_order(diagnostics: [Diagnostic]) -> List<Diagnostic> {
+  claim is_permutation(result, diagnostics)
+
   diagnostics.sorted_by(
     each => (
       each.line,
@@ -41,6 +55,11 @@ fn in_order(diagnostics: [Diagnostic]) -> List<Diagnostic> {
 }
 
 fn match_up(expectations: [Expectation], diagnostics: [Diagnostic]) -> Report {
+  spec found = pair(expectations, diagnostics, :satisfied)
+
+  claim shows_pairs(result.findings, expectations, diagnostics, found)
+  claim result.unexpected == unpaired(diagnostics, found)
+
   partners = pair(expectations, diagnostics, :satisfied)
   findings = List.filled_by(expectations.size, at => Finding {
     expectation: expectations[at],
@@ -54,8 +73,15 @@ type Explanation = misplaced | reworded
 
 // Pairs markers that are still missing with diagnostics that are still unexpected.
 fn explain(edit report: Report, explanation: Explanation) {
+  claim keeps_pairs(old report.findings, report.findings)
+  claim if (old report.findings).all(finding => finding.outcome is :satisfied(_)) {
+    report.unexpected == old report.unexpected
+  }
+
   var missing = List<Size>()
   for at, finding in report.findings {
+    invariant every each in missing { each < at and report.findings[each].outcome is :missing }
+
     if finding.outcome is :missing { missing.push(at) }
   }
 
@@ -68,6 +94,8 @@ fn explain(edit report: Report, explanation: Explanation) {
   }
 
   for index, at in missing {
+    invariant keeps_pairs(old report.findings, report.findings)
+
     taken = partners[index] else continue
     report.findings[at].outcome = match explanation {
       :misplaced => :misplaced(report.unexpected[taken])
@@ -79,14 +107,85 @@ fn explain(edit report: Report, explanation: Explanation) {
 }
 
 fn unpaired(diagnostics: [Diagnostic], partners: [Size?]) -> List<Diagnostic> {
+  claim every at in 0..diagnostics.size { partners.has(some(at)) or result.has(diagnostics[at]) }
+  claim every left in result {
+    any at in 0..diagnostics.size { diagnostics[at] == left and not partners.has(some(at)) }
+  }
+
   var is_taken = List.filled(diagnostics.size, false), rest = List<Diagnostic>()
-  for partner in partners {
+  for index, partner in partners {
+    invariant is_taken.size == diagnostics.size
+    invariant every at in 0..diagnostics.size { is_taken[at] == partners[..index].has(some(at)) }
+
     if partner is some(taken) { is_taken[taken] = true }
   }
 
   for at, diagnostic in diagnostics {
+    invariant every each in 0..at { is_taken[each] or rest.has(diagnostics[each]) }
+    invariant every left in rest {
+      any each in 0..at { diagnostics[each] == left and not is_taken[each] }
+    }
+
     if not is_taken[at] { rest.push(diagnostic) }
   }
 
   rest
+}
+
+// A check must never pass unless every marker is satisfied and every error was expected.
+pub spec fn is_nothing_overlooked(expectations: [Expectation], diagnostics: [Diagnostic]) -> Bool {
+  (every wanted in expectations {
+    any got in diagnostics { wanted.is_satisfied_by(got) }
+  })
+    and every got in diagnostics {
+      if got.severity == :error {
+        any wanted in expectations { wanted.is_satisfied_by(got) }
+      }
+    }
+}
+
+// There's a finding for each expectation, which is satisfied by its partner, if it has one.
+spec fn shows_pairs(
+  findings: [Finding],
+  expectations: [Expectation],
+  diagnostics: [Diagnostic],
+  partners: [Size?],
+) -> Bool {
+  findings.size == expectations.size
+    and partners.size == expectations.size
+    and every at in 0..findings.size {
+      findings[at].expectation == expectations[at]
+        and if partners[at] is some(taken) {
+          taken < diagnostics.size and findings[at].outcome == :satisfied(diagnostics[taken])
+        } else {
+          findings[at].outcome is not :satisfied(_)
+        }
+    }
+}
+
+// Only the outcomes of markers that aren't satisfied have changed, and they still aren't.
+spec fn keeps_pairs(before: [Finding], after: [Finding]) -> Bool {
+  after.size == before.size and every at in 0..before.size {
+    after[at].expectation == before[at].expectation
+      and if before[at].outcome is :satisfied(_) {
+        after[at].outcome == before[at].outcome
+      } else {
+        after[at].outcome is not :satisfied(_)
+      }
+  }
+}
+
+// The order in which the diagnostics arrive makes no difference to the report.
+pub proof fn order_is_ignored(
+  expectations: [Expectation],
+  a: [Diagnostic],
+  b: [Diagnostic],
+  tolerate_below: Severity,
+) {
+  require is_permutation(a, b)
+  claim if compare(expectations, a, tolerate_below) returns one {
+    if compare(expectations, b, tolerate_below) returns other { one == other }
+  }
+
+  prove in_order(a) == in_order(b)
 }
