@@ -94,8 +94,6 @@ fn explain(edit report: Report, explanation: Explanation) {
   }
 
   for index, at in missing {
-    invariant keeps_pairs(old report.findings, report.findings)
-
     taken = partners[index] else continue
     report.findings[at].outcome = match explanation {
       :misplaced => :misplaced(report.unexpected[taken])
@@ -114,18 +112,12 @@ fn unpaired(diagnostics: [Diagnostic], partners: [Size?]) -> List<Diagnostic> {
 
   var is_taken = List.filled(diagnostics.size, false), rest = List<Diagnostic>()
   for index, partner in partners {
-    invariant is_taken.size == diagnostics.size
     invariant every at in 0..diagnostics.size { is_taken[at] == partners[..index].has(some(at)) }
 
     if partner is some(taken) { is_taken[taken] = true }
   }
 
   for at, diagnostic in diagnostics {
-    invariant every each in 0..at { is_taken[each] or rest.has(diagnostics[each]) }
-    invariant every left in rest {
-      any each in 0..at { diagnostics[each] == left and not is_taken[each] }
-    }
-
     if not is_taken[at] { rest.push(diagnostic) }
   }
 

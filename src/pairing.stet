@@ -214,15 +214,6 @@ proof fn none_is_larger(
   require is_pairing(expectations, diagnostics, fit, other)
   claim paired(other).size <= paired(search.partners).size
 
-  prove every at in paired(other) { paired(search.partners).has(search.stand_in(other, at)) }
-  prove every a in paired(other) {
-    every b in paired(other) {
-      if a != b { search.stand_in(other, a) != search.stand_in(other, b) }
-    }
-  }
-
-  prove paired(other).all_distinct(at => search.stand_in(other, at))
-
   pigeonhole(paired(other), at => search.stand_in(other, at), paired(search.partners))
 }
 
