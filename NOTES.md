@@ -14,3 +14,16 @@
 5. A marker with a typo in it is refused, and never skipped.
 6. Rewriting changes only the markers, and never my code.
 7. The rewritten sample passes against the same diagnostics, once their lines are adjusted.
+
+## Other rules
+- Leftovers are explained as misplaced before any is called reworded. The closest marker and diagnostic go together first, however far apart they are, and equal columns settle a tie.
+- A diagnostic that could be tolerated is still used to explain a marker that isn't satisfied.
+- A diagnostic or an offset may name a line that isn't in the sample, such as 0. A rewrite moves the line after the last along with the end of the sample, and leaves any other such number alone.
+- Columns are only compared, so a range may end before it starts, as one that spans lines does.
+- A rewrite never moves a marker that it keeps. One that needs no change keeps its exact spelling, and a misplaced one that had no columns gets none.
+- The blanks around a marker belong to it, and are removed with it.
+- A new marker has its line's indentation, and the diagnostic's columns if it has any. It goes below the markers already under that line, and below the rest of a line that's continued with a backslash.
+- A diagnostic on a line that a rewrite removes moves to the line that takes its place.
+- A rewrite keeps the sample's line endings, its byte order mark, and its final newline or the lack of one. New lines end as the first line does.
+- In a block comment, a written fragment has escapes wherever it could close or nest the comment.
+- A style's opening text can't be empty. Neither delimiter can have blanks at its ends, hold a newline or start with a byte order mark. Building such a `Style` is the caller's bug, and panics.

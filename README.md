@@ -1,3 +1,96 @@
 # expected
 
-Reads expected diagnostics from comments in a sample text, and compares them with what a checker reported.
+A Stet package for testing a linter, a validator or a compiler. Write each complaint that you expect in a comment beside the line that causes it, and pass in what your tool really reported. The package pairs the two, explains what's left over, and can rewrite the comments to match.
+
+Add it to your project with `stet add DIR tools/expected`, where DIR is this folder.
+
+```stet
+import tools/expected { Columns, Diagnostic }
+
+const sample = """
+  var total = 0  //~ warning 1-3 "use let"
+  //~ error@+1 "eval"
+  total += 1
+  eval(input)
+  """
+
+fn main() {
+  // These would come from running your tool on the sample.
+  diagnostics = [
+    Diagnostic { severity: :error, line: 4, message: "eval runs untrusted code" },
+    Diagnostic {
+      severity: :warning,
+      line: 1,
+      columns: Columns { start: 1, end: 3 },
+      message: "use let in place of var",
+    },
+  ]
+
+  expected.check(sample, diagnostics) catch problem { Console.print("{problem}") }
+  Console.print(expected.rewrite(sample, diagnostics).sample)
+}
+```
+```text
+failed: 1 of 2 markers satisfied
+  line 3: misplaced error "eval" (marker on line 2): it was reported at line 4
+var total = 0  //~ warning 1-3 "use let"
+//~ error@+2 "eval"
+total += 1
+eval(input)
+```
+
+In a test, just call `check` and let it fail. demo/main.stet has a tiny linter that shows each kind of mismatch.
+
+## Markers
+
+    //~ SEVERITY[@OFFSET] [COLUMNS] "FRAGMENT"
+
+| Part | Examples | A diagnostic satisfies it if |
+|-|-|-|
+| Severity | `hint`, `note`, `info`, `warning`, `error`, from mildest to most severe | it has that severity |
+| Offset | `@+1`, `@-2` | it's that many lines below or above the marker. With no offset, it's on the marker's own line |
+| Columns | `5-9`, or `5` for `5-5` | it has exactly that start and end, counted however your tool counts. With none, any will do |
+| Fragment | `"unused"`, `""` | its message contains that text, in the same case. Write `\"` for a quote, `\\` for a backslash and `\x{a}` for any character by its hex code |
+
+Lines are counted from 1, and end with LF or CR LF. A line can have several markers, but no code after them. Anything that opens like a marker and isn't one fails with a `BadMarker`, which has its line and the mistake.
+
+The package doesn't know the sample's language, so `//~` opens a marker even inside a string. For other comments, pass a style, as in `Options { style: Style { open: "#~" } }` or `Style { open: "<!--~", close: "-->" }`.
+
+## Calls
+
+| Call | What it does |
+|-|-|
+| `check(sample, diagnostics, options)` | Fails with a `Report`, unless every marker is satisfied and nothing is unexpected. |
+| `compare(sample, diagnostics, options)` | Returns the `Report` either way. It has `passed()`, `mismatches()` and a finding for each marker, and prints as above. |
+| `rewrite(sample, diagnostics, options)` | Returns the new `sample`, and the `diagnostics` with the lines that they have in it. |
+| `expectations(sample, style)` | Returns what the markers expect. |
+
+The last argument is optional. With `Options { tolerate_below: :warning }`, an unexpected diagnostic that's milder than a warning doesn't fail the check, and doesn't get a marker. An error can't be tolerated.
+
+| Mismatch | What it means | What `rewrite` does |
+|-|-|-|
+| misplaced | The severity and the fragment were reported on another line, or in other columns. | Corrects the marker's offset and columns. |
+| reworded | The place and the severity are right, but the message lacks the fragment. | Replaces the fragment with the message's first line. |
+| missing | Nothing explains the marker. | Removes it, and its line if nothing else is there. |
+| unexpected | Nothing explains the diagnostic. | Adds a marker on a new line below. |
+
+Run your tool again after a rewrite, and read the diff. Its answer can change if it looks at comments, if its messages quote line numbers, or if a new marker landed inside a string or a comment of several lines.
+
+## What's proved
+
+For every call that returns, given the markers that were read from the sample:
+- A marker is only ever satisfied by a diagnostic with its line, severity and fragment, and its columns if it has any.
+- A comparison passes exactly when every marker was paired, and every diagnostic left over is one that you chose to tolerate.
+- `check` never passes with an error that no marker expects, whatever the options, or with a marker that no diagnostic satisfies.
+- The report is the same whatever order the diagnostics arrive in.
+
+**Checked on every call:** the pairing is one to one, and no other pairing satisfies more markers. It's proved that a pairing that passes this check has both properties. That the search always passes it, and so never panics, is tested against trying every pairing.
+
+**Only tested,** with examples and generated input:
+- Reading markers, and refusing bad ones.
+- Which leftovers are misplaced or reworded, and the report's wording.
+- All of rewriting: that only markers change, that the result passes against the adjusted diagnostics, and that a sample that passes is left as it is.
+
+## Speed
+
+There's no limit on size. Marking and checking a sample with 10,000 diagnostics takes about 20 ms. The time grows with the square of the number of markers that aren't satisfied, and at least as fast with the number that name the same line. If all 10,000 are stale, explaining them takes 1 to 6 seconds.
