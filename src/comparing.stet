@@ -35,6 +35,13 @@ pub fn compare(
 
 fn is_tolerated(diagnostic: Diagnostic, tolerate_below: Severity) -> Bool {
   claim if diagnostic.severity == :error { not result }
+  claim result == match tolerate_below {
+    :hint => false
+    :note => diagnostic.severity is :hint
+    :info => diagnostic.severity is :hint | :note
+    :warning => diagnostic.severity is :hint | :note | :info
+    :error => diagnostic.severity is not :error
+  }
 
   Int(diagnostic.severity) < Int(tolerate_below)
 }
