@@ -67,6 +67,17 @@ test "line endings, a final newline or its lack, and a byte order mark are kept"
   expect rewritten("\u{feff}//~ error \"a\"\nx\n", []) == "\u{feff}x\n"
 }
 
+test "each line keeps its own ending, and a new one ends as the first does" {
+  expect rewritten("x\ny\r\nz\n", [error(2, "a")]) == "x\ny\r\n//~ error@-1 \"a\"\nz\n"
+  expect rewritten("x\r\ny //~ error \"a\"\nz\r\n", []) == "x\r\ny\nz\r\n"
+  expect rewritten("x\r\n//~ error@-1 \"a\"\ny", [error(1, "b")]) == "x\r\n//~ error@-1 \"b\"\ny"
+}
+
+test "the blanks at the end of a line without markers are code, and stay" {
+  expect rewritten("x \t\n  \ny ", [warning(1, "trailing blanks")])
+    == "x \t\n//~ warning@-1 \"trailing blanks\"\n  \ny "
+}
+
 test "a continued line isn't cut in two" {
   expect rewritten("x \\\n  y\nz\n", [error(1, "a")]) == "x \\\n  y\n//~ error@-2 \"a\"\nz\n"
 }
@@ -94,6 +105,12 @@ test "new markers are in the caller's style" {
   options = Options { style: Style { open: "/*~", close: "*/" } }
   expect rewritten("x\n", [error(1, "stray */")], options)
     == "x\n" + `/*~ error@-1 "stray \x{2a}/" */` + "\n"
+}
+
+test "a marker whose offset alone has changed is in the caller's style" {
+  options = Options { style: Style { open: "/*~", close: "*/" } }
+  sample = "/*~ error@+2 \"a\" */\n/*~ error \"gone\" */\nx\n"
+  expect rewritten(sample, [error(3, "a")], options) == "/*~ error@+1 \"a\" */\nx\n"
 }
 
 test "a sample with a bad marker isn't rewritten" {

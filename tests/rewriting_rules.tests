@@ -4,20 +4,50 @@ import ./worlds { Mark, Said }
 
 table Code  | source: Str {
   blank     | ""
+  spaces    | " \t"
   plain     | "é = 1"
+  padded    | "h() \t"
   indented  | "\t f() // why"
   continued | "g \\"
   slash     | "a /"
+  carriage  | "a\rb"
 }
 
-data Row { code: Code, marks: [Mark?; 2], is_crlf: Bool }
-data World { rows: [Row?; 5], said: List<Said>, has_final_ending: Bool, is_lenient: Bool }
+table Gap | source: Str {
+  nothing | ""
+  spaces  | "  "
+  tab     | "\t"
+}
+
+table Comment | open: Str   | close: Str {
+  slashes     | "//~"       | ""
+  hash        | "# expect:" | ""
+  block       | "/*~"       | "*/"
+  xml         | "<!--~"     | "-->"
+}
+
+data Row { code: Code, marks: [(Gap, Mark)?; 2], after_marks: Gap, is_crlf: Bool }
+
+data World {
+  rows: [Row?; 5],
+  said: List<Said>,
+  comment: Comment,
+  has_byte_order_mark: Bool,
+  has_final_ending: Bool,
+  is_lenient: Bool,
+}
+
+fn World.preamble(self) -> Str {
+  if @has_byte_order_mark { "\u{feff}" } else { "" }
+}
 
 fn World.sample(self) -> Text {
-  var sample = "", ending = ""
+  var sample = "{@preamble()}", ending = ""
   for row in @rows.filter_map(row => row) {
     sample.add(ending + row.code.source)
-    for mark in row.marks.filter_map(mark => mark) { sample.add("  {mark.source()}") }
+    marks = row.marks.filter_map(mark => mark)
+    for (gap, mark) in marks { sample.add(gap.source + mark.source(@options().style)) }
+    if not marks.is_empty() { sample.add(row.after_marks.source) }
     ending = if row.is_crlf { "\r\n" } else { "\n" }
   }
 
@@ -27,15 +57,18 @@ fn World.sample(self) -> Text {
 fn World.diagnostics(self) -> List<Diagnostic> { @said.map(each => each.diagnostic()) }
 
 fn World.options(self) -> Options {
-  Options { tolerate_below: if @is_lenient { :error } else { :hint } }
+  Options {
+    style: Style { open: @comment.open, close: @comment.close },
+    tolerate_below: if @is_lenient { :error } else { :hint },
+  }
 }
 
 fn World.rewritten(self) -> Rewritten { rewrite(@sample(), @diagnostics(), @options()) }
 
 // Each line's code, or none if it has only markers.
-fn code_of(sample: Str) -> List<Text?> {
-  sample.split('\n').map(line => {
-    (code, markers) = line.trim_suffix("\r").cut_text("//~")
+fn World.code_of(self, sample: Str) -> List<Text?> {
+  sample.trim_prefix(@preamble()).split('\n').map(line => {
+    (code, markers) = line.trim_suffix("\r").cut_text(@comment.open)
     if markers is none {
       some("{code}")
     } else if code.is_blank() {
@@ -46,9 +79,18 @@ fn code_of(sample: Str) -> List<Text?> {
   })
 }
 
-// The text that's left when the markers are taken out. Each line but the first is taken to begin
-// with its line ending, so that this is the same whether or not the last line was a marker.
-fn without_markers(sample: Str) -> Text { code_of(sample).filter_map(code => code).join("\n") }
+// The text that's left when the markers are taken out. The last line of code is given no ending,
+// so that this is the same whether or not a line of markers follows it.
+fn World.without_markers(self, sample: Str) -> Text {
+  lines = sample.split('\n').list()
+  var text = "", ending = ""
+  for at, code in @code_of(sample) {
+    text.add(ending + (code else continue))
+    ending = if lines[at].ends_with("\r") { "\r\n" } else { "\n" }
+  }
+
+  text
+}
 
 test "the rewritten sample passes against the adjusted diagnostics" (world: World) {
   result = world.rewritten()
@@ -56,15 +98,32 @@ test "the rewritten sample passes against the adjusted diagnostics" (world: Worl
 }
 
 test "only the markers change" (world: World) {
-  expect without_markers(world.rewritten().sample) == without_markers(world.sample())
+  sample = world.rewritten().sample
+  expect world.without_markers(sample) == world.without_markers(world.sample())
+  expect sample.starts_with("\u{feff}") == world.has_byte_order_mark
+}
+
+test "a marker that's satisfied still says the same" (world: World) {
+  report = expected.compare(world.sample(), world.diagnostics(), world.options())
+  var rest = expected.expectations(world.rewritten().sample, world.options().style)
+  for finding in report.findings {
+    if finding.outcome is not :satisfied(_) { continue }
+    kept = finding.expectation
+    at = rest.find_where(each => {
+      (each.severity, each.columns, each.fragment) == (kept.severity, kept.columns, kept.fragment)
+    })
+
+    expect at is not none
+    if at is some(found) { rest.remove_range(0, found + 1) }
+  }
 }
 
 test "a diagnostic changes only its line, and stays with the code that it was about" (
   world: World,
 ) {
   result = world.rewritten()
-  before = code_of(world.sample())
-  after = code_of(result.sample)
+  before = world.code_of(world.sample())
+  after = world.code_of(result.sample)
   expect result.diagnostics.size == world.said.size
   for at, original in world.diagnostics() {
     moved = result.diagnostics[at]

@@ -1,6 +1,6 @@
 // Samples and diagnostics for generated tests. They're drawn from few values, so that they often
 // compete for each other.
-import expected { Columns, Diagnostic, Severity }
+import expected { Columns, Diagnostic, Severity, Style }
 
 pub type LineNumber = Int where 0 <= it <= 5
 pub type Offset = Int where -2 <= it <= 2
@@ -36,9 +36,10 @@ pub fn Said.diagnostic(self) -> Diagnostic {
 
 pub data Mark { offset: Offset, level: Level, place: Place, words: Words }
 
-pub fn Mark.source(self) -> Text {
+pub fn Mark.source(self, style: Style = Style {}) -> Text {
   sign = if @offset < 0 { "" } else { "+" }
-  "//~ {@level.severity.name}@{sign}{@offset}{@place.source} \"{@words.message}\""
+  body = "{@level.severity.name}@{sign}{@offset}{@place.source} \"{@words.message}\""
+  "{style.open} {body}{style.close}"
 }
 
 // A sample of three lines, with these markers on the second.
