@@ -140,12 +140,16 @@ fn Layout.write(self, usual_ending: Str, style: Style) -> Text {
     }
 
     text.add(line.trailing_blanks)
-    if index < @lines.size - 1 {
-      text.add(if line.ending.is_empty() { usual_ending } else { line.ending })
-    }
+    if index < @lines.size - 1 { text.add(ending_of(line, usual_ending)) }
   }
 
   text
+}
+
+// What ends a line that has another below it. An LF alone would take over a CR that ends the code.
+fn ending_of(line: Line, usual_ending: Str) -> Str {
+  if not line.ending.is_empty() { return line.ending }
+  if line.code.ends_with("\r") { "\r\n" } else { usual_ending }
 }
 
 fn usual_ending(sample: Sample) -> Str {

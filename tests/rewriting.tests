@@ -73,6 +73,12 @@ test "each line keeps its own ending, and a new one ends as the first does" {
   expect rewritten("x\r\n//~ error@-1 \"a\"\ny", [error(1, "b")]) == "x\r\n//~ error@-1 \"b\"\ny"
 }
 
+test "a CR that ends the sample isn't lost when a marker is added below it and then removed" {
+  marked = rewritten("x\ry\r", [error(1, "a")])
+  expect marked == "x\ry\r\r\n//~ error@-1 \"a\""
+  expect rewritten(marked, []) == "x\ry\r"
+}
+
 test "the blanks at the end of a line without markers are code, and stay" {
   expect rewritten("x \t\n  \ny ", [warning(1, "trailing blanks")])
     == "x \t\n//~ warning@-1 \"trailing blanks\"\n  \ny "
