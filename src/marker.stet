@@ -99,9 +99,10 @@ fn read_escape(edit scanner: Scanner) -> Char? {
 
   char = try scanner.next()
   if char is '"' | '\\' { return char }
-  if char != 'x' or not scanner.eat("\{") { return none }
-  code = try scanner.eat_until('}').parse_digits(16)
-  if not scanner.eat("}") { return none }
+  if char != 'x' { return none }
+  close = if scanner.eat("\{") { "}" } else if scanner.eat("(") { ")" } else { return none }
+  code = try scanner.eat_until_text(close).parse_digits(16)
+  if not scanner.eat(close) { return none }
   Char.of(try u32.of(code))
 }
 
@@ -127,10 +128,12 @@ fn avoided_in(style: Style) -> List<Str> {
 
 // Puts the text in quotes, on one line. Escapes break up each of the `avoided` texts.
 pub fn quote(text: Str, avoided: [Str] = []) -> Text {
+  // An escape's own brace could close a comment in Pascal or Handlebars.
+  (open, close) = if avoided.any(each => each.starts_with("}")) { ("(", ")") } else { ("\{", "}") }
   var quoted = "\"", at = 0
   for char in text.chars {
     if char.is_unsafe_to_print() or avoided.any(each => text.bytes[at..].starts_with(each)) {
-      quoted.add("\\x\{{Int(char).hex(1)}}")
+      quoted.add("\\x{open}{Int(char).hex(1)}{close}")
     } else {
       if char is '"' | '\\' { quoted.push('\\') }
       quoted.push_char(char)

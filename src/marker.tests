@@ -48,6 +48,13 @@ test "an escape that stands for no character is refused" {
   expect parsed("//~ error \"{escape}\"") fails :bad_escape
 }
 
+test "an escape has to be closed by the bracket that opened it" {
+  expect parsed(`//~ error "\x(41)\x{42}"`).fragment == "AB"
+  expect parsed(each(`//~ error "\x{41`, `//~ error "\x(41`)) fails :bad_escape
+  escape = each(`\x(41}`, `\x{41)`, `\x()`)
+  expect parsed("//~ error \"{escape}\"") fails :bad_escape
+}
+
 test "a marker is written with only the parts that it has" {
   expect write_marker(saying("a"), Style {}) == `//~ error "a"`
   full = Expectation { ..saying(`no "b"`), line: 11, columns: Columns { start: 5, end: 9 } }
@@ -58,6 +65,41 @@ test "a fragment can't end or nest the comment that it's in" {
   expect write_marker(saying("/* a */"), block) == `/*~ error "\x{2f}* a \x{2a}/" */`
   xml = Style { open: "<!--~", close: "-->" }
   expect write_marker(saying("try --all"), xml) == `<!--~ error "try \x{2d}-all" -->`
+}
+
+test "an escape can't end a comment that a brace closes" {
+  pascal = Style { open: "\{~", close: "}" }
+  expect write_marker(saying("no }\t"), pascal) == `{~ error "no \x(7d)\x(9)" }`
+  handlebars = Style { open: "\{\{!~", close: "}}" }
+  expect write_marker(saying("no }}"), handlebars) == `{{!~ error "no \x(7d)}" }}`
+}
+
+table Comment | open: Str | close: Str | nests_at: Str {
+  c           | "/*~"     | "*/"       | "/*"
+  ml          | "(*~"     | "*)"       | "(*"
+  haskell     | "\{-~"    | "-}"       | "\{-"
+  lua         | "--[[~"   | "]]"       | "--[["
+  xml         | "<!--~"   | "-->"      | "--"
+  jinja       | "\{#~"    | "#}"       | "\{#"
+  pascal      | "\{~"     | "}"        | "\{~"
+  handlebars  | "\{\{!~"  | "}}"       | "\{\{"
+}
+
+test "no short fragment ends or nests a real language's comment, and each reads back" {
+  comment = each(Comment.all)
+  style = Style { open: comment.open, close: comment.close }
+  pieces = "{style.open}{style.close}\t\"\\".chars.map(char => "{char}") + [""]
+  for a in pieces {
+    for b in pieces {
+      for c in pieces {
+        written = write_marker(saying(a + b + c), style)
+        inside = written[style.open.size..written.size - 1]
+        expect not inside.contains(style.close)
+        expect not inside.trim_suffix("--").contains(comment.nests_at)
+        expect parsed(written, style) == saying(a + b + c)
+      }
+    }
+  }
 }
 
 test "a style that couldn't be read back is refused" {
