@@ -50,9 +50,19 @@ pub fn compare(sample: Str, diagnostics: [Diagnostic], options: Options = Option
 // diagnostics with the lines that they have in it.
 pub fn rewrite(sample: Str, diagnostics: [Diagnostic], options: Options = Options {}) -> Rewritten
     fails BadMarker {
+  claim if expectations(sample, options.style) succeeds { succeeds } else { fails }
+  claim if succeeds { check(result.sample, result.diagnostics, options) succeeds }
+
   parsed = samples.parse(sample, options.style)
   found = comparing.compare(parsed.expectations(), diagnostics, options.tolerate_below)
-  rewriting.rewrite(parsed, found, diagnostics, options.style)
+  rewritten = rewriting.rewrite(parsed, found, diagnostics, options.style)
+
+  // The caller will save this over their file, so it's read back first, as their next run would.
+  check(rewritten.sample, rewritten.diagnostics, options) catch _ {
+    panic("the rewritten sample doesn't pass")
+  }
+
+  rewritten
 }
 
 // Returns what the sample's markers expect, in the order in which they're written.

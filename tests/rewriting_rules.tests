@@ -1,5 +1,6 @@
 // The rules of rewriting, tried on generated samples.
 import expected { Diagnostic, Options, Rewritten, Severity, Style, check, rewrite }
+import ./helpers { error, warning }
 import ./worlds { Mark, Said }
 
 table Code  | source: Str {
@@ -156,4 +157,34 @@ test "any sample, diagnostics and style can be rewritten, if its markers can be 
   options = Options { style, tolerate_below }
   result = rewrite(sample, diagnostics, options)
   check(result.sample, result.diagnostics, options)
+}
+
+// `rewrite` panics if its result doesn't pass, so this looks for a sample that would make it.
+table Piece | source: Str {
+  code      | "x"
+  blank     | " "
+  backslash | "\\"
+  line_feed | "\n"
+  carriage  | "\r"
+  bom       | "\u{feff}"
+  slash     | "/"
+  marker    | "//~ error@+1 \"a\"\n"
+  last      | "//~warning@-1\"\""
+}
+
+test "every short sample of awkward pieces can be rewritten, if its markers can be read" {
+  diagnostics = each(
+    List<Diagnostic>(),
+    [error(1, "a")],
+    [error(2, "a"), warning(2, "b")],
+    [error(0, "b"), warning(1, ""), error(3, "a"), error(4, "a")],
+  )
+
+  count = Piece.all.size
+  for number in 0..count.pow(4) {
+    sample = List.filled_by(4, at => Piece.all[number / count.pow(at) % count].source).join("")
+    _ = expected.expectations(sample) catch _ { continue }
+    result = rewrite(sample, diagnostics)
+    expect rewrite(result.sample, result.diagnostics) == result
+  }
 }
