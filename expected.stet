@@ -8,6 +8,7 @@ import ./src/diagnostic
 import ./src/marker
 import ./src/report
 import ./src/rewriting
+import ./src/rules
 import ./src/sample as samples
 
 pub type Severity = diagnostic.Severity
@@ -43,6 +44,15 @@ pub fn check(sample: Str, diagnostics: [Diagnostic], options: Options = Options 
 // Like `check`, but it returns the report whether or not it passed.
 pub fn compare(sample: Str, diagnostics: [Diagnostic], options: Options = Options {}) -> Report
     fails BadMarker {
+  claim if expectations(sample, options.style) returns wanted {
+    succeeds
+      and rules.has_each_marker(result, wanted)
+      and rules.has_each_diagnostic(result, diagnostics)
+      and rules.tolerates_just(result, options.tolerate_below)
+  } else {
+    fails
+  }
+
   comparing.compare(expectations(sample, options.style), diagnostics, options.tolerate_below)
 }
 

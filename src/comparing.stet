@@ -1,8 +1,9 @@
 // Sorts expectations and diagnostics into a report.
 import ./diagnostic { Diagnostic, Expectation, Severity }
 import ./nearest { pair_nearest }
-import ./pairing { pair }
+import ./pairing { is_one_to_one, pair }
 import ./report { Finding, Report }
+import ./rules { has_each_diagnostic, has_each_marker, is_borne_out, times_listed, tolerates_just }
 
 pub fn compare(
   expectations: [Expectation],
@@ -20,6 +21,9 @@ pub fn compare(
     })
 
   claim if result.passed() { is_nothing_overlooked(expectations, diagnostics) }
+  claim has_each_marker(result, expectations)
+  claim has_each_diagnostic(result, diagnostics)
+  claim tolerates_just(result, tolerate_below)
 
   var report = match_up(expectations, in_order(diagnostics))
 
@@ -33,7 +37,7 @@ pub fn compare(
   report
 }
 
-fn is_tolerated(diagnostic: Diagnostic, tolerate_below: Severity) -> Bool {
+pub fn is_tolerated(diagnostic: Diagnostic, tolerate_below: Severity) -> Bool {
   claim if diagnostic.severity == :error { not result }
   claim result == match tolerate_below {
     :hint => false
@@ -66,12 +70,18 @@ fn match_up(expectations: [Expectation], diagnostics: [Diagnostic]) -> Report {
 
   claim shows_pairs(result.findings, expectations, diagnostics, found)
   claim result.unexpected == unpaired(diagnostics, found)
+  claim result.tolerated.is_empty() and has_each_diagnostic(result, diagnostics)
 
   partners = pair(expectations, diagnostics, :satisfied)
   findings = List.filled_by(expectations.size, at => Finding {
     expectation: expectations[at],
     outcome: if partners[at] is some(taken) { :satisfied(diagnostics[taken]) } else { :missing },
   })
+
+  prove every got: Diagnostic {
+    findings.count(finding => finding.outcome.diagnostic() == some(got))
+      == times_taken(diagnostics, partners, got)
+  }
 
   Report { findings, unexpected: unpaired(diagnostics, partners) }
 }
@@ -85,9 +95,19 @@ fn explain(edit report: Report, explanation: Explanation) {
     report.unexpected == old report.unexpected
   }
 
+  claim if (old report.findings).all(finding => is_borne_out(finding)) {
+    report.findings.all(finding => is_borne_out(finding))
+  }
+
+  claim report.tolerated == old report.tolerated
+  claim every got: Diagnostic { times_listed(report, got) == times_listed(old report, got) }
+
   var missing = List<Size>()
   for at, finding in report.findings {
     invariant every each in missing { each < at and report.findings[each].outcome is :missing }
+    invariant every i in 0..missing.size {
+      every j in 0..i { missing[j] < missing[i] }
+    }
 
     if finding.outcome is :missing { missing.push(at) }
   }
@@ -100,7 +120,22 @@ fn explain(edit report: Report, explanation: Explanation) {
     :reworded => pair(expectations, report.unexpected, :reworded)
   }
 
+  prove is_one_to_one(partners, report.unexpected.size)
   for index, at in missing {
+    invariant keeps_pairs(old report.findings, report.findings)
+    invariant if (old report.findings).all(finding => is_borne_out(finding)) {
+      report.findings.all(finding => is_borne_out(finding))
+    }
+
+    invariant every later in index..missing.size {
+      report.findings[missing[later]].outcome is :missing
+    }
+
+    invariant every got: Diagnostic {
+      times_listed(report, got)
+        == times_listed(old report, got) + times_taken(report.unexpected, partners[..index], got)
+    }
+
     taken = partners[index] else continue
     report.findings[at].outcome = match explanation {
       :misplaced => :misplaced(report.unexpected[taken])
@@ -117,6 +152,12 @@ fn unpaired(diagnostics: [Diagnostic], partners: [Size?]) -> List<Diagnostic> {
     any at in 0..diagnostics.size { diagnostics[at] == left and not partners.has(some(at)) }
   }
 
+  claim if is_one_to_one(partners, diagnostics.size) {
+    every got: Diagnostic {
+      result.count_of(got) + times_taken(diagnostics, partners, got) == diagnostics.count_of(got)
+    }
+  }
+
   var is_taken = List.filled(diagnostics.size, false), rest = List<Diagnostic>()
   for index, partner in partners {
     invariant every at in 0..diagnostics.size { is_taken[at] == partners[..index].has(some(at)) }
@@ -125,10 +166,49 @@ fn unpaired(diagnostics: [Diagnostic], partners: [Size?]) -> List<Diagnostic> {
   }
 
   for at, diagnostic in diagnostics {
+    invariant if is_one_to_one(partners, diagnostics.size) {
+      every got: Diagnostic {
+        rest.count_of(got) + times_taken(diagnostics[..at], partners, got)
+          == diagnostics[..at].count_of(got)
+      }
+    }
+
+    prove if is_one_to_one(partners, diagnostics.size) {
+      every got: Diagnostic {
+        times_taken(diagnostics[..at + 1], partners, got)
+          == times_taken(diagnostics[..at], partners, got) + Int(is_taken[at] and diagnostic == got)
+      }
+    } by {
+      prove every got: Diagnostic {
+        times_taken(diagnostics[..at + 1], partners, got)
+          == times_taken(diagnostics[..at], partners, got) + Int(is_taken[at] and diagnostic == got)
+      } by {
+        one_more_is_taken(diagnostics, partners, at, got)
+      }
+    }
+
     if not is_taken[at] { rest.push(diagnostic) }
   }
 
   rest
+}
+
+// How many of the partners are the index of a diagnostic that's equal to `got`.
+spec fn times_taken(diagnostics: [Diagnostic], partners: [Size?], got: Diagnostic) -> Int {
+  partners.count(partner => partner is some(taken) and diagnostics.get(taken) == some(got))
+}
+
+proof fn one_more_is_taken(diagnostics: [Diagnostic], partners: [Size?], at: Int, got: Diagnostic) {
+  require is_one_to_one(partners, diagnostics.size), 0 <= at < diagnostics.size
+  decreases partners.size
+  claim times_taken(diagnostics[..at + 1], partners, got)
+    == times_taken(diagnostics[..at], partners, got) + Int(
+      diagnostics[at] == got and partners.any(partner => partner is some(taken) and taken == at)
+    )
+
+  if partners.size > 0 {
+    one_more_is_taken(diagnostics, partners[..partners.size - 1], at, got)
+  }
 }
 
 // A check must never pass unless every marker is satisfied and every error was expected.

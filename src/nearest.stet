@@ -1,5 +1,6 @@
 // Pairs expectations with diagnostics that say the right thing in the wrong place.
 import ./diagnostic { Diagnostic, Expectation }
+import ./pairing { is_one_to_one }
 
 // Returns the index of each expectation's diagnostic, if it has one. The two that are closest
 // together are paired first, then the closest of the rest, and so on.
@@ -7,11 +8,28 @@ import ./diagnostic { Diagnostic, Expectation }
 // Sorting every possible pair would take too much memory. So this follows a chain of ever closer
 // rivals until it comes to two that are each other's nearest, which gives the same pairs.
 pub fn pair_nearest(expectations: [Expectation], diagnostics: [Diagnostic]) -> List<Size?> {
+  claim result.size == expectations.size and is_one_to_one(result, diagnostics.size)
+  claim are_described(expectations, diagnostics, result)
+
   var partners = List<Size?>.filled(expectations.size, none)
   var is_taken = List.filled(diagnostics.size, false)
   for start in 0..expectations.size {
+    invariant partners.size == expectations.size and is_taken.size == diagnostics.size
+    invariant is_one_to_one(partners, diagnostics.size)
+    invariant are_described(expectations, diagnostics, partners)
+    invariant every partner in partners {
+      if partner is some(taken) { is_taken[taken] }
+    }
+
     var chain: List<Size> = [start]
     while chain.pop() is some(at) {
+      invariant partners.size == expectations.size and is_taken.size == diagnostics.size
+      invariant is_one_to_one(partners, diagnostics.size)
+      invariant are_described(expectations, diagnostics, partners)
+      invariant every partner in partners {
+        if partner is some(taken) { is_taken[taken] }
+      }
+
       if partners[at] is not none { continue }
       candidate = nearest(diagnostics.size, each => {
         if is_taken[each] { none } else { distance(expectations[at], diagnostics[each]) }
@@ -37,10 +55,26 @@ pub fn pair_nearest(expectations: [Expectation], diagnostics: [Diagnostic]) -> L
   partners
 }
 
+spec fn are_described(
+  expectations: [Expectation],
+  diagnostics: [Diagnostic],
+  partners: [Size?],
+) -> Bool {
+  every at, expectation in expectations {
+    if partners.get(at) is some(some(taken)) {
+      taken < diagnostics.size and expectation.describes(diagnostics[taken])
+    }
+  }
+}
+
 // The first index below `count` that has the least distance.
 fn nearest(count: Size, distance_to: fn(Size) -> Distance?) -> Size? {
+  claim if result is some(at) { at < count and distance_to(at) is not none }
+
   var best: (Distance, Size)? = none
   for at in 0..count {
+    invariant if best is some((_, chosen)) { chosen < count and distance_to(chosen) is not none }
+
     found = distance_to(at) else continue
     if best is not some((least, _)) or found < least { best = (found, at) }
   }

@@ -158,6 +158,15 @@ pub spec fn is_pairing(
   }
 }
 
+// The partners are indexes below `count`, and no two are the same.
+pub spec fn is_one_to_one(partners: [Size?], count: Int) -> Bool {
+  every at in 0..partners.size {
+    if partners[at] is some(taken) {
+      taken < count and every earlier in 0..at { partners[earlier] != some(taken) }
+    }
+  }
+}
+
 // The indexes of the expectations that have a diagnostic.
 pub spec fn paired(partners: [Size?]) -> [Int] {
   claim result.all_distinct(at => at)

@@ -1,0 +1,41 @@
+// The terms in which a comparison's claims are stated. They're about the caller's own diagnostics,
+// in any order, and say nothing of how a report is worked out.
+import ./comparing { is_tolerated }
+import ./diagnostic { Diagnostic, Expectation, Severity }
+import ./report { Finding, Report }
+
+// There's a finding for each marker, in order, and its diagnostic agrees with it as far as it says.
+pub spec fn has_each_marker(report: Report, expectations: [Expectation]) -> Bool {
+  report.findings.size == expectations.size and every at, finding in report.findings {
+    finding.expectation == expectations[at] and is_borne_out(finding)
+  }
+}
+
+pub spec fn is_borne_out(finding: Finding) -> Bool {
+  wanted = finding.expectation
+  match finding.outcome {
+    :satisfied(got) => wanted.is_satisfied_by(got)
+    :misplaced(got) => wanted.severity == got.severity and got.message.contains(wanted.fragment)
+    :reworded(got) => wanted.severity == got.severity
+      and wanted.line == got.line
+      and (wanted.columns is none or wanted.columns == got.columns)
+    :missing => true
+  }
+}
+
+// No diagnostic is lost, made up or used twice.
+pub spec fn has_each_diagnostic(report: Report, diagnostics: [Diagnostic]) -> Bool {
+  every got: Diagnostic { times_listed(report, got) == diagnostics.count_of(got) }
+}
+
+pub spec fn times_listed(report: Report, got: Diagnostic) -> Int {
+  report.findings.count(finding => finding.outcome.diagnostic() == some(got))
+    + report.unexpected.count_of(got)
+    + report.tolerated.count_of(got)
+}
+
+// Of the diagnostics that no marker has, just those that the caller chose are tolerated.
+pub spec fn tolerates_just(report: Report, tolerate_below: Severity) -> Bool {
+  report.tolerated.all(got => is_tolerated(got, tolerate_below))
+    and report.unexpected.all(got => not is_tolerated(got, tolerate_below))
+}
