@@ -48,6 +48,7 @@ pub fn compare(sample: Str, diagnostics: [Diagnostic], options: Options = Option
     succeeds
       and rules.has_each_marker(result, wanted)
       and rules.has_each_diagnostic(result, diagnostics)
+      and rules.satisfies_most(result, wanted, diagnostics)
       and rules.tolerates_just(result, options.tolerate_below)
   } else {
     fails

@@ -1,9 +1,14 @@
 // Sorts expectations and diagnostics into a report.
+part comparing_proofs
+
 import ./diagnostic { Diagnostic, Expectation, Severity }
 import ./nearest { pair_nearest }
-import ./pairing { is_one_to_one, pair }
+import ./pairing { is_one_to_one, is_pairing, pair, paired }
 import ./report { Finding, Report }
-import ./rules { has_each_diagnostic, has_each_marker, is_borne_out, times_listed, tolerates_just }
+import ./rules {
+  has_each_diagnostic, has_each_marker, is_borne_out, is_possible, satisfies_most, times_listed,
+  tolerates_just,
+}
 
 pub fn compare(
   expectations: [Expectation],
@@ -24,6 +29,7 @@ pub fn compare(
   claim has_each_marker(result, expectations)
   claim has_each_diagnostic(result, diagnostics)
   claim tolerates_just(result, tolerate_below)
+  claim satisfies_most(result, expectations, diagnostics)
 
   var report = match_up(expectations, in_order(diagnostics))
 
@@ -34,6 +40,7 @@ pub fn compare(
 
   report.tolerated = report.unexpected.filter(each => is_tolerated(each, tolerate_below))
   report.unexpected.retain(each => not is_tolerated(each, tolerate_below))
+  proof none_satisfies_more(report, expectations, diagnostics, ordered, partners)
   report
 }
 

@@ -39,3 +39,31 @@ pub spec fn tolerates_just(report: Report, tolerate_below: Severity) -> Bool {
   report.tolerated.all(got => is_tolerated(got, tolerate_below))
     and report.unexpected.all(got => not is_tolerated(got, tolerate_below))
 }
+
+// `chosen` gives some of the markers a diagnostic that satisfies them, and doesn't use any
+// diagnostic more often than it was reported.
+pub spec fn is_possible(
+  chosen: [Diagnostic?],
+  expectations: [Expectation],
+  diagnostics: [Diagnostic],
+) -> Bool {
+  chosen.size == expectations.size
+    and (every at, choice in chosen {
+      if choice is some(got) { expectations[at].is_satisfied_by(got) }
+    })
+    and every got: Diagnostic { chosen.count_of(some(got)) <= diagnostics.count_of(got) }
+}
+
+// No way of pairing satisfies more markers than the report does.
+pub spec fn satisfies_most(
+  report: Report,
+  expectations: [Expectation],
+  diagnostics: [Diagnostic],
+) -> Bool {
+  every chosen: List<Diagnostic?> {
+    if is_possible(chosen, expectations, diagnostics) {
+      chosen.count(choice => choice is not none)
+        <= report.findings.count(finding => finding.outcome is :satisfied(_))
+    }
+  }
+}
