@@ -33,8 +33,28 @@ pub data Options { style: Style = Style {}, tolerate_below: Severity = :hint }
 // Fails with a Report of what's wrong, unless the diagnostics are the ones that the sample expects.
 pub fn check(sample: Str, diagnostics: [Diagnostic], options: Options = Options {})
     fails BadMarker | Report {
+  claim if expectations(sample, options.style) returns wanted {
+    if rules.should_pass(wanted, diagnostics, options.tolerate_below) {
+      succeeds
+    } else {
+      fails Report
+    }
+  } else {
+    fails BadMarker
+  }
+
   claim if succeeds {
     comparing.is_nothing_overlooked(expectations(sample, options.style), diagnostics)
+  }
+
+  claim if succeeds {
+    rules.has_a_marker_per_error(expectations(sample, options.style), diagnostics)
+  } by {
+    comparing.no_error_shares_a_marker(
+      expectations(sample, options.style),
+      diagnostics,
+      options.tolerate_below,
+    )
   }
 
   found = compare(sample, diagnostics, options)
@@ -50,6 +70,7 @@ pub fn compare(sample: Str, diagnostics: [Diagnostic], options: Options = Option
       and rules.has_each_diagnostic(result, diagnostics)
       and rules.satisfies_most(result, wanted, diagnostics)
       and rules.tolerates_just(result, options.tolerate_below)
+      and result.passed() == rules.should_pass(wanted, diagnostics, options.tolerate_below)
   } else {
     fails
   }

@@ -6,8 +6,8 @@ import ./nearest { pair_nearest }
 import ./pairing { is_one_to_one, is_pairing, pair, paired }
 import ./report { Finding, Report }
 import ./rules {
-  has_each_diagnostic, has_each_marker, is_borne_out, is_possible, satisfies_most, times_listed,
-  tolerates_just,
+  has_each_diagnostic, has_each_marker, is_borne_out, is_complete, should_pass,
+  has_a_marker_per_error, is_possible, satisfies_most, times_listed, tolerates_just,
 }
 
 pub fn compare(
@@ -30,6 +30,9 @@ pub fn compare(
   claim has_each_diagnostic(result, diagnostics)
   claim tolerates_just(result, tolerate_below)
   claim satisfies_most(result, expectations, diagnostics)
+  claim result.passed() == should_pass(expectations, diagnostics, tolerate_below) by {
+    passes_when_it_should(result, expectations, diagnostics, tolerate_below)
+  }
 
   var report = match_up(expectations, in_order(diagnostics))
 

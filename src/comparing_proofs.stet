@@ -127,3 +127,168 @@ proof fn none_satisfies_more(
     is_a_pairing_too(chosen, expectations, ordered)
   }
 }
+
+spec fn chosen_in(report: Report) -> [Diagnostic?] {
+  claim result.size == report.findings.size
+  claim every at, finding in report.findings { result[at] == finding.outcome.diagnostic() }
+  claim every got: Diagnostic {
+    result.count_of(some(got))
+      == report.findings.count(finding => finding.outcome.diagnostic() == some(got))
+  }
+
+  report.findings.map(finding => finding.outcome.diagnostic())
+}
+
+spec fn count_with_severity(chosen: [Diagnostic?], severity: Severity) -> Int {
+  chosen.count(choice => choice is some(got) and got.severity == severity)
+}
+
+// If one list has no more copies of any diagnostic than another, it has no more in all.
+proof fn has_no_more(fewer: [Diagnostic?], more: [Diagnostic?], severity: Severity) {
+  require every got: Diagnostic {
+    if got.severity == severity { fewer.count_of(some(got)) <= more.count_of(some(got)) }
+  }
+
+  decreases fewer.size
+  claim count_with_severity(fewer, severity) <= count_with_severity(more, severity)
+
+  if fewer.size > 0 {
+    front = fewer[..fewer.size - 1]
+    last = fewer[fewer.size - 1]
+    prove every got: Diagnostic {
+      fewer.count_of(some(got)) == front.count_of(some(got)) + Int(last == some(got))
+    } by {
+      count_of_last(fewer, some(got))
+    }
+
+    if last is some(one) and one.severity == severity {
+      count_of_positive(more, last)
+      if more.find_where(choice => choice == last) is some(at) {
+        prove every got: Diagnostic {
+          more.with_item_at(at, none).count_of(some(got))
+            == more.count_of(some(got)) - Int(last == some(got))
+        } by {
+          count_of_with(more, at, none, some(got))
+        }
+
+        has_no_more(front, more.with_item_at(at, none), severity)
+      }
+    } else {
+      has_no_more(front, more, severity)
+    }
+  }
+}
+
+proof fn severities_agree(chosen: [Diagnostic?], expectations: [Expectation], severity: Severity) {
+  require chosen.size == expectations.size
+  require every at, choice in chosen {
+    choice is some(got) and got.severity == expectations[at].severity
+  }
+
+  claim count_with_severity(chosen, severity)
+    == expectations.count(wanted => wanted.severity == severity)
+}
+
+// Any two pairings that satisfy every marker use as many diagnostics of each severity. So if one of
+// them leaves none over that matters, then neither does the report's.
+proof fn passes_if_possible(
+  report: Report,
+  expectations: [Expectation],
+  diagnostics: [Diagnostic],
+  tolerate_below: Severity,
+  chosen: List<Diagnostic?>,
+) {
+  require has_each_marker(report, expectations), has_each_diagnostic(report, diagnostics)
+  require satisfies_most(report, expectations, diagnostics), tolerates_just(report, tolerate_below)
+  require is_possible(chosen, expectations, diagnostics),
+    is_complete(chosen, diagnostics, tolerate_below)
+  claim report.unexpected.is_empty()
+  claim report.findings.all(finding => finding.outcome is :satisfied(_))
+
+  prove chosen.count(choice => choice is not none) == chosen.size
+  prove report.findings.count(finding => finding.outcome is :satisfied(_)) == report.findings.size
+  prove report.findings.all(finding => finding.outcome is :satisfied(_))
+
+  if report.unexpected.first() is some(stray) {
+    ours = chosen_in(report)
+    count_of_positive(report.unexpected, stray)
+    prove every got: Diagnostic {
+      if got.severity == stray.severity {
+        (ours + [some(stray)]).count_of(some(got)) <= chosen.count_of(some(got))
+      }
+    } by {
+      count_of_concat(ours, [some(stray)], some(got))
+      prove not is_tolerated(got, tolerate_below)
+      prove times_listed(report, got) == diagnostics.count_of(got)
+    }
+
+    has_no_more(ours + [some(stray)], chosen, stray.severity)
+    severities_agree(ours, expectations, stray.severity)
+    severities_agree(chosen, expectations, stray.severity)
+  }
+}
+
+proof fn passes_when_it_should(
+  report: Report,
+  expectations: [Expectation],
+  diagnostics: [Diagnostic],
+  tolerate_below: Severity,
+) {
+  require has_each_marker(report, expectations), has_each_diagnostic(report, diagnostics)
+  require satisfies_most(report, expectations, diagnostics), tolerates_just(report, tolerate_below)
+  claim report.passed() == should_pass(expectations, diagnostics, tolerate_below)
+
+  if report.passed() {
+    prove every got: Diagnostic {
+      chosen_in(report).count_of(some(got)) + report.tolerated.count_of(got)
+        == diagnostics.count_of(got)
+    } by {
+      prove times_listed(report, got) == diagnostics.count_of(got)
+    }
+
+    prove every got: Diagnostic {
+      is_tolerated(got, tolerate_below) or report.tolerated.count_of(got) == 0
+    } by {
+      count_of_positive(report.tolerated, got)
+    }
+
+    prove is_possible(chosen_in(report), expectations, diagnostics)
+    prove is_complete(chosen_in(report), diagnostics, tolerate_below)
+  }
+
+  prove every chosen: List<Diagnostic?> {
+    if is_possible(chosen, expectations, diagnostics)
+        and is_complete(chosen, diagnostics, tolerate_below) {
+      report.passed()
+    }
+  } by {
+    passes_if_possible(report, expectations, diagnostics, tolerate_below, chosen)
+  }
+}
+
+pub proof fn no_error_shares_a_marker(
+  expectations: [Expectation],
+  diagnostics: [Diagnostic],
+  tolerate_below: Severity,
+) {
+  claim if should_pass(expectations, diagnostics, tolerate_below) {
+    has_a_marker_per_error(expectations, diagnostics)
+  }
+
+  prove every chosen: List<Diagnostic?> {
+    if is_possible(chosen, expectations, diagnostics)
+        and is_complete(chosen, diagnostics, tolerate_below) {
+      has_a_marker_per_error(expectations, diagnostics)
+    }
+  } by {
+    all = diagnostics.map(got => some(got))
+    prove every got: Diagnostic { all.count_of(some(got)) == diagnostics.count_of(got) }
+    has_no_more(all, chosen, :error)
+    has_no_more(chosen, all, :error)
+    severities_agree(chosen, expectations, :error)
+    prove count_with_severity(all, :error) == diagnostics.count(got => got.severity == :error)
+    prove every got: Diagnostic {
+      chosen.count_of(some(got)) <= expectations.count(wanted => wanted.is_satisfied_by(got))
+    }
+  }
+}

@@ -67,3 +67,37 @@ pub spec fn satisfies_most(
     }
   }
 }
+
+// Every marker can be given a diagnostic of its own, so that only tolerated ones are left over.
+pub spec fn should_pass(
+  expectations: [Expectation],
+  diagnostics: [Diagnostic],
+  tolerate_below: Severity,
+) -> Bool {
+  any chosen: List<Diagnostic?> {
+    is_possible(chosen, expectations, diagnostics)
+      and is_complete(chosen, diagnostics, tolerate_below)
+  }
+}
+
+pub spec fn is_complete(
+  chosen: [Diagnostic?],
+  diagnostics: [Diagnostic],
+  tolerate_below: Severity,
+) -> Bool {
+  chosen.all(choice => choice is not none) and every got: Diagnostic {
+    is_tolerated(got, tolerate_below) or chosen.count_of(some(got)) == diagnostics.count_of(got)
+  }
+}
+
+// Whatever is tolerated, errors and their markers are equal in number, so that an error that's
+// reported once too often can't hide behind another's marker.
+pub spec fn has_a_marker_per_error(expectations: [Expectation], diagnostics: [Diagnostic]) -> Bool {
+  diagnostics.count(got => got.severity == :error)
+      == expectations.count(wanted => wanted.severity == :error)
+    and every got: Diagnostic {
+      if got.severity == :error {
+        diagnostics.count_of(got) <= expectations.count(wanted => wanted.is_satisfied_by(got))
+      }
+    }
+}

@@ -43,5 +43,6 @@ test "check fails with the report, or with the bad marker" {
   check(`x //~ error "a"`, [error(1, "a")])
   expect check("x", [error(1, "a")]) fails Report { .. }
   expect check(`x //~ error "a"`, []) fails Report { .. }
+  expect check(`x //~ error "a"`, [error(1, "a"), error(1, "a")]) fails Report { .. }
   expect check("x //~ error", []) fails BadMarker { line: 1, mistake: :no_fragment }
 }
