@@ -37,12 +37,17 @@ BadMarker is Shown {
 // Reads a marker that's on the given line, starting just after its opening text.
 pub fn read_marker(edit scanner: Scanner, marker_line: Size, style: Style) -> Expectation
     fails Mistake {
-  claim scanner.remaining() <= old scanner.remaining()
+  claim has_only_advanced(old scanner, scanner)
 
-  severity = Severity.from_name(scanner.eat_word(letters)) else fail Mistake.bad_severity
+  word = scanner.eat_word(letters)
+  prove has_only_advanced(old scanner, scanner)
+  severity = Severity.from_name(word) else fail Mistake.bad_severity
   offset = if scanner.eat_token("@") { read_offset(edit scanner) } else { 0 }
+  prove has_only_advanced(old scanner, scanner)
   columns = read_columns(edit scanner)
+  prove has_only_advanced(old scanner, scanner)
   fragment = read_fragment(edit scanner)
+  prove has_only_advanced(old scanner, scanner)
   if not style.close.is_empty() and not scanner.eat_token(style.close) {
     fail Mistake.unclosed_marker
   }
@@ -50,9 +55,15 @@ pub fn read_marker(edit scanner: Scanner, marker_line: Size, style: Style) -> Ex
   Expectation { marker_line, line: marker_line + offset, severity, columns, fragment }
 }
 
+pub spec fn has_only_advanced(before: Scanner, after: Scanner) -> Bool {
+  after.text == before.text
+    and after.rest.size <= before.rest.size
+    and after.rest.bytes == before.rest.bytes[before.rest.size - after.rest.size..]
+}
+
 // The sign is required, since `@3` could be taken to mean the third line of the sample.
 fn read_offset(edit scanner: Scanner) -> Int fails Mistake {
-  claim scanner.remaining() <= old scanner.remaining()
+  claim has_only_advanced(old scanner, scanner)
 
   is_below = scanner.eat("+")
   if not is_below and not scanner.eat("-") { fail Mistake.bad_offset }
@@ -61,7 +72,7 @@ fn read_offset(edit scanner: Scanner) -> Int fails Mistake {
 }
 
 fn read_columns(edit scanner: Scanner) -> Columns? fails Mistake {
-  claim scanner.remaining() <= old scanner.remaining()
+  claim has_only_advanced(old scanner, scanner)
 
   first = try scanner.skip_to_token()
   if not first.is_digit() { return none }
@@ -72,17 +83,19 @@ fn read_columns(edit scanner: Scanner) -> Columns? fails Mistake {
 }
 
 fn read_number(edit scanner: Scanner) -> Size? {
-  claim scanner.remaining() <= old scanner.remaining()
+  claim has_only_advanced(old scanner, scanner)
 
   Size.of(try scanner.eat_while(digits).to_int())
 }
 
 fn read_fragment(edit scanner: Scanner) -> Text fails Mistake {
-  claim scanner.remaining() <= old scanner.remaining()
+  claim has_only_advanced(old scanner, scanner)
 
   if not scanner.eat_token("\"") { fail Mistake.no_fragment }
   var fragment = ""
   while scanner.next() is some(char) {
+    invariant has_only_advanced(old scanner, scanner)
+
     match char {
       '"' => return fragment
       '\\' => fragment.push_char(read_escape(edit scanner) else fail Mistake.bad_escape)
@@ -95,7 +108,7 @@ fn read_fragment(edit scanner: Scanner) -> Text fails Mistake {
 
 // This isn't spelled with a u, because Java acts on a backslash and a u even inside a comment.
 fn read_escape(edit scanner: Scanner) -> Char? {
-  claim scanner.remaining() <= old scanner.remaining()
+  claim has_only_advanced(old scanner, scanner)
 
   char = try scanner.next()
   if char is '"' | '\\' { return char }

@@ -2,6 +2,7 @@
 import scan
 import ./diagnostic { Expectation }
 import ./marker { BadMarker, Mistake, Style, blanks, byte_order_mark, read_marker }
+import ./rows { Row, is_blanks }
 
 // There's one more line than there are line endings, so a sample that ends with one has an empty
 // last line. That's where checkers report the end of the file.
@@ -15,15 +16,24 @@ pub data Line { code: Str, markers: List<Marker>, trailing_blanks: Str, ending: 
 pub data Marker { leading_blanks: Str, source: Str?, expectation: Expectation }
 
 pub fn parse(text: Str, style: Style) -> Sample fails BadMarker {
+  claim if succeeds { result.is_reading_of(text, style) }
+
   (preamble, body) = if text.strip_prefix(byte_order_mark) is some(rest) {
     (byte_order_mark, rest)
   } else {
     ("", text)
   }
 
-  var pieces = body.split_inclusive('\n'), lines = List<Line>()
-  if body.is_empty() or body.ends_with("\n") { pieces.push("") }
+  pieces = split_lines(body)
+  var lines = List<Line>()
   for index, piece in pieces {
+    invariant lines.size == index
+    invariant every at, line in lines {
+      line.row().text() == pieces[at].bytes
+        and line.is_well_read(at + 1, style)
+        and line.ending.is_empty() == (at == pieces.size - 1)
+    }
+
     number = index + 1
     line = parse_line(piece, number, style) catch mistake {
       fail BadMarker { line: number, mistake }
@@ -32,32 +42,87 @@ pub fn parse(text: Str, style: Style) -> Sample fails BadMarker {
     lines.push(line)
   }
 
+  proof flat_map_same(lines, line => line.row().text(), pieces, piece => piece.bytes)
   Sample { preamble, lines }
+}
+
+// Each piece but the last ends with an LF.
+fn split_lines(text: Str) -> List<Str> {
+  from text
+  claim result.size > 0 and result.flat_map(piece => piece.bytes) == text.bytes
+  claim every at, piece in result {
+    is_one_line(piece) and piece.ends_with("\n") == (at < result.size - 1)
+  }
+
+  var pieces = List<Str>(), rest = text
+  while rest.find('\n') is some(end) {
+    decreases rest.size
+    invariant pieces.flat_map(piece => piece.bytes) + rest.bytes == text.bytes
+    invariant pieces.all(piece => is_one_line(piece) and piece.ends_with("\n"))
+
+    pieces.push(rest[..end + 1])
+    rest = rest[end + 1..]
+  }
+
+  pieces.push(rest)
+  pieces
+}
+
+spec fn is_one_line(text: Str) -> Bool {
+  text.is_empty() or not text.bytes[..text.size - 1].has('\n')
 }
 
 // Code can't follow a marker, because rewriting the marker would move that code to other columns.
 fn parse_line(text: Str, number: Size, style: Style) -> Line fails Mistake {
+  proved require is_one_line(text)
+  claim if succeeds { result.row().text() == text.bytes }
+  claim if succeeds { result.is_well_read(number, style) }
+  claim if succeeds { result.ending.is_empty() == not text.ends_with("\n") }
+
   ending = if text.ends_with("\r\n") { "\r\n" } else if text.ends_with("\n") { "\n" } else { "" }
   content = text.trim_suffix(ending)
+  prove text.bytes == content.bytes + ending.bytes
+  prove not content.bytes.has('\n')
   (before, after) = content.cut_text(style.open)
+  prove every at in 0..before.size + 1 { not appears_at(before.bytes, style.open.bytes, at) } by {
+    utf8_match(content.bytes, style.open.bytes, at)
+  }
+
   if after is none {
     return Line { code: content, markers: [], trailing_blanks: "", ending }
   }
 
   code = before.trim_end_chars(blanks)
+  prove content.bytes == code.bytes + content.bytes[code.size..]
   var scanner = scan.new(content[code.size..]), markers = List<Marker>()
   loop {
     decreases scanner.remaining()
+    invariant scanner.text.bytes == content.bytes[code.size..]
+    invariant scanner.text.bytes == markers.flat_map(each => each.text()) + scanner.rest.bytes
+    invariant markers.all(each => each.is_well_read(number, style))
 
+    spec unread = scanner.rest.bytes
     leading_blanks = scanner.eat_while(blanks)
+    prove unread == leading_blanks.bytes + scanner.rest.bytes
+    prove is_blanks(leading_blanks.bytes)
     if scanner.is_at_end() {
+      prove not markers.is_empty()
+      prove content.bytes
+        == code.bytes + (markers.flat_map(each => each.text()) + leading_blanks.bytes)
       return Line { code, markers, trailing_blanks: leading_blanks, ending }
     }
 
-    start = scanner.offset()
+    from_start = scanner.rest
     if not scanner.eat(style.open) { fail Mistake.trailing_text }
     expectation = read_marker(edit scanner, number, style)
-    markers.push(Marker { leading_blanks, source: scanner.text_since(start), expectation })
+    source = from_start[..from_start.size - scanner.remaining()]
+    prove from_start.bytes == source.bytes + scanner.rest.bytes
+    prove source.starts_with(style.open)
+    prove not source.bytes.has('\n')
+    marker = Marker { leading_blanks, source, expectation }
+    prove unread == marker.text() + scanner.rest.bytes
+    prove marker.is_well_read(number, style)
+    markers.push(marker)
   }
 }
 
@@ -65,3 +130,44 @@ fn parse_line(text: Str, number: Size, style: Style) -> Line fails Mistake {
 pub fn Sample.expectations(self) -> List<Expectation> {
   @lines.flat_map(line => line.markers.map(each => each.expectation))
 }
+
+// The sample has every byte of the text, and no marker has been taken for code.
+pub spec fn Sample.is_reading_of(self, text: Str, style: Style) -> Bool {
+  @preamble == (if text.starts_with(byte_order_mark) { byte_order_mark } else { "" })
+    and text.bytes == @preamble.bytes + @lines.flat_map(line => line.row().text())
+    and @lines.size > 0
+    and every at, line in @lines {
+      line.is_well_read(at + 1, style) and line.ending.is_empty() == (at == @lines.size - 1)
+    }
+}
+
+pub spec fn Line.is_well_read(self, number: Int, style: Style) -> Bool {
+  not @code.bytes.has('\n')
+    and not @code.bytes.contains(style.open.bytes)
+    and (@ending == "" or @ending == "\n" or @ending == "\r\n")
+    and is_blanks(@trailing_blanks.bytes)
+    and @markers.all(each => each.is_well_read(number, style))
+    and if @markers.is_empty() {
+      @trailing_blanks.is_empty()
+    } else {
+      @code.is_empty() or not blanks.has(@code.bytes[@code.size - 1])
+    }
+}
+
+pub spec fn Marker.is_well_read(self, number: Int, style: Style) -> Bool {
+  is_blanks(@leading_blanks.bytes)
+    and @expectation.marker_line == number
+    and @source is some(source)
+    and source.starts_with(style.open)
+    and not source.bytes.has('\n')
+}
+
+pub spec fn Line.row(self) -> Row {
+  Row {
+    code: @code.bytes,
+    markers: @markers.flat_map(each => each.text()) + @trailing_blanks.bytes,
+    ending: @ending.bytes,
+  }
+}
+
+pub spec fn Marker.text(self) -> [u8] { @leading_blanks.bytes + (@source else "").bytes }
