@@ -8,6 +8,7 @@ import ./src/diagnostic
 import ./src/marker
 import ./src/report
 import ./src/rewriting
+import ./src/rows
 import ./src/rules
 import ./src/sample as samples
 
@@ -83,11 +84,16 @@ pub fn compare(sample: Str, diagnostics: [Diagnostic], options: Options = Option
 pub fn rewrite(sample: Str, diagnostics: [Diagnostic], options: Options = Options {}) -> Rewritten
     fails BadMarker {
   claim if expectations(sample, options.style) succeeds { succeeds } else { fails }
+  claim if succeeds {
+    rows.differ_only_in_markers(sample, result.sample, options.style)
+  }
+
   claim if succeeds { check(result.sample, result.diagnostics, options) succeeds }
 
   parsed = samples.parse(sample, options.style)
   found = comparing.compare(parsed.expectations(), diagnostics, options.tolerate_below)
   rewritten = rewriting.rewrite(parsed, found, diagnostics, options.style)
+  proof rewriting.only_markers_change(sample, parsed, rewritten, options.style)
 
   // The caller will save this over their file, so it's read back first, as their next run would.
   check(rewritten.sample, rewritten.diagnostics, options) catch _ {

@@ -120,6 +120,8 @@ fn read_escape(edit scanner: Scanner) -> Char? {
 }
 
 pub fn write_marker(expectation: Expectation, style: Style) -> Text {
+  claim result.starts_with(style.open) and not result.bytes.has('\n')
+
   var marker = "{style.open} {expectation.severity.name}"
   offset = expectation.offset()
   if offset > 0 { marker.add("@+{offset}") } else if offset < 0 { marker.add("@{offset}") }
@@ -141,10 +143,14 @@ fn avoided_in(style: Style) -> List<Str> {
 
 // Puts the text in quotes, on one line. Escapes break up each of the `avoided` texts.
 pub fn quote(text: Str, avoided: [Str] = []) -> Text {
+  claim not result.bytes.has('\n')
+
   // An escape's own brace could close a comment in Pascal or Handlebars.
   (open, close) = if avoided.any(each => each.starts_with("}")) { ("(", ")") } else { ("\{", "}") }
   var quoted = "\"", at = 0
   for char in text.chars {
+    invariant not quoted.bytes.has('\n')
+
     if char.is_unsafe_to_print() or avoided.any(each => text.bytes[at..].starts_with(each)) {
       quoted.add("\\x{open}{Int(char).hex(1)}{close}")
     } else {

@@ -1,8 +1,14 @@
 // Brings a sample's markers into line with a report. It first decides which lines the new sample
 // has, while markers still name the old line numbers, and then works out their offsets.
+part rewriting_proofs
+
 import ./diagnostic { Diagnostic, Expectation }
 import ./marker { Style, blanks, write_marker }
 import ./report { Finding, Report }
+import ./rows {
+  Row, are_alike, are_versions, are_well_cut, differ_only_in_markers, has_same_code, is_blanks,
+  opens_a_marker, text_of,
+}
 import ./sample { Line, Marker, Sample }
 
 // The diagnostics are the caller's, in the same order, with the lines that they have in `sample`.
@@ -15,9 +21,21 @@ pub fn rewrite(
   diagnostics: [Diagnostic],
   style: Style,
 ) -> Rewritten {
+  claim if is_readable(sample, style) { is_written_from(sample, result, style) }
+
   layout = lay_out(sample, report)
+  body = layout.write(usual_ending(sample), style)
+  proof if is_readable(sample, style) {
+    prove are_writable(layout.lines, style)
+    prove every rows: List<Row> {
+      if are_rows_of(layout.lines, rows) { has_same_code(rows_in(sample), rows) }
+    } by {
+      code_is_kept(sample, layout.lines, rows)
+    }
+  }
+
   Rewritten {
-    sample: sample.preamble + layout.write(usual_ending(sample), style),
+    sample: sample.preamble + body,
     diagnostics: diagnostics.map(each => Diagnostic { ..each, line: layout.new_number(each.line) }),
   }
 }
@@ -27,8 +45,18 @@ pub fn rewrite(
 type Layout { lines: List<Line> = [], new_numbers: List<Size> = [] }
 
 fn lay_out(sample: Sample, report: Report) -> Layout {
+  claim code_in(result.lines) == code_in(sample.lines)
+  claim every style: Style {
+    if are_writable(sample.lines, style) { are_writable(result.lines, style) }
+  }
+
   var layout = Layout {}, findings = report.findings[..], unmarked = report.unexpected[..]
   for index, line in sample.lines {
+    invariant code_in(layout.lines) == code_in(sample.lines[..index])
+    invariant every style: Style {
+      if are_writable(sample.lines, style) { are_writable(layout.lines, style) }
+    }
+
     // The empty line after the final line ending has to stay last.
     is_end = index == sample.lines.size - 1 and line.code.is_empty() and line.markers.is_empty()
     due = if is_end {
@@ -60,10 +88,19 @@ fn can_insert_between(above: Line, below: Line) -> Bool {
 // Adds an old line with its markers updated, unless that leaves nothing of it.
 fn Layout.add_line(edit self, line: Line, findings: [Finding]) {
   from line
+  claim code_in(@lines) == code_in(old @lines) + code_in([line])
+  claim every style: Style {
+    if are_writable(old @lines, style) and is_writable(line, style) { are_writable(@lines, style) }
+  }
 
   @new_numbers.push(@lines.size + 1)
   var markers = List<Marker>()
   for at, marker in line.markers {
+    invariant markers.size <= at
+    invariant every style: Style {
+      if is_writable(line, style) { markers.all(each => can_be_written(each, style)) }
+    }
+
     expectation = updated(findings[at]) else continue
     markers.push(Marker {
       // The line's indentation, or its gap after the code, outlives its first marker.
@@ -99,8 +136,17 @@ fn updated(finding: Finding) -> Expectation? {
 // comment, or make the line too long for the checker.
 fn Layout.add_markers(edit self, diagnostics: [Diagnostic], sample: Sample) {
   from sample
+  claim code_in(@lines) == code_in(old @lines)
+  claim every style: Style {
+    if are_writable(old @lines, style) { are_writable(@lines, style) }
+  }
 
   for diagnostic in diagnostics {
+    invariant code_in(@lines) == code_in(old @lines)
+    invariant every style: Style {
+      if are_writable(old @lines, style) { are_writable(@lines, style) }
+    }
+
     code = sample.lines.get(diagnostic.line - 1)?.code else ""
     expectation = Expectation {
       marker_line: @lines.size + 1,
@@ -125,24 +171,83 @@ fn Layout.new_number(self, old_number: Int) -> Int {
 }
 
 fn Layout.write(self, usual_ending: Str, style: Style) -> Text {
+  proved require usual_ending == "\n" or usual_ending == "\r\n"
+  claim if are_writable(@lines, style) {
+    any rows: List<Row> {
+      result.bytes == text_of(rows) and are_well_cut(rows, style) and are_rows_of(@lines, rows)
+    }
+  }
+
   var text = ""
+  spec var written: List<Row> = []
   for index, line in @lines {
-    text.add(line.code)
-    for marker in line.markers {
-      before = marker.expectation
-      after = Expectation { ..before, marker_line: index + 1, line: @new_number(before.line) }
-      text.add(marker.leading_blanks)
-      if marker.source is some(source) and after.offset() == before.offset() {
-        text.add(source)
-      } else {
-        text.add(write_marker(after, style))
+    invariant written.size == index and text.bytes == text_of(written)
+    invariant if are_writable(@lines, style) {
+      every at, row in written {
+        row.is_well_cut(style)
+          and row.ending.is_empty() == (at == @lines.size - 1)
+          and is_row_of(@lines[at], row)
       }
     }
 
-    text.add(line.trailing_blanks)
-    if index < @lines.size - 1 { text.add(ending_of(line, usual_ending)) }
+    markers = @write_markers(line, index + 1, style)
+    ending = if index < @lines.size - 1 { ending_of(line, usual_ending) } else { "" }
+    text.add(line.code)
+    text.add(markers)
+    text.add(ending)
+    spec row = Row { code: line.code.bytes, markers: markers.bytes, ending: ending.bytes }
+    prove if is_writable(line, style) { row.is_well_cut(style) and is_row_of(line, row) }
+    spec written = written + [row]
   }
 
+  prove if are_writable(@lines, style) {
+    are_well_cut(written, style) and are_rows_of(@lines, written)
+  }
+
+  text
+}
+
+// All that follows the code on the line that now has this number, up to its ending.
+fn Layout.write_markers(self, line: Line, number: Size, style: Style) -> Text {
+  claim if is_writable(line, style) {
+    not result.bytes.has('\n')
+      and if line.markers.is_empty() {
+        result.is_empty()
+      } else {
+        opens_a_marker(result.bytes, style)
+      }
+  }
+
+  var text = ""
+  for at, marker in line.markers {
+    invariant if is_writable(line, style) {
+      not text.bytes.has('\n')
+        and if at == 0 { text.is_empty() } else { opens_a_marker(text.bytes, style) }
+    }
+
+    before = marker.expectation
+    after = Expectation { ..before, marker_line: number, line: @new_number(before.line) }
+    spec so_far = text.bytes
+    text.add(marker.leading_blanks)
+    spec start = text.size
+    if marker.source is some(source) and after.offset() == before.offset() {
+      text.add(source)
+    } else {
+      text.add(write_marker(after, style))
+    }
+
+    proof if is_writable(line, style) {
+      prove can_be_written(marker, style)
+      if at == 0 {
+        opens_after_blanks(marker.leading_blanks.bytes, text.bytes[start..], style)
+      } else {
+        still_opens(so_far, text.bytes[so_far.size..], style)
+      }
+    }
+  }
+
+  proof still_opens(text.bytes, line.trailing_blanks.bytes, style)
+  text.add(line.trailing_blanks)
   text
 }
 

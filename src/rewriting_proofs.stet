@@ -1,0 +1,152 @@
+// What the steps of a rewrite claim of each other, and the lemmas that take that over to the terms
+// in rows.stet.
+part of rewriting
+
+spec fn is_code(line: Line) -> Bool { line.markers.is_empty() or not line.code.is_empty() }
+
+// The code and the ending of each line that has more than markers.
+spec fn code_in(lines: [Line]) -> [Row] {
+  lines
+    .filter(line => is_code(line))
+    .map(line => Row { code: line.code.bytes, markers: [], ending: line.ending.bytes })
+}
+
+spec fn are_writable(lines: [Line], style: Style) -> Bool {
+  lines.all(line => is_writable(line, style))
+}
+
+spec fn is_writable(line: Line, style: Style) -> Bool {
+  not line.code.bytes.has('\n')
+    and not line.code.bytes.contains(style.open.bytes)
+    and line.markers.all(each => can_be_written(each, style))
+    and is_blanks(line.trailing_blanks.bytes)
+    and (line.trailing_blanks.is_empty() or not line.markers.is_empty())
+    and (line.ending == "" or line.ending == "\n" or line.ending == "\r\n")
+}
+
+spec fn can_be_written(marker: Marker, style: Style) -> Bool {
+  is_blanks(marker.leading_blanks.bytes)
+    and if marker.source is some(source) {
+      source.starts_with(style.open) and not source.bytes.has('\n')
+    }
+}
+
+spec fn are_rows_of(lines: [Line], rows: [Row]) -> Bool {
+  rows.size == lines.size and every at in 0..lines.size { is_row_of(lines[at], rows[at]) }
+}
+
+spec fn is_row_of(line: Line, row: Row) -> Bool {
+  row.code == line.code.bytes
+    and row.markers.is_empty() == line.markers.is_empty()
+    and (row.ending == line.ending.bytes or row.ending.is_empty() or line.ending.is_empty())
+}
+
+spec fn rows_in(sample: Sample) -> [Row] { sample.lines.map(line => line.row()) }
+
+pub spec fn is_written_from(sample: Sample, rewritten: Rewritten, style: Style) -> Bool {
+  any rows: List<Row> {
+    rewritten.sample.bytes == sample.preamble.bytes + text_of(rows)
+      and are_well_cut(rows, style)
+      and has_same_code(rows_in(sample), rows)
+  }
+}
+
+proof fn opens_after_blanks(gap: [u8], rest: [u8], style: Style) {
+  require is_blanks(gap), rest.starts_with(style.open.bytes)
+  claim opens_a_marker(gap + rest, style)
+
+  prove (gap + rest)[..gap.size] == gap
+  prove appears_at(gap + rest, style.open.bytes, gap.size)
+}
+
+proof fn still_opens(text: [u8], more: [u8], style: Style) {
+  claim if opens_a_marker(text, style) { opens_a_marker(text + more, style) }
+
+  prove every at in 0..text.size {
+    if is_blanks(text[..at]) and appears_at(text, style.open.bytes, at) {
+      is_blanks((text + more)[..at]) and appears_at(text + more, style.open.bytes, at)
+    }
+  }
+}
+
+proof fn rows_have_the_code(lines: [Line], rows: [Row]) {
+  require are_rows_of(lines, rows)
+  decreases lines.size
+  claim are_alike(code_in(lines), rows.filter(row => row.is_code()))
+
+  if lines.size > 0 {
+    rows_have_the_code(lines[..lines.size - 1], rows[..rows.size - 1])
+  }
+}
+
+proof fn read_rows_have_the_code(lines: [Line], rows: [Row]) {
+  require are_rows_of(lines, rows),
+    every at in 0..lines.size { rows[at].ending == lines[at].ending.bytes }
+  decreases lines.size
+  claim code_in(lines) == rows.filter(row => row.is_code()).map(row => Row { ..row, markers: [] })
+
+  if lines.size > 0 {
+    read_rows_have_the_code(lines[..lines.size - 1], rows[..rows.size - 1])
+  }
+}
+
+proof fn code_is_kept(sample: Sample, lines: [Line], rows: [Row]) {
+  require code_in(lines) == code_in(sample.lines),
+    are_rows_of(lines, rows),
+    are_rows_of(sample.lines, rows_in(sample))
+  claim has_same_code(rows_in(sample), rows)
+
+  rows_have_the_code(lines, rows)
+  read_rows_have_the_code(sample.lines, rows_in(sample))
+}
+
+proof fn is_read_as_cut(line: Line, number: Int, style: Style) {
+  require line.is_well_read(number, style)
+  claim is_writable(line, style) and line.row().is_well_cut(style) and is_row_of(line, line.row())
+
+  prove every each in line.markers { not each.text().has('\n') }
+
+  if line.markers.first() is some(first) {
+    rest = line.markers[1..].flat_map(each => each.text()) + line.trailing_blanks.bytes
+    prove line.markers == [first] + line.markers[1..]
+    flat_map_join([first], line.markers[1..], each => each.text())
+    prove line.row().markers == first.text() + rest
+    opens_after_blanks(first.leading_blanks.bytes, (first.source else "").bytes, style)
+    still_opens(first.text(), rest, style)
+  }
+}
+
+proof fn all_are_read_as_cut(text: Str, sample: Sample, style: Style) {
+  require sample.is_reading_of(text, style)
+  claim are_writable(sample.lines, style)
+    and are_well_cut(rows_in(sample), style)
+    and are_rows_of(sample.lines, rows_in(sample))
+  claim text.bytes == sample.preamble.bytes + text_of(rows_in(sample))
+
+  prove every at, line in sample.lines {
+    is_writable(line, style) and line.row().is_well_cut(style) and is_row_of(line, line.row())
+  } by {
+    is_read_as_cut(line, at + 1, style)
+  }
+
+  flat_map_same(sample.lines, line => line.row().text(), rows_in(sample), row => row.text())
+}
+
+pub spec fn is_readable(sample: Sample, style: Style) -> Bool {
+  are_writable(sample.lines, style) and are_rows_of(sample.lines, rows_in(sample))
+}
+
+pub proof fn only_markers_change(text: Str, sample: Sample, rewritten: Rewritten, style: Style) {
+  require sample.is_reading_of(text, style)
+  require if is_readable(sample, style) { is_written_from(sample, rewritten, style) }
+  claim differ_only_in_markers(text, rewritten.sample, style)
+
+  all_are_read_as_cut(text, sample, style)
+  prove every rows: List<Row> {
+    if rewritten.sample.bytes == sample.preamble.bytes + text_of(rows)
+        and are_well_cut(rows, style)
+        and has_same_code(rows_in(sample), rows) {
+      are_versions(text, rows_in(sample), rewritten.sample, rows, style)
+    }
+  }
+}
