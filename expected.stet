@@ -88,12 +88,16 @@ pub fn rewrite(sample: Str, diagnostics: [Diagnostic], options: Options = Option
     rows.differ_only_in_markers(sample, result.sample, options.style)
   }
 
+  claim if succeeds {
+    rows.diagnostics_follow(sample, diagnostics, result.sample, result.diagnostics, options.style)
+  }
+
   claim if succeeds { check(result.sample, result.diagnostics, options) succeeds }
 
   parsed = samples.parse(sample, options.style)
   found = comparing.compare(parsed.expectations(), diagnostics, options.tolerate_below)
   rewritten = rewriting.rewrite(parsed, found, diagnostics, options.style)
-  proof rewriting.only_markers_change(sample, parsed, rewritten, options.style)
+  proof rewriting.only_markers_change(sample, parsed, diagnostics, rewritten, options.style)
 
   // The caller will save this over their file, so it's read back first, as their next run would.
   check(rewritten.sample, rewritten.diagnostics, options) catch _ {

@@ -6,8 +6,8 @@ import ./diagnostic { Diagnostic, Expectation }
 import ./marker { Style, blanks, write_marker }
 import ./report { Finding, Report }
 import ./rows {
-  Row, are_alike, are_versions, are_well_cut, differ_only_in_markers, has_same_code, is_blanks,
-  opens_a_marker, text_of,
+  Row, are_alike, are_versions, are_well_cut, differ_only_in_markers, has_same_code,
+  diagnostics_follow, have_followed, is_same_place, is_blanks, opens_a_marker, text_of,
 }
 import ./sample { Line, Marker, Sample }
 
@@ -21,23 +21,29 @@ pub fn rewrite(
   diagnostics: [Diagnostic],
   style: Style,
 ) -> Rewritten {
-  claim if is_readable(sample, style) { is_written_from(sample, result, style) }
+  claim if is_readable(sample, style) { is_written_from(sample, diagnostics, result, style) }
 
   layout = lay_out(sample, report)
   body = layout.write(usual_ending(sample), style)
+  moved = diagnostics.map(each => Diagnostic { ..each, line: layout.new_number(each.line) })
   proof if is_readable(sample, style) {
     prove are_writable(layout.lines, style)
     prove every rows: List<Row> {
-      if are_rows_of(layout.lines, rows) { has_same_code(rows_in(sample), rows) }
+      if are_rows_of(layout.lines, rows) {
+        has_same_code(rows_in(sample), rows)
+          and have_followed(rows_in(sample), diagnostics, rows, moved)
+      }
     } by {
       code_is_kept(sample, layout.lines, rows)
+      prove every at, original in diagnostics {
+        is_same_place(rows_in(sample), original.line, rows, moved[at].line)
+      } by {
+        place_is_kept(sample, layout, rows, original.line, moved[at].line)
+      }
     }
   }
 
-  Rewritten {
-    sample: sample.preamble + body,
-    diagnostics: diagnostics.map(each => Diagnostic { ..each, line: layout.new_number(each.line) }),
-  }
+  Rewritten { sample: sample.preamble + body, diagnostics: moved }
 }
 
 // `new_numbers` says where each old line went, and then where the line after the last did. A line
@@ -46,6 +52,7 @@ type Layout { lines: List<Line> = [], new_numbers: List<Size> = [] }
 
 fn lay_out(sample: Sample, report: Report) -> Layout {
   claim code_in(result.lines) == code_in(sample.lines)
+  claim result.new_numbers.size == sample.lines.size + 1 and result.tracks(sample.lines)
   claim every style: Style {
     if are_writable(sample.lines, style) { are_writable(result.lines, style) }
   }
@@ -53,6 +60,7 @@ fn lay_out(sample: Sample, report: Report) -> Layout {
   var layout = Layout {}, findings = report.findings[..], unmarked = report.unexpected[..]
   for index, line in sample.lines {
     invariant code_in(layout.lines) == code_in(sample.lines[..index])
+    invariant layout.new_numbers.size == index and layout.tracks(sample.lines)
     invariant every style: Style {
       if are_writable(sample.lines, style) { are_writable(layout.lines, style) }
     }
@@ -67,14 +75,20 @@ fn lay_out(sample: Sample, report: Report) -> Layout {
       0
     }
 
+    spec at_first = layout
     layout.add_markers(unmarked[..due], sample)
+    proof still_tracks(at_first, layout, sample.lines)
+    spec before = layout
     unmarked = unmarked[due..]
     layout.add_line(line, findings[..line.markers.size])
+    proof still_tracks(before, layout, sample.lines)
     findings = findings[line.markers.size..]
   }
 
+  spec at_last = layout
   layout.add_markers(unmarked, sample)
   layout.new_numbers.push(layout.lines.size + 1)
+  proof still_tracks(at_last, layout, sample.lines)
   layout
 }
 
@@ -89,6 +103,12 @@ fn can_insert_between(above: Line, below: Line) -> Bool {
 fn Layout.add_line(edit self, line: Line, findings: [Finding]) {
   from line
   claim code_in(@lines) == code_in(old @lines) + code_in([line])
+  claim @new_numbers == old @new_numbers + [old @lines.size + 1]
+  claim (old @lines).is_prefix_of(@lines)
+  claim if is_code(line) {
+    @lines.size > old @lines.size and is_code(@lines[old @lines.size])
+  }
+
   claim every style: Style {
     if are_writable(old @lines, style) and is_writable(line, style) { are_writable(@lines, style) }
   }
@@ -137,12 +157,14 @@ fn updated(finding: Finding) -> Expectation? {
 fn Layout.add_markers(edit self, diagnostics: [Diagnostic], sample: Sample) {
   from sample
   claim code_in(@lines) == code_in(old @lines)
+  claim @new_numbers == old @new_numbers and (old @lines).is_prefix_of(@lines)
   claim every style: Style {
     if are_writable(old @lines, style) { are_writable(@lines, style) }
   }
 
   for diagnostic in diagnostics {
     invariant code_in(@lines) == code_in(old @lines)
+    invariant @new_numbers == old @new_numbers and (old @lines).is_prefix_of(@lines)
     invariant every style: Style {
       if are_writable(old @lines, style) { are_writable(@lines, style) }
     }

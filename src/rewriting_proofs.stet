@@ -43,11 +43,58 @@ spec fn is_row_of(line: Line, row: Row) -> Bool {
 
 spec fn rows_in(sample: Sample) -> [Row] { sample.lines.map(line => line.row()) }
 
-pub spec fn is_written_from(sample: Sample, rewritten: Rewritten, style: Style) -> Bool {
+pub spec fn is_written_from(
+  sample: Sample,
+  diagnostics: [Diagnostic],
+  rewritten: Rewritten,
+  style: Style,
+) -> Bool {
   any rows: List<Row> {
     rewritten.sample.bytes == sample.preamble.bytes + text_of(rows)
       and are_well_cut(rows, style)
       and has_same_code(rows_in(sample), rows)
+      and have_followed(rows_in(sample), diagnostics, rows, rewritten.diagnostics)
+  }
+}
+
+// Each number that has been noted so far is right.
+spec fn Layout.tracks(self, old_lines: [Line]) -> Bool {
+  every at, number in @new_numbers { is_moved_to(old_lines, at, @lines, number - 1) }
+}
+
+spec fn is_moved_to(old_lines: [Line], old_index: Int, lines: [Line], index: Int) -> Bool {
+  0 <= old_index <= old_lines.size
+    and 0 <= index <= lines.size
+    and code_in(old_lines[..old_index]).size == code_in(lines[..index]).size
+    and if old_index < old_lines.size and is_code(old_lines[old_index]) {
+      index < lines.size and is_code(lines[index])
+    }
+}
+
+proof fn still_tracks(before: Layout, after: Layout, old_lines: [Line]) {
+  require before.tracks(old_lines), before.lines.is_prefix_of(after.lines)
+  claim every at, number in before.new_numbers {
+    is_moved_to(old_lines, at, after.lines, number - 1)
+  }
+
+  prove every at, number in before.new_numbers {
+    is_moved_to(old_lines, at, after.lines, number - 1)
+  } by {
+    prove is_moved_to(old_lines, at, before.lines, number - 1)
+    prove after.lines[..number - 1] == before.lines[..number - 1]
+  }
+}
+
+proof fn place_is_kept(sample: Sample, layout: Layout, rows: [Row], old_line: Size, new_line: Int) {
+  require layout.new_numbers.size == sample.lines.size + 1, layout.tracks(sample.lines)
+  require are_rows_of(layout.lines, rows), are_rows_of(sample.lines, rows_in(sample))
+  require new_line == layout.new_number(old_line)
+  claim is_same_place(rows_in(sample), old_line, rows, new_line)
+
+  if 1 <= old_line <= sample.lines.size + 1 {
+    prove is_moved_to(sample.lines, old_line - 1, layout.lines, new_line - 1)
+    rows_have_the_code(sample.lines[..old_line - 1], rows_in(sample)[..old_line - 1])
+    rows_have_the_code(layout.lines[..new_line - 1], rows[..new_line - 1])
   }
 }
 
@@ -136,10 +183,17 @@ pub spec fn is_readable(sample: Sample, style: Style) -> Bool {
   are_writable(sample.lines, style) and are_rows_of(sample.lines, rows_in(sample))
 }
 
-pub proof fn only_markers_change(text: Str, sample: Sample, rewritten: Rewritten, style: Style) {
+pub proof fn only_markers_change(
+  text: Str,
+  sample: Sample,
+  diagnostics: [Diagnostic],
+  rewritten: Rewritten,
+  style: Style,
+) {
   require sample.is_reading_of(text, style)
-  require if is_readable(sample, style) { is_written_from(sample, rewritten, style) }
+  require if is_readable(sample, style) { is_written_from(sample, diagnostics, rewritten, style) }
   claim differ_only_in_markers(text, rewritten.sample, style)
+  claim diagnostics_follow(text, diagnostics, rewritten.sample, rewritten.diagnostics, style)
 
   all_are_read_as_cut(text, sample, style)
   prove every rows: List<Row> {
