@@ -93,10 +93,19 @@ pub fn rewrite(sample: Str, diagnostics: [Diagnostic], options: Options = Option
   }
 
   claim if succeeds { check(result.sample, result.diagnostics, options) succeeds }
+  claim if check(sample, diagnostics, options) succeeds {
+    succeeds and result.sample == sample and result.diagnostics == diagnostics
+  }
 
   parsed = samples.parse(sample, options.style)
   found = comparing.compare(parsed.expectations(), diagnostics, options.tolerate_below)
   rewritten = rewriting.rewrite(parsed, found, diagnostics, options.style)
+  prove found.findings.map(finding => finding.expectation) == parsed.expectations()
+  prove if found.passed() { rewriting.needs_no_change(parsed, found) }
+  prove if found.passed() {
+    rewritten.sample == sample and rewritten.diagnostics == diagnostics
+  }
+
   proof rewriting.only_markers_change(sample, parsed, diagnostics, rewritten, options.style)
 
   // The caller will save this over their file, so it's read back first, as their next run would.

@@ -22,6 +22,10 @@ pub fn rewrite(
   style: Style,
 ) -> Rewritten {
   claim if is_readable(sample, style) { is_written_from(sample, diagnostics, result, style) }
+  claim if needs_no_change(sample, report) and are_as_read(sample.lines, style) {
+    result.sample.bytes == sample.preamble.bytes + sample.lines.flat_map(line => line.row().text())
+      and result.diagnostics == diagnostics
+  }
 
   layout = lay_out(sample, report)
   body = layout.write(usual_ending(sample), style)
@@ -53,6 +57,10 @@ type Layout { lines: List<Line> = [], new_numbers: List<Size> = [] }
 fn lay_out(sample: Sample, report: Report) -> Layout {
   claim code_in(result.lines) == code_in(sample.lines)
   claim result.new_numbers.size == sample.lines.size + 1 and result.tracks(sample.lines)
+  claim if needs_no_change(sample, report) {
+    result.lines == sample.lines and result.moves_nothing()
+  }
+
   claim every style: Style {
     if are_writable(sample.lines, style) { are_writable(result.lines, style) }
   }
@@ -61,6 +69,13 @@ fn lay_out(sample: Sample, report: Report) -> Layout {
   for index, line in sample.lines {
     invariant code_in(layout.lines) == code_in(sample.lines[..index])
     invariant layout.new_numbers.size == index and layout.tracks(sample.lines)
+    invariant if needs_no_change(sample, report) {
+      layout.lines == sample.lines[..index]
+        and layout.moves_nothing()
+        and unmarked.is_empty()
+        and are_all_satisfied(sample.lines[index..], findings)
+    }
+
     invariant every style: Style {
       if are_writable(sample.lines, style) { are_writable(layout.lines, style) }
     }
@@ -73,6 +88,10 @@ fn lay_out(sample: Sample, report: Report) -> Layout {
       unmarked.partition_point(each => each.line <= index)
     } else {
       0
+    }
+
+    proof if needs_no_change(sample, report) {
+      first_line_is_satisfied(sample.lines[index..], findings)
     }
 
     spec at_first = layout
@@ -105,6 +124,7 @@ fn Layout.add_line(edit self, line: Line, findings: [Finding]) {
   claim code_in(@lines) == code_in(old @lines) + code_in([line])
   claim @new_numbers == old @new_numbers + [old @lines.size + 1]
   claim (old @lines).is_prefix_of(@lines)
+  claim if is_satisfied(line, findings) { @lines == old @lines + [line] }
   claim if is_code(line) {
     @lines.size > old @lines.size and is_code(@lines[old @lines.size])
   }
@@ -117,6 +137,7 @@ fn Layout.add_line(edit self, line: Line, findings: [Finding]) {
   var markers = List<Marker>()
   for at, marker in line.markers {
     invariant markers.size <= at
+    invariant if is_satisfied(line, findings) { markers == line.markers[..at] }
     invariant every style: Style {
       if is_writable(line, style) { markers.all(each => can_be_written(each, style)) }
     }
@@ -157,6 +178,7 @@ fn updated(finding: Finding) -> Expectation? {
 fn Layout.add_markers(edit self, diagnostics: [Diagnostic], sample: Sample) {
   from sample
   claim code_in(@lines) == code_in(old @lines)
+  claim if diagnostics.is_empty() { @lines == old @lines }
   claim @new_numbers == old @new_numbers and (old @lines).is_prefix_of(@lines)
   claim every style: Style {
     if are_writable(old @lines, style) { are_writable(@lines, style) }
@@ -164,6 +186,7 @@ fn Layout.add_markers(edit self, diagnostics: [Diagnostic], sample: Sample) {
 
   for diagnostic in diagnostics {
     invariant code_in(@lines) == code_in(old @lines)
+    invariant if diagnostics.is_empty() { @lines == old @lines }
     invariant @new_numbers == old @new_numbers and (old @lines).is_prefix_of(@lines)
     invariant every style: Style {
       if are_writable(old @lines, style) { are_writable(@lines, style) }
@@ -200,10 +223,18 @@ fn Layout.write(self, usual_ending: Str, style: Style) -> Text {
     }
   }
 
+  claim if @moves_nothing() and are_as_read(@lines, style) {
+    result.bytes == @lines.flat_map(line => line.row().text())
+  }
+
   var text = ""
   spec var written: List<Row> = []
   for index, line in @lines {
     invariant written.size == index and text.bytes == text_of(written)
+    invariant if @moves_nothing() and are_as_read(@lines, style) {
+      text.bytes == @lines[..index].flat_map(each => each.row().text())
+    }
+
     invariant if are_writable(@lines, style) {
       every at, row in written {
         row.is_well_cut(style)
@@ -219,6 +250,7 @@ fn Layout.write(self, usual_ending: Str, style: Style) -> Text {
     text.add(ending)
     spec row = Row { code: line.code.bytes, markers: markers.bytes, ending: ending.bytes }
     prove if is_writable(line, style) { row.is_well_cut(style) and is_row_of(line, row) }
+    prove if @moves_nothing() and are_as_read(@lines, style) { row == line.row() }
     spec written = written + [row]
   }
 
@@ -240,8 +272,16 @@ fn Layout.write_markers(self, line: Line, number: Size, style: Style) -> Text {
       }
   }
 
+  claim if @moves_nothing() and line.is_well_read(number, style) {
+    result.bytes == line.row().markers
+  }
+
   var text = ""
   for at, marker in line.markers {
+    invariant if @moves_nothing() and line.is_well_read(number, style) {
+      text.bytes == line.markers[..at].flat_map(each => each.text())
+    }
+
     invariant if is_writable(line, style) {
       not text.bytes.has('\n')
         and if at == 0 { text.is_empty() } else { opens_a_marker(text.bytes, style) }

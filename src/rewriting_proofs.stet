@@ -204,3 +204,46 @@ pub proof fn only_markers_change(
     }
   }
 }
+
+pub spec fn needs_no_change(sample: Sample, report: Report) -> Bool {
+  report.unexpected.is_empty() and are_all_satisfied(sample.lines, report.findings)
+}
+
+spec fn are_all_satisfied(lines: [Line], findings: [Finding]) -> Bool {
+  findings.all(finding => finding.outcome is :satisfied(_))
+    and findings.map(finding => finding.expectation)
+      == lines.flat_map(line => line.markers.map(each => each.expectation))
+}
+
+spec fn is_satisfied(line: Line, findings: [Finding]) -> Bool {
+  findings.size == line.markers.size and every at, finding in findings {
+    finding.outcome is :satisfied(_) and finding.expectation == line.markers[at].expectation
+  }
+}
+
+pub spec fn are_as_read(lines: [Line], style: Style) -> Bool {
+  every at, line in lines {
+    line.is_well_read(at + 1, style) and line.ending.is_empty() == (at == lines.size - 1)
+  }
+}
+
+spec fn Layout.moves_nothing(self) -> Bool {
+  every at, number in @new_numbers { number == at + 1 }
+}
+
+proof fn first_line_is_satisfied(lines: [Line], findings: [Finding]) {
+  require lines.size > 0, are_all_satisfied(lines, findings)
+  claim lines[0].markers.size <= findings.size
+  claim is_satisfied(lines[0], findings[..lines[0].markers.size])
+  claim are_all_satisfied(lines[1..], findings[lines[0].markers.size..])
+
+  count = lines[0].markers.size
+  wanted = findings.map(finding => finding.expectation)
+  rest = lines[1..].flat_map(line => line.markers.map(each => each.expectation))
+  prove lines == [lines[0]] + lines[1..]
+  flat_map_join([lines[0]], lines[1..], line => line.markers.map(each => each.expectation))
+  prove wanted == lines[0].markers.map(each => each.expectation) + rest
+  prove every at in 0..count { wanted[at] == lines[0].markers[at].expectation }
+  prove wanted[count..] == rest
+  prove findings[count..].map(finding => finding.expectation) == wanted[count..]
+}
