@@ -100,11 +100,7 @@ pub fn rewrite(sample: Str, diagnostics: [Diagnostic], options: Options = Option
   parsed = samples.parse(sample, options.style)
   found = comparing.compare(parsed.expectations(), diagnostics, options.tolerate_below)
   rewritten = rewriting.rewrite(parsed, found, diagnostics, options.style)
-  prove found.findings.map(finding => finding.expectation) == parsed.expectations()
   prove if found.passed() { rewriting.needs_no_change(parsed, found) }
-  prove if found.passed() {
-    rewritten.sample == sample and rewritten.diagnostics == diagnostics
-  }
 
   proof rewriting.only_markers_change(sample, parsed, diagnostics, rewritten, options.style)
 

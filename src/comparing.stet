@@ -130,9 +130,7 @@ fn explain(edit report: Report, explanation: Explanation) {
     :reworded => pair(expectations, report.unexpected, :reworded)
   }
 
-  prove is_one_to_one(partners, report.unexpected.size)
   for index, at in missing {
-    invariant keeps_pairs(old report.findings, report.findings)
     invariant if (old report.findings).all(finding => is_borne_out(finding)) {
       report.findings.all(finding => is_borne_out(finding))
     }

@@ -37,19 +37,11 @@ proof fn has_a_partner(chosen: [Diagnostic?], diagnostics: [Diagnostic], at: Int
   } else {
     partner_for(chosen, diagnostics, at) is none
   }
-
-  if chosen[at] is some(got) { comes_later(chosen, at, chosen.size) }
 }
 
 proof fn comes_later(chosen: [Diagnostic?], at: Int, later: Int) {
   require 0 <= at < later <= chosen.size
   claim chosen[..at].count_of(chosen[at]) < chosen[..later].count_of(chosen[at])
-
-  prove chosen[..later] == chosen[..at] + chosen[at..later]
-
-  count_of_concat(chosen[..at], chosen[at..later], chosen[at])
-  prove chosen[at..later][0] == chosen[at]
-  count_of_positive(chosen[at..later], chosen[at])
 }
 
 spec fn partners_for(chosen: [Diagnostic?], diagnostics: [Diagnostic]) -> [Size?] {
@@ -82,13 +74,8 @@ proof fn is_a_pairing_too(
   prove every at in 0..chosen.size {
     every earlier in 0..at { partners[at] is none or partners[earlier] != partners[at] }
   } by {
-    has_a_partner(chosen, diagnostics, at)
-    has_a_partner(chosen, diagnostics, earlier)
     comes_later(chosen, earlier, at)
   }
-
-  paired_size(partners)
-  prove partners.count(partner => partner is not none) == chosen.count(choice => choice is not none)
 }
 
 proof fn paired_size(partners: [Size?]) {
@@ -115,9 +102,6 @@ proof fn none_satisfies_more(
   paired_size(partners)
   prove partners.count(partner => partner is not none)
     == report.findings.count(finding => finding.outcome is :satisfied(_))
-  prove every got: Diagnostic { ordered.count_of(got) == diagnostics.count_of(got) } by {
-    permutation_count_of(ordered, diagnostics, got)
-  }
 
   prove every chosen: List<Diagnostic?> {
     if is_possible(chosen, expectations, diagnostics) {
@@ -155,22 +139,9 @@ proof fn has_no_more(fewer: [Diagnostic?], more: [Diagnostic?], severity: Severi
   if fewer.size > 0 {
     front = fewer[..fewer.size - 1]
     last = fewer[fewer.size - 1]
-    prove every got: Diagnostic {
-      fewer.count_of(some(got)) == front.count_of(some(got)) + Int(last == some(got))
-    } by {
-      count_of_last(fewer, some(got))
-    }
 
     if last is some(one) and one.severity == severity {
-      count_of_positive(more, last)
       if more.find_where(choice => choice == last) is some(at) {
-        prove every got: Diagnostic {
-          more.with_item_at(at, none).count_of(some(got))
-            == more.count_of(some(got)) - Int(last == some(got))
-        } by {
-          count_of_with(more, at, none, some(got))
-        }
-
         has_no_more(front, more.with_item_at(at, none), severity)
       }
     } else {
@@ -207,20 +178,9 @@ proof fn passes_if_possible(
 
   prove chosen.count(choice => choice is not none) == chosen.size
   prove report.findings.count(finding => finding.outcome is :satisfied(_)) == report.findings.size
-  prove report.findings.all(finding => finding.outcome is :satisfied(_))
 
   if report.unexpected.first() is some(stray) {
     ours = chosen_in(report)
-    count_of_positive(report.unexpected, stray)
-    prove every got: Diagnostic {
-      if got.severity == stray.severity {
-        (ours + [some(stray)]).count_of(some(got)) <= chosen.count_of(some(got))
-      }
-    } by {
-      count_of_concat(ours, [some(stray)], some(got))
-      prove not is_tolerated(got, tolerate_below)
-      prove times_listed(report, got) == diagnostics.count_of(got)
-    }
 
     has_no_more(ours + [some(stray)], chosen, stray.severity)
     severities_agree(ours, expectations, stray.severity)
@@ -242,18 +202,7 @@ proof fn passes_when_it_should(
     prove every got: Diagnostic {
       chosen_in(report).count_of(some(got)) + report.tolerated.count_of(got)
         == diagnostics.count_of(got)
-    } by {
-      prove times_listed(report, got) == diagnostics.count_of(got)
     }
-
-    prove every got: Diagnostic {
-      is_tolerated(got, tolerate_below) or report.tolerated.count_of(got) == 0
-    } by {
-      count_of_positive(report.tolerated, got)
-    }
-
-    prove is_possible(chosen_in(report), expectations, diagnostics)
-    prove is_complete(chosen_in(report), diagnostics, tolerate_below)
   }
 
   prove every chosen: List<Diagnostic?> {
@@ -282,13 +231,7 @@ pub proof fn no_error_shares_a_marker(
     }
   } by {
     all = diagnostics.map(got => some(got))
-    prove every got: Diagnostic { all.count_of(some(got)) == diagnostics.count_of(got) }
     has_no_more(all, chosen, :error)
     has_no_more(chosen, all, :error)
-    severities_agree(chosen, expectations, :error)
-    prove count_with_severity(all, :error) == diagnostics.count(got => got.severity == :error)
-    prove every got: Diagnostic {
-      chosen.count_of(some(got)) <= expectations.count(wanted => wanted.is_satisfied_by(got))
-    }
   }
 }

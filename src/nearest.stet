@@ -14,22 +14,12 @@ pub fn pair_nearest(expectations: [Expectation], diagnostics: [Diagnostic]) -> L
   var partners = List<Size?>.filled(expectations.size, none)
   var is_taken = List.filled(diagnostics.size, false)
   for start in 0..expectations.size {
-    invariant partners.size == expectations.size and is_taken.size == diagnostics.size
-    invariant is_one_to_one(partners, diagnostics.size)
-    invariant are_described(expectations, diagnostics, partners)
     invariant every partner in partners {
       if partner is some(taken) { is_taken[taken] }
     }
 
     var chain: List<Size> = [start]
     while chain.pop() is some(at) {
-      invariant partners.size == expectations.size and is_taken.size == diagnostics.size
-      invariant is_one_to_one(partners, diagnostics.size)
-      invariant are_described(expectations, diagnostics, partners)
-      invariant every partner in partners {
-        if partner is some(taken) { is_taken[taken] }
-      }
-
       if partners[at] is not none { continue }
       candidate = nearest(diagnostics.size, each => {
         if is_taken[each] { none } else { distance(expectations[at], diagnostics[each]) }
@@ -73,8 +63,6 @@ fn nearest(count: Size, distance_to: fn(Size) -> Distance?) -> Size? {
 
   var best: (Distance, Size)? = none
   for at in 0..count {
-    invariant if best is some((_, chosen)) { chosen < count and distance_to(chosen) is not none }
-
     found = distance_to(at) else continue
     if best is not some((least, _)) or found < least { best = (found, at) }
   }

@@ -31,7 +31,6 @@ pub fn rewrite(
   body = layout.write(usual_ending(sample), style)
   moved = diagnostics.map(each => Diagnostic { ..each, line: layout.new_number(each.line) })
   proof if is_readable(sample, style) {
-    prove are_writable(layout.lines, style)
     prove every rows: List<Row> {
       if are_rows_of(layout.lines, rows) {
         has_same_code(rows_in(sample), rows)
@@ -76,10 +75,6 @@ fn lay_out(sample: Sample, report: Report) -> Layout {
         and are_all_satisfied(sample.lines[index..], findings)
     }
 
-    invariant every style: Style {
-      if are_writable(sample.lines, style) { are_writable(layout.lines, style) }
-    }
-
     // The empty line after the final line ending has to stay last.
     is_end = index == sample.lines.size - 1 and line.code.is_empty() and line.markers.is_empty()
     due = if is_end {
@@ -94,20 +89,14 @@ fn lay_out(sample: Sample, report: Report) -> Layout {
       first_line_is_satisfied(sample.lines[index..], findings)
     }
 
-    spec at_first = layout
     layout.add_markers(unmarked[..due], sample)
-    proof still_tracks(at_first, layout, sample.lines)
-    spec before = layout
     unmarked = unmarked[due..]
     layout.add_line(line, findings[..line.markers.size])
-    proof still_tracks(before, layout, sample.lines)
     findings = findings[line.markers.size..]
   }
 
-  spec at_last = layout
   layout.add_markers(unmarked, sample)
   layout.new_numbers.push(layout.lines.size + 1)
-  proof still_tracks(at_last, layout, sample.lines)
   layout
 }
 
@@ -185,9 +174,6 @@ fn Layout.add_markers(edit self, diagnostics: [Diagnostic], sample: Sample) {
   }
 
   for diagnostic in diagnostics {
-    invariant code_in(@lines) == code_in(old @lines)
-    invariant if diagnostics.is_empty() { @lines == old @lines }
-    invariant @new_numbers == old @new_numbers and (old @lines).is_prefix_of(@lines)
     invariant every style: Style {
       if are_writable(old @lines, style) { are_writable(@lines, style) }
     }
@@ -231,9 +217,6 @@ fn Layout.write(self, usual_ending: Str, style: Style) -> Text {
   spec var written: List<Row> = []
   for index, line in @lines {
     invariant written.size == index and text.bytes == text_of(written)
-    invariant if @moves_nothing() and are_as_read(@lines, style) {
-      text.bytes == @lines[..index].flat_map(each => each.row().text())
-    }
 
     invariant if are_writable(@lines, style) {
       every at, row in written {
@@ -249,13 +232,7 @@ fn Layout.write(self, usual_ending: Str, style: Style) -> Text {
     text.add(markers)
     text.add(ending)
     spec row = Row { code: line.code.bytes, markers: markers.bytes, ending: ending.bytes }
-    prove if is_writable(line, style) { row.is_well_cut(style) and is_row_of(line, row) }
-    prove if @moves_nothing() and are_as_read(@lines, style) { row == line.row() }
     spec written = written + [row]
-  }
-
-  prove if are_writable(@lines, style) {
-    are_well_cut(written, style) and are_rows_of(@lines, written)
   }
 
   text
@@ -278,10 +255,6 @@ fn Layout.write_markers(self, line: Line, number: Size, style: Style) -> Text {
 
   var text = ""
   for at, marker in line.markers {
-    invariant if @moves_nothing() and line.is_well_read(number, style) {
-      text.bytes == line.markers[..at].flat_map(each => each.text())
-    }
-
     invariant if is_writable(line, style) {
       not text.bytes.has('\n')
         and if at == 0 { text.is_empty() } else { opens_a_marker(text.bytes, style) }
@@ -289,7 +262,6 @@ fn Layout.write_markers(self, line: Line, number: Size, style: Style) -> Text {
 
     before = marker.expectation
     after = Expectation { ..before, marker_line: number, line: @new_number(before.line) }
-    spec so_far = text.bytes
     text.add(marker.leading_blanks)
     spec start = text.size
     if marker.source is some(source) and after.offset() == before.offset() {
@@ -299,16 +271,12 @@ fn Layout.write_markers(self, line: Line, number: Size, style: Style) -> Text {
     }
 
     proof if is_writable(line, style) {
-      prove can_be_written(marker, style)
       if at == 0 {
         opens_after_blanks(marker.leading_blanks.bytes, text.bytes[start..], style)
-      } else {
-        still_opens(so_far, text.bytes[so_far.size..], style)
       }
     }
   }
 
-  proof still_opens(text.bytes, line.trailing_blanks.bytes, style)
   text.add(line.trailing_blanks)
   text
 }

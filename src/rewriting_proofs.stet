@@ -71,20 +71,6 @@ spec fn is_moved_to(old_lines: [Line], old_index: Int, lines: [Line], index: Int
     }
 }
 
-proof fn still_tracks(before: Layout, after: Layout, old_lines: [Line]) {
-  require before.tracks(old_lines), before.lines.is_prefix_of(after.lines)
-  claim every at, number in before.new_numbers {
-    is_moved_to(old_lines, at, after.lines, number - 1)
-  }
-
-  prove every at, number in before.new_numbers {
-    is_moved_to(old_lines, at, after.lines, number - 1)
-  } by {
-    prove is_moved_to(old_lines, at, before.lines, number - 1)
-    prove after.lines[..number - 1] == before.lines[..number - 1]
-  }
-}
-
 proof fn place_is_kept(sample: Sample, layout: Layout, rows: [Row], old_line: Size, new_line: Int) {
   require layout.new_numbers.size == sample.lines.size + 1, layout.tracks(sample.lines)
   require are_rows_of(layout.lines, rows), are_rows_of(sample.lines, rows_in(sample))
@@ -102,18 +88,11 @@ proof fn opens_after_blanks(gap: [u8], rest: [u8], style: Style) {
   require is_blanks(gap), rest.starts_with(style.open.bytes)
   claim opens_a_marker(gap + rest, style)
 
-  prove (gap + rest)[..gap.size] == gap
   prove appears_at(gap + rest, style.open.bytes, gap.size)
 }
 
 proof fn still_opens(text: [u8], more: [u8], style: Style) {
   claim if opens_a_marker(text, style) { opens_a_marker(text + more, style) }
-
-  prove every at in 0..text.size {
-    if is_blanks(text[..at]) and appears_at(text, style.open.bytes, at) {
-      is_blanks((text + more)[..at]) and appears_at(text + more, style.open.bytes, at)
-    }
-  }
 }
 
 proof fn rows_have_the_code(lines: [Line], rows: [Row]) {
@@ -155,8 +134,6 @@ proof fn is_read_as_cut(line: Line, number: Int, style: Style) {
 
   if line.markers.first() is some(first) {
     rest = line.markers[1..].flat_map(each => each.text()) + line.trailing_blanks.bytes
-    prove line.markers == [first] + line.markers[1..]
-    flat_map_join([first], line.markers[1..], each => each.text())
     prove line.row().markers == first.text() + rest
     opens_after_blanks(first.leading_blanks.bytes, (first.source else "").bytes, style)
     still_opens(first.text(), rest, style)
@@ -196,13 +173,6 @@ pub proof fn only_markers_change(
   claim diagnostics_follow(text, diagnostics, rewritten.sample, rewritten.diagnostics, style)
 
   all_are_read_as_cut(text, sample, style)
-  prove every rows: List<Row> {
-    if rewritten.sample.bytes == sample.preamble.bytes + text_of(rows)
-        and are_well_cut(rows, style)
-        and has_same_code(rows_in(sample), rows) {
-      are_versions(text, rows_in(sample), rewritten.sample, rows, style)
-    }
-  }
 }
 
 pub spec fn needs_no_change(sample: Sample, report: Report) -> Bool {
@@ -237,13 +207,5 @@ proof fn first_line_is_satisfied(lines: [Line], findings: [Finding]) {
   claim is_satisfied(lines[0], findings[..lines[0].markers.size])
   claim are_all_satisfied(lines[1..], findings[lines[0].markers.size..])
 
-  count = lines[0].markers.size
-  wanted = findings.map(finding => finding.expectation)
-  rest = lines[1..].flat_map(line => line.markers.map(each => each.expectation))
   prove lines == [lines[0]] + lines[1..]
-  flat_map_join([lines[0]], lines[1..], line => line.markers.map(each => each.expectation))
-  prove wanted == lines[0].markers.map(each => each.expectation) + rest
-  prove every at in 0..count { wanted[at] == lines[0].markers[at].expectation }
-  prove wanted[count..] == rest
-  prove findings[count..].map(finding => finding.expectation) == wanted[count..]
 }

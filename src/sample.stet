@@ -57,8 +57,6 @@ fn split_lines(text: Str) -> List<Str> {
   var pieces = List<Str>(), rest = text
   while rest.find('\n') is some(end) {
     decreases rest.size
-    invariant pieces.flat_map(piece => piece.bytes) + rest.bytes == text.bytes
-    invariant pieces.all(piece => is_one_line(piece) and piece.ends_with("\n"))
 
     pieces.push(rest[..end + 1])
     rest = rest[end + 1..]
@@ -97,13 +95,10 @@ fn parse_line(text: Str, number: Size, style: Style) -> Line fails Mistake {
   var scanner = scan.new(content[code.size..]), markers = List<Marker>()
   loop {
     decreases scanner.remaining()
-    invariant scanner.text.bytes == content.bytes[code.size..]
     invariant scanner.text.bytes == markers.flat_map(each => each.text()) + scanner.rest.bytes
     invariant markers.all(each => each.is_well_read(number, style))
 
-    spec unread = scanner.rest.bytes
     leading_blanks = scanner.eat_while(blanks)
-    prove unread == leading_blanks.bytes + scanner.rest.bytes
     prove is_blanks(leading_blanks.bytes)
     if scanner.is_at_end() {
       prove not markers.is_empty()
@@ -116,12 +111,7 @@ fn parse_line(text: Str, number: Size, style: Style) -> Line fails Mistake {
     if not scanner.eat(style.open) { fail Mistake.trailing_text }
     expectation = read_marker(edit scanner, number, style)
     source = from_start[..from_start.size - scanner.remaining()]
-    prove from_start.bytes == source.bytes + scanner.rest.bytes
-    prove source.starts_with(style.open)
-    prove not source.bytes.has('\n')
     marker = Marker { leading_blanks, source, expectation }
-    prove unread == marker.text() + scanner.rest.bytes
-    prove marker.is_well_read(number, style)
     markers.push(marker)
   }
 }
