@@ -44,6 +44,7 @@ pub fn check(sample: Str, diagnostics: [Diagnostic], options: Options = Options 
     fails BadMarker
   }
 
+  // Whatever the options, no marker and no error is overlooked.
   claim if succeeds {
     comparing.is_nothing_overlooked(expectations(sample, options.style), diagnostics)
   }
@@ -101,7 +102,6 @@ pub fn rewrite(sample: Str, diagnostics: [Diagnostic], options: Options = Option
   found = comparing.compare(parsed.expectations(), diagnostics, options.tolerate_below)
   rewritten = rewriting.rewrite(parsed, found, diagnostics, options.style)
   prove if found.passed() { rewriting.needs_no_change(parsed, found) }
-
   proof rewriting.only_markers_change(sample, parsed, diagnostics, rewritten, options.style)
 
   // The caller will save this over their file, so it's read back first, as their next run would.

@@ -6,8 +6,8 @@ import ./nearest { pair_nearest }
 import ./pairing { is_one_to_one, is_pairing, pair, paired }
 import ./report { Finding, Report }
 import ./rules {
-  has_each_diagnostic, has_each_marker, is_borne_out, is_complete, should_pass,
-  has_a_marker_per_error, is_possible, satisfies_most, times_listed, tolerates_just,
+  has_a_marker_per_error, has_each_diagnostic, has_each_marker, is_borne_out, is_complete,
+  is_possible, satisfies_most, should_pass, times_listed, tolerates_just,
 }
 
 pub fn compare(
@@ -181,42 +181,14 @@ fn unpaired(diagnostics: [Diagnostic], partners: [Size?]) -> List<Diagnostic> {
       }
     }
 
-    prove if is_one_to_one(partners, diagnostics.size) {
-      every got: Diagnostic {
-        times_taken(diagnostics[..at + 1], partners, got)
-          == times_taken(diagnostics[..at], partners, got) + Int(is_taken[at] and diagnostic == got)
-      }
-    } by {
-      prove every got: Diagnostic {
-        times_taken(diagnostics[..at + 1], partners, got)
-          == times_taken(diagnostics[..at], partners, got) + Int(is_taken[at] and diagnostic == got)
-      } by {
-        one_more_is_taken(diagnostics, partners, at, got)
-      }
+    proof if is_one_to_one(partners, diagnostics.size) {
+      each_is_taken_once(diagnostics, partners, at)
     }
 
     if not is_taken[at] { rest.push(diagnostic) }
   }
 
   rest
-}
-
-// How many of the partners are the index of a diagnostic that's equal to `got`.
-spec fn times_taken(diagnostics: [Diagnostic], partners: [Size?], got: Diagnostic) -> Int {
-  partners.count(partner => partner is some(taken) and diagnostics.get(taken) == some(got))
-}
-
-proof fn one_more_is_taken(diagnostics: [Diagnostic], partners: [Size?], at: Int, got: Diagnostic) {
-  require is_one_to_one(partners, diagnostics.size), 0 <= at < diagnostics.size
-  decreases partners.size
-  claim times_taken(diagnostics[..at + 1], partners, got)
-    == times_taken(diagnostics[..at], partners, got) + Int(
-      diagnostics[at] == got and partners.any(partner => partner is some(taken) and taken == at)
-    )
-
-  if partners.size > 0 {
-    one_more_is_taken(diagnostics, partners[..partners.size - 1], at, got)
-  }
 }
 
 // A check must never pass unless every marker is satisfied and every error was expected.

@@ -2,6 +2,35 @@
 // to the terms in rules.stet.
 part of comparing
 
+// How many of the partners are the index of a diagnostic that's equal to `got`.
+spec fn times_taken(diagnostics: [Diagnostic], partners: [Size?], got: Diagnostic) -> Int {
+  partners.count(partner => partner is some(taken) and diagnostics.get(taken) == some(got))
+}
+
+proof fn each_is_taken_once(diagnostics: [Diagnostic], partners: [Size?], at: Size) {
+  require is_one_to_one(partners, diagnostics.size), at < diagnostics.size
+  claim every got: Diagnostic {
+    times_taken(diagnostics[..at + 1], partners, got)
+      == times_taken(diagnostics[..at], partners, got)
+        + Int(partners.has(some(at)) and diagnostics[at] == got)
+  } by {
+    one_more_is_taken(diagnostics, partners, at, got)
+  }
+}
+
+proof fn one_more_is_taken(diagnostics: [Diagnostic], partners: [Size?], at: Int, got: Diagnostic) {
+  require is_one_to_one(partners, diagnostics.size), 0 <= at < diagnostics.size
+  decreases partners.size
+  claim times_taken(diagnostics[..at + 1], partners, got)
+    == times_taken(diagnostics[..at], partners, got) + Int(
+      diagnostics[at] == got and partners.any(partner => partner is some(taken) and taken == at)
+    )
+
+  if partners.size > 0 {
+    one_more_is_taken(diagnostics, partners[..partners.size - 1], at, got)
+  }
+}
+
 // The index of the diagnostic that's equal to `got` and has `earlier` such ones before it.
 spec fn index_of(diagnostics: [Diagnostic], got: Diagnostic, earlier: Int) -> Int {
   decreases diagnostics.size
@@ -51,6 +80,7 @@ spec fn partners_for(chosen: [Diagnostic?], diagnostics: [Diagnostic]) -> [Size?
   range_list(0, chosen.size).map(at => partner_for(chosen, diagnostics, at))
 }
 
+// Any choice of diagnostics is one of the pairings that `pair` claims to do as well as.
 proof fn is_a_pairing_too(
   chosen: [Diagnostic?],
   expectations: [Expectation],
@@ -139,7 +169,6 @@ proof fn has_no_more(fewer: [Diagnostic?], more: [Diagnostic?], severity: Severi
   if fewer.size > 0 {
     front = fewer[..fewer.size - 1]
     last = fewer[fewer.size - 1]
-
     if last is some(one) and one.severity == severity {
       if more.find_where(choice => choice == last) is some(at) {
         has_no_more(front, more.with_item_at(at, none), severity)
@@ -181,7 +210,6 @@ proof fn passes_if_possible(
 
   if report.unexpected.first() is some(stray) {
     ours = chosen_in(report)
-
     has_no_more(ours + [some(stray)], chosen, stray.severity)
     severities_agree(ours, expectations, stray.severity)
     severities_agree(chosen, expectations, stray.severity)

@@ -6,8 +6,8 @@ import ./diagnostic { Diagnostic, Expectation }
 import ./marker { Style, blanks, write_marker }
 import ./report { Finding, Report }
 import ./rows {
-  Row, are_alike, are_versions, are_well_cut, differ_only_in_markers, has_same_code,
-  diagnostics_follow, have_followed, is_same_place, is_blanks, opens_a_marker, text_of,
+  Row, are_alike, are_well_cut, diagnostics_follow, differ_only_in_markers, has_same_code,
+  have_followed, is_blanks, is_same_place, opens_a_marker, text_of,
 }
 import ./sample { Line, Marker, Sample }
 
@@ -30,22 +30,7 @@ pub fn rewrite(
   layout = lay_out(sample, report)
   body = layout.write(usual_ending(sample), style)
   moved = diagnostics.map(each => Diagnostic { ..each, line: layout.new_number(each.line) })
-  proof if is_readable(sample, style) {
-    prove every rows: List<Row> {
-      if are_rows_of(layout.lines, rows) {
-        has_same_code(rows_in(sample), rows)
-          and have_followed(rows_in(sample), diagnostics, rows, moved)
-      }
-    } by {
-      code_is_kept(sample, layout.lines, rows)
-      prove every at, original in diagnostics {
-        is_same_place(rows_in(sample), original.line, rows, moved[at].line)
-      } by {
-        place_is_kept(sample, layout, rows, original.line, moved[at].line)
-      }
-    }
-  }
-
+  proof if is_readable(sample, style) { all_is_kept(sample, diagnostics, layout, moved) }
   Rewritten { sample: sample.preamble + body, diagnostics: moved }
 }
 
@@ -217,7 +202,6 @@ fn Layout.write(self, usual_ending: Str, style: Style) -> Text {
   spec var written: List<Row> = []
   for index, line in @lines {
     invariant written.size == index and text.bytes == text_of(written)
-
     invariant if are_writable(@lines, style) {
       every at, row in written {
         row.is_well_cut(style)
@@ -231,8 +215,7 @@ fn Layout.write(self, usual_ending: Str, style: Style) -> Text {
     text.add(line.code)
     text.add(markers)
     text.add(ending)
-    spec row = Row { code: line.code.bytes, markers: markers.bytes, ending: ending.bytes }
-    spec written = written + [row]
+    spec written += [Row { code: line.code.bytes, markers: markers.bytes, ending: ending.bytes }]
   }
 
   text
@@ -270,10 +253,8 @@ fn Layout.write_markers(self, line: Line, number: Size, style: Style) -> Text {
       text.add(write_marker(after, style))
     }
 
-    proof if is_writable(line, style) {
-      if at == 0 {
-        opens_after_blanks(marker.leading_blanks.bytes, text.bytes[start..], style)
-      }
+    proof if is_writable(line, style) and at == 0 {
+      opens_after_blanks(marker.leading_blanks.bytes, text.bytes[start..], style)
     }
   }
 

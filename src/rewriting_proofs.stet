@@ -15,6 +15,7 @@ spec fn are_writable(lines: [Line], style: Style) -> Bool {
   lines.all(line => is_writable(line, style))
 }
 
+// Once it's written, the line can be cut into the same code and markers again.
 spec fn is_writable(line: Line, style: Style) -> Bool {
   not line.code.bytes.has('\n')
     and not line.code.bytes.contains(style.open.bytes)
@@ -126,6 +127,36 @@ proof fn code_is_kept(sample: Sample, lines: [Line], rows: [Row]) {
   read_rows_have_the_code(sample.lines, rows_in(sample))
 }
 
+// However the layout's markers are written, its code and its diagnostics are the sample's.
+proof fn all_is_kept(
+  sample: Sample,
+  diagnostics: [Diagnostic],
+  layout: Layout,
+  moved: [Diagnostic],
+) {
+  require are_rows_of(sample.lines, rows_in(sample)), code_in(layout.lines) == code_in(sample.lines)
+  require layout.new_numbers.size == sample.lines.size + 1, layout.tracks(sample.lines)
+  require moved.size == diagnostics.size
+  require every at, original in diagnostics {
+    moved[at] == Diagnostic { ..original, line: moved[at].line }
+      and moved[at].line == layout.new_number(original.line)
+  }
+
+  claim every rows: List<Row> {
+    if are_rows_of(layout.lines, rows) {
+      has_same_code(rows_in(sample), rows)
+        and have_followed(rows_in(sample), diagnostics, rows, moved)
+    }
+  } by {
+    code_is_kept(sample, layout.lines, rows)
+    prove every at, original in diagnostics {
+      is_same_place(rows_in(sample), original.line, rows, moved[at].line)
+    } by {
+      place_is_kept(sample, layout, rows, original.line, moved[at].line)
+    }
+  }
+}
+
 proof fn is_read_as_cut(line: Line, number: Int, style: Style) {
   require line.is_well_read(number, style)
   claim is_writable(line, style) and line.row().is_well_cut(style) and is_row_of(line, line.row())
@@ -156,6 +187,7 @@ proof fn all_are_read_as_cut(text: Str, sample: Sample, style: Style) {
   flat_map_same(sample.lines, line => line.row().text(), rows_in(sample), row => row.text())
 }
 
+// This holds of every sample that `parse` returns.
 pub spec fn is_readable(sample: Sample, style: Style) -> Bool {
   are_writable(sample.lines, style) and are_rows_of(sample.lines, rows_in(sample))
 }
@@ -179,6 +211,7 @@ pub spec fn needs_no_change(sample: Sample, report: Report) -> Bool {
   report.unexpected.is_empty() and are_all_satisfied(sample.lines, report.findings)
 }
 
+// The findings are those of the lines' markers, in order.
 spec fn are_all_satisfied(lines: [Line], findings: [Finding]) -> Bool {
   findings.all(finding => finding.outcome is :satisfied(_))
     and findings.map(finding => finding.expectation)

@@ -17,46 +17,6 @@ pub spec fn differ_only_in_markers(before: Str, after: Str, style: Style) -> Boo
   }
 }
 
-// Each diagnostic is as it was, except that it has moved with its line.
-pub spec fn diagnostics_follow(
-  before: Str,
-  diagnostics: [Diagnostic],
-  after: Str,
-  moved: [Diagnostic],
-  style: Style,
-) -> Bool {
-  any old_rows: List<Row> {
-    any new_rows: List<Row> {
-      are_versions(before, old_rows, after, new_rows, style)
-        and have_followed(old_rows, diagnostics, new_rows, moved)
-    }
-  }
-}
-
-pub spec fn have_followed(
-  old_rows: [Row],
-  diagnostics: [Diagnostic],
-  new_rows: [Row],
-  moved: [Diagnostic],
-) -> Bool {
-  moved.size == diagnostics.size and every at, original in diagnostics {
-    moved[at] == Diagnostic { ..original, line: moved[at].line }
-      and is_same_place(old_rows, original.line, new_rows, moved[at].line)
-  }
-}
-
-// The two lines have as many lines of code above them, and if the old one is code, so is the new. A
-// number that's neither a line nor the one after the last doesn't change.
-pub spec fn is_same_place(old_rows: [Row], old_line: Int, new_rows: [Row], new_line: Int) -> Bool {
-  if old_line < 1 or old_line > old_rows.size + 1 { return new_line == old_line }
-  1 <= new_line <= new_rows.size + 1
-    and old_rows[..old_line - 1].count(row => row.is_code())
-      == new_rows[..new_line - 1].count(row => row.is_code())
-    and if old_line <= old_rows.size and old_rows[old_line - 1].is_code() {
-      new_line <= new_rows.size and new_rows[new_line - 1].is_code()
-    }
-}
-
 pub spec fn are_versions(
   before: Str,
   old_rows: [Row],
@@ -109,4 +69,44 @@ pub spec fn are_alike(before: [Row], after: [Row]) -> Bool {
 
 pub spec fn Row.is_like(self, other: Row) -> Bool {
   @code == other.code and (@ending == other.ending or @ending.is_empty() or other.ending.is_empty())
+}
+
+// Each diagnostic is as it was, except that it has moved with its line.
+pub spec fn diagnostics_follow(
+  before: Str,
+  diagnostics: [Diagnostic],
+  after: Str,
+  moved: [Diagnostic],
+  style: Style,
+) -> Bool {
+  any old_rows: List<Row> {
+    any new_rows: List<Row> {
+      are_versions(before, old_rows, after, new_rows, style)
+        and have_followed(old_rows, diagnostics, new_rows, moved)
+    }
+  }
+}
+
+pub spec fn have_followed(
+  old_rows: [Row],
+  diagnostics: [Diagnostic],
+  new_rows: [Row],
+  moved: [Diagnostic],
+) -> Bool {
+  moved.size == diagnostics.size and every at, original in diagnostics {
+    moved[at] == Diagnostic { ..original, line: moved[at].line }
+      and is_same_place(old_rows, original.line, new_rows, moved[at].line)
+  }
+}
+
+// The two lines have as many lines of code above them, and if the old one is code, so is the new. A
+// number that's neither a line nor the one after the last doesn't change.
+pub spec fn is_same_place(old_rows: [Row], old_line: Int, new_rows: [Row], new_line: Int) -> Bool {
+  if old_line < 1 or old_line > old_rows.size + 1 { return new_line == old_line }
+  1 <= new_line <= new_rows.size + 1
+    and old_rows[..old_line - 1].count(row => row.is_code())
+      == new_rows[..new_line - 1].count(row => row.is_code())
+    and if old_line <= old_rows.size and old_rows[old_line - 1].is_code() {
+      new_line <= new_rows.size and new_rows[new_line - 1].is_code()
+    }
 }

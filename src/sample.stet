@@ -111,8 +111,7 @@ fn parse_line(text: Str, number: Size, style: Style) -> Line fails Mistake {
     if not scanner.eat(style.open) { fail Mistake.trailing_text }
     expectation = read_marker(edit scanner, number, style)
     source = from_start[..from_start.size - scanner.remaining()]
-    marker = Marker { leading_blanks, source, expectation }
-    markers.push(marker)
+    markers.push(Marker { leading_blanks, source, expectation })
   }
 }
 
