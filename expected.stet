@@ -114,5 +114,12 @@ pub fn rewrite(sample: Str, diagnostics: [Diagnostic], options: Options = Option
 
 // Returns what the sample's markers expect, in the order in which they're written.
 pub fn expectations(sample: Str, style: Style = Style {}) -> List<Expectation> fails BadMarker {
+  // No marker is skipped: what's left of a line without its markers has no opening text.
+  claim if succeeds {
+    samples.parse(sample, style) returns parsed
+      and parsed.is_reading_of(sample, style)
+      and result == parsed.lines.flat_map(line => line.markers.map(each => each.expectation))
+  }
+
   samples.parse(sample, style).expectations()
 }
