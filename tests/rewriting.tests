@@ -122,3 +122,36 @@ test "a marker whose offset alone has changed is in the caller's style" {
 test "a sample with a bad marker isn't rewritten" {
   expect rewrite(`x //~ eror "a"`, []) fails BadMarker { line: 1, mistake: :bad_severity }
 }
+
+test "a marker that's kept keeps its spelling and its blanks, whatever happens around it" {
+  sample = "x //~ error \"gone\" //~error\"a\"\t//~error  \"b\"  \n"
+  expect rewritten(sample, [error(1, "a"), error(1, "b")]) == "x //~error\"a\"\t//~error  \"b\"  \n"
+  expect rewritten("x\ny //~error\"a\"\n", [warning(1, "b"), error(2, "a")])
+    == "x\n//~ warning@-1 \"b\"\ny //~error\"a\"\n"
+}
+
+test "a reworded marker keeps its columns" {
+  expect rewritten(`x //~ error 2-3 "a"`, [error(1, "b", span(2, 3))]) == `x //~ error 2-3 "b"`
+}
+
+test "a new marker has the first line of its message, and the indentation of its own line" {
+  expect rewritten("x\n \ty\n", [error(2, " a \nhelp: b")]) == "x\n \ty\n \t//~ error@-1 \"a\"\n"
+}
+
+test "a new marker goes below only those lines of markers that point up" {
+  stray = warning(1, "new")
+  expect rewritten("x\ny //~ error@-1 \"a\"\n", [stray, error(1, "a")])
+    == "x\n//~ warning@-1 \"new\"\ny //~ error@-2 \"a\"\n"
+  expect rewritten("x\n//~ error \"a\"\n", [stray, error(2, "a")])
+    == "x\n//~ warning@-1 \"new\"\n//~ error \"a\"\n"
+
+  both = `//~ error@+1 "b" //~ error@-1 "a"`
+  expect rewritten("x\n{both}\ny", [stray, error(1, "a"), error(3, "b")])
+    == "x\n//~ error@+2 \"b\" //~ error@-1 \"a\"\n//~ warning@-2 \"new\"\ny"
+}
+
+test "a new marker goes below a last line that has only markers or blanks" {
+  expect rewritten("x\n//~ error@-1 \"a\"", [error(1, "a"), warning(1, "b")])
+    == "x\n//~ error@-1 \"a\"\n//~ warning@-2 \"b\""
+  expect rewritten("x\n ", [warning(2, "b")]) == "x\n \n //~ warning@-1 \"b\""
+}

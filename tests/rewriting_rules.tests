@@ -104,6 +104,16 @@ test "only the markers change" (world: World) {
   expect sample.starts_with("\u{feff}") == world.has_byte_order_mark
 }
 
+test "the final newline, or the lack of one, is kept" (world: World) {
+  before = world.code_of(world.sample())
+  after = world.code_of(world.rewritten().sample)
+  if before.last() == some(some("")) {
+    expect after.last() == some(some(""))
+  } else if before.filter_map(code => code).last() is some(last) and not last.is_empty() {
+    expect after.last() != some(some(""))
+  }
+}
+
 test "a marker that's satisfied still says the same" (world: World) {
   report = expected.compare(world.sample(), world.diagnostics(), world.options())
   var rest = expected.expectations(world.rewritten().sample, world.options().style)
