@@ -1,0 +1,98 @@
+// Tries every one-character typo in some markers against README.md's grammar, which is written out
+// here a second time. Each of its parts returns the text that follows it, or none if it isn't
+// there.
+import expected { BadMarker, Style, expectations }
+
+fn after_blanks(text: Str) -> Str { text.trim_start_chars(ascii_set(" \t")) }
+
+fn after_some(text: Str, set: AsciiSet) -> Str? {
+  from text
+
+  rest = text.trim_start_chars(set)
+  if rest.size < text.size { rest } else { none }
+}
+
+fn after_number(text: Str) -> Str? { after_some(text, ascii_set("0123456789")) }
+
+fn after_severity(text: Str) -> Str? {
+  for name in ["hint", "note", "info", "warning", "error"] {
+    if text.strip_prefix(name) is some(rest) { return rest }
+  }
+
+  none
+}
+
+fn after_offset(text: Str) -> Str? {
+  after_number(try (text.strip_prefix("@+") else text.strip_prefix("@-")))
+}
+
+fn after_columns(text: Str) -> Str? {
+  rest = try after_number(text)
+  if rest.strip_prefix("-") is some(end) { after_number(end) } else { rest }
+}
+
+fn after_hex(text: Str, open: Str, close: Str) -> Str? {
+  rest = try after_some(try text.strip_prefix(open), ascii_set("0123456789abcdefABCDEF"))
+  rest.strip_prefix(close)
+}
+
+fn after_escape(text: Str) -> Str? {
+  text.strip_prefix(`\\`)
+    else text.strip_prefix(`\"`)
+    else after_hex(text, `\x{`, "}")
+    else after_hex(text, `\x(`, ")")
+}
+
+fn after_fragment(text: Str) -> Str? {
+  var rest = try text.strip_prefix("\"")
+  while not rest.starts_with("\"") {
+    rest = try if rest.starts_with("\\") { after_escape(rest) } else { rest.slice(1, rest.size) }
+  }
+
+  rest[1..]
+}
+
+fn after_marker(text: Str, style: Style) -> Str? {
+  var rest = after_blanks(try text.strip_prefix(style.open))
+  rest = after_blanks(try after_severity(rest))
+  rest = after_blanks(after_offset(rest) else rest)
+  rest = after_blanks(after_columns(rest) else rest)
+  after_blanks(try after_fragment(rest)).strip_prefix(style.close)
+}
+
+// It's none if the text is anything but markers and blanks.
+fn count_markers(text: Str, style: Style) -> Int? {
+  if text.is_empty() { return 0 }
+  1 + try count_markers(after_blanks(try after_marker(text, style)), style)
+}
+
+// Every way to leave out, add or change one character, after the first `kept`.
+fn typos_in(text: Str, kept: Size) -> List<Text> {
+  keys = List.filled_by(95, at => "{Char(u8(32 + at))}") + ["\t", ""]
+  var typos = List<Text>()
+  for at in kept..=text.size {
+    for key in keys {
+      typos.push(text[..at] + key + text[at..])
+      if at < text.size { typos.push(text[..at] + key + text[at + 1..]) }
+    }
+  }
+
+  typos
+}
+
+test "a marker with a typo is refused, with its line, unless the typo makes another marker" {
+  (style, markers) = each(
+    (Style {}, `//~ error@+1 5-9 "a \" \\ \x{41} \x(42)"`),
+    (Style {}, `//~ warning@-12 7 "a" //~ hint "b"`),
+    (Style { open: "<!--~", close: "-->" }, `<!--~ note "a" --> <!--~ info 3 "" -->`),
+  )
+
+  for typo in typos_in(markers, style.open.size) {
+    sample = "x\n\ny {typo}\nz\n"
+    if count_markers(typo, style) is some(count) {
+      expect expectations(sample, style).size == count
+    } else {
+      expect expectations(sample, style) fails BadMarker { line: 3, .. }
+    }
+  }
+}
