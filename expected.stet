@@ -44,6 +44,8 @@ pub fn check(sample: Str, diagnostics: [Diagnostic], options: Options = Options 
     fails BadMarker
   }
 
+  claim if fails Report(failure) { failure == compare(sample, diagnostics, options) }
+
   // Whatever the options, no marker and no error is overlooked.
   claim if succeeds {
     comparing.is_nothing_overlooked(expectations(sample, options.style), diagnostics)

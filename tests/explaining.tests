@@ -42,6 +42,15 @@ test "a diagnostic that explains a marker isn't tolerated" {
   expect report.findings[0].outcome == :misplaced(warning(2, "a"))
 }
 
+test "what's tolerated makes no difference to the explanations" (
+  marks: List<Mark>,
+  said: List<Said>,
+) {
+  diagnostics = said.map(each => each.diagnostic())
+  lenient = compare(sample_with(marks), diagnostics, Options { tolerate_below: :error })
+  expect lenient.findings == compare(sample_with(marks), diagnostics).findings
+}
+
 test "every diagnostic is accounted for exactly once" (marks: List<Mark>, said: List<Said>) {
   diagnostics = said.map(each => each.diagnostic())
   report = compare(sample_with(marks), diagnostics, Options { tolerate_below: :error })

@@ -1,5 +1,6 @@
-import expected { BadMarker, Options, Report, check, compare }
+import expected { BadMarker, Diagnostic, Mismatch, Options, Report, check, compare }
 import ./helpers { error, span, warning }
+import ./worlds { Mark, Said, sample_with }
 
 const sample = """
   one    //~ error "fine"
@@ -37,6 +38,39 @@ test "a report that passed says what it tolerated" {
 test "a message can't add lines to a report, or control the terminal" {
   report = compare("x", [error(1, "a\n\u{1b}[2J")])
   expect "{report.mismatches()[0]}" == `line 1: unexpected error "a\x{a}\x{1b}[2J"`
+}
+
+test "no kind of mismatch shows a character that's unsafe to print" {
+  code = each(0xa, 0xd, 0x7, 0x1b, 0x9b, 0x2028, 0x202e)
+  text = "{Char.of(code) else panic("it's a character")}"
+  marker = "//~ error \"\\x\{{code.hex(1)}}a\""
+  diagnostics = each(List<Diagnostic>(), [error(1, text)], [error(2, text + "a")], [error(2, text)])
+  for mismatch in compare("x {marker}", diagnostics).mismatches() {
+    expect not "{mismatch}".contains(text)
+  }
+}
+
+test "every mismatch is listed, by line, with the markers' first" (
+  marks: List<Mark>,
+  said: List<Said>,
+) {
+  report = compare(sample_with(marks), said.map(each => each.diagnostic()))
+  var listed = List<Mismatch>()
+  for line in 0..=5 {
+    for finding in report.findings.filter(each => each.expectation.line == line) {
+      match finding.outcome {
+        :satisfied(_) => {}
+        :misplaced(got) => listed.push(:misplaced(finding.expectation, got))
+        :reworded(got) => listed.push(:reworded(finding.expectation, got))
+        :missing => listed.push(:missing(finding.expectation))
+      }
+    }
+
+    for got in report.unexpected.filter(each => each.line == line) { listed.push(:unexpected(got)) }
+  }
+
+  expect report.mismatches() == listed
+  expect "{report}".lines().size == 1 + listed.size
 }
 
 test "check fails with the report, or with the bad marker" {
