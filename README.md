@@ -78,18 +78,33 @@ Run your tool again after a rewrite, and read the diff. Its answer can change if
 
 ## What's proved
 
-For every call that returns, given the markers that were read from the sample:
-- A marker is only ever satisfied by a diagnostic with its line, severity and fragment, and its columns if it has any.
-- A comparison passes exactly when every marker was paired, and every diagnostic left over is one that you chose to tolerate.
-- `check` never passes with an error that no marker expects, whatever the options, or with a marker that no diagnostic satisfies.
+These hold for every call that returns, and none of them rules out a panic. The claims are on the public calls in expected.stet and in proved.stet, and their terms are in src/rules.stet and src/rows.stet.
+
+**Reading.** Every byte of a sample is read as code or as markers, and an opening text is never taken for code. Each marker that's read is returned. A typo in the opening text itself, as in `// ~`, makes an ordinary comment.
+
+**Comparing,** given the markers that were read:
+- `check` passes exactly when every marker can be given a diagnostic of its own, with its line, severity and fragment and any columns, so that those left over are all ones that you chose to tolerate. Otherwise it fails with `compare`'s report, whose `passed()` follows the same rule.
+- Whatever the options, `check` only passes if there are as many errors as error markers, and an error that's reported twice has two markers that fit it.
+- A report has each marker once, and each diagnostic exactly as often as it was reported. No other pairing satisfies more markers.
+- A misplaced diagnostic has its marker's severity and fragment, and a reworded one has its severity and place.
 - The report is the same whatever order the diagnostics arrive in.
 
-**Checked on every call:** the pairing is one to one, and no other pairing satisfies more markers. It's proved that a pairing that passes this check has both properties. That the search always passes it, and so never panics, is tested against trying every pairing.
+**Rewriting:**
+- A sample is refused only if its markers can't be read.
+- The new sample has the same lines of code, byte for byte and in the same order, and the same byte order mark. Each keeps its line ending, except that the last may gain or lose one as markers come and go below it. Here a line's markers run from the blanks before its first opening text to its end.
+- The diagnostics come back in the same order, with only their lines changed. One that was on a line of code is still on that line of code.
+- A sample that passes is left exactly as it is, and so are its diagnostics.
+- The new sample is the same whatever order the diagnostics arrive in.
+
+**Checked on every call,** with a panic in place of a wrong answer:
+- The search's pairing is one to one and as large as possible. The check is proved right, and the proofs about comparing rest on it. That the search always passes it is tested against trying every pairing.
+- A rewritten sample can be read, and passes against the adjusted diagnostics. It's proved that `rewrite` returns no other. That it never has to panic is tested on generated samples.
 
 **Only tested,** with examples and generated input:
-- Reading markers, and refusing bad ones.
-- Which leftovers are misplaced or reworded, and the report's wording.
-- All of rewriting: that only markers change, that the result passes against the adjusted diagnostics, and that a sample that passes is left as it is.
+- What a marker's text means, that it reads back as it was written, and that a bad one is refused. Every one-character typo in some typical markers is tried against the grammar above.
+- That a written marker doesn't close or nest its block comment, in eight languages' styles.
+- Which leftovers are chosen as misplaced or reworded, `mismatches()`, and the report's wording.
+- Which markers a rewrite keeps, what the new ones say and where they go, and that it keeps the final newline.
 
 ## Speed
 
