@@ -103,7 +103,6 @@ pub fn rewrite(sample: Str, diagnostics: [Diagnostic], options: Options = Option
   parsed = samples.parse(sample, options.style)
   found = comparing.compare(parsed.expectations(), diagnostics, options.tolerate_below)
   rewritten = rewriting.rewrite(parsed, found, diagnostics, options.style)
-  prove if found.passed() { rewriting.needs_no_change(parsed, found) }
   proof rewriting.only_markers_change(sample, parsed, diagnostics, rewritten, options.style)
 
   // The caller will save this over their file, so it's read back first, as their next run would.

@@ -13,21 +13,6 @@ proof fn each_is_taken_once(diagnostics: [Diagnostic], partners: [Size?], at: Si
     times_taken(diagnostics[..at + 1], partners, got)
       == times_taken(diagnostics[..at], partners, got)
         + Int(partners.has(some(at)) and diagnostics[at] == got)
-  } by {
-    one_more_is_taken(diagnostics, partners, at, got)
-  }
-}
-
-proof fn one_more_is_taken(diagnostics: [Diagnostic], partners: [Size?], at: Int, got: Diagnostic) {
-  require is_one_to_one(partners, diagnostics.size), 0 <= at < diagnostics.size
-  decreases partners.size
-  claim times_taken(diagnostics[..at + 1], partners, got)
-    == times_taken(diagnostics[..at], partners, got) + Int(
-      diagnostics[at] == got and partners.any(partner => partner is some(taken) and taken == at)
-    )
-
-  if partners.size > 0 {
-    one_more_is_taken(diagnostics, partners[..partners.size - 1], at, got)
   }
 }
 

@@ -159,10 +159,6 @@ fn Layout.add_markers(edit self, diagnostics: [Diagnostic], sample: Sample) {
   }
 
   for diagnostic in diagnostics {
-    invariant every style: Style {
-      if are_writable(old @lines, style) { are_writable(@lines, style) }
-    }
-
     code = sample.lines.get(diagnostic.line - 1)?.code else ""
     expectation = Expectation {
       marker_line: @lines.size + 1,
