@@ -88,6 +88,16 @@ test "a continued line isn't cut in two" {
   expect rewritten("x \\\n  y\nz\n", [error(1, "a")]) == "x \\\n  y\n//~ error@-2 \"a\"\nz\n"
 }
 
+test "a backslash continues its line even if blanks follow it" {
+  expect rewritten("x \\ \n  y\nz\n", [error(1, "a")]) == "x \\ \n  y\n//~ error@-2 \"a\"\nz\n"
+}
+
+test "a new marker goes above a line that's still being continued when the sample ends" {
+  ending = each("\n", "")
+  expect rewritten("x\ny \\\n  z\\{ending}", [error(3, "a")])
+    == "x\n//~ error@+2 \"a\"\ny \\\n  z\\{ending}"
+}
+
 test "a diagnostic about the whole file, or its end, gets a marker too" {
   expect rewritten("#!sh\nx\n", [error(0, "a")]) == "#!sh\n//~ error@-2 \"a\"\nx\n"
   expect rewritten("x\n", [error(2, "a")]) == "x\n//~ error@+1 \"a\"\n"
