@@ -198,3 +198,33 @@ test "every short sample of awkward pieces can be rewritten, if its markers can 
     expect rewrite(result.sample, result.diagnostics) == result
   }
 }
+
+// The sample's lines of code, once each that's continued has been joined to the next as a C
+// compiler would. A marker that's joined to code counts as part of it.
+fn joined_lines(sample: Str) -> List<Text> {
+  var joined = List<Text>(), is_continued = false
+  for line in sample.lines() {
+    if is_continued {
+      joined[joined.size - 1].add(line)
+    } else if not line.trim().starts_with("//~") {
+      joined.push(line)
+    }
+
+    is_continued = line.trim_end().ends_with("\\")
+  }
+
+  joined
+}
+
+test "wherever the diagnostics are, no new marker becomes part of a continued line" {
+  kinds = ["x", "", " ", "\\", "x \\", "x \\ \t"]
+  ending = each("\n", "\r\n")
+  last = each("z", "z\\", "z{ending}", "z\\{ending}", "z\\ {ending}", "\\{ending}\\")
+  for number in 0..kinds.size.pow(3) {
+    lines = List.filled_by(3, at => kinds[number / kinds.size.pow(at) % kinds.size])
+    sample = lines.join(ending) + ending + last
+    for line in 0..=7 {
+      expect joined_lines(rewrite(sample, [error(line, "a")]).sample) == joined_lines(sample)
+    }
+  }
+}
