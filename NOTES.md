@@ -22,7 +22,7 @@
 - Columns are only compared, so a range may end before it starts, as one that spans lines does.
 - A rewrite never moves a marker that it keeps. One that needs no change keeps its exact spelling, and a misplaced one that had no columns gets none.
 - The blanks around a marker belong to it, and are removed with it.
-- A new marker has its line's indentation, and the diagnostic's columns if it has any. It goes below the markers already under that line, and below the rest of a line that's continued with a backslash.
+- A new marker has its line's indentation, and the diagnostic's columns if it has any. It goes below the markers already under that line, and below the rest of a line that's continued with a backslash, even if blanks follow the backslash. If the sample ends before such a line does, the marker goes above it.
 - A diagnostic on a line that a rewrite removes moves to the line that takes its place.
 - A rewrite keeps the sample's line endings, its byte order mark, and its final newline or the lack of one. New lines end as the first line does, but code that ends with a CR of its own gets CR LF, so that its CR isn't read as part of the ending.
 - A sample's last line has no ending. So if a rewrite removes that line, and the one above is empty, the sample now ends with a newline.

@@ -49,6 +49,7 @@ fn lay_out(sample: Sample, report: Report) -> Layout {
     if are_writable(sample.lines, style) { are_writable(result.lines, style) }
   }
 
+  last_gap = find_last_gap(sample.lines)
   var layout = Layout {}, findings = report.findings[..], unmarked = report.unexpected[..]
   for index, line in sample.lines {
     invariant code_in(layout.lines) == code_in(sample.lines[..index])
@@ -60,9 +61,7 @@ fn lay_out(sample: Sample, report: Report) -> Layout {
         and are_all_satisfied(sample.lines[index..], findings)
     }
 
-    // The empty line after the final line ending has to stay last.
-    is_end = index == sample.lines.size - 1 and line.code.is_empty() and line.markers.is_empty()
-    due = if is_end {
+    due = if index == last_gap {
       unmarked.size
     } else if index > 0 and can_insert_between(sample.lines[index - 1], line) {
       unmarked.partition_point(each => each.line <= index)
@@ -85,11 +84,23 @@ fn lay_out(sample: Sample, report: Report) -> Layout {
   layout
 }
 
-// A comment after a backslash would cut a continued line in two. New markers also go below any
-// that are already under a line, so that those keep their offsets.
+// How many lines are above the lowest place for a new marker. The empty line after the final line
+// ending has to stay last, and so does a line that's still being continued when the sample ends.
+fn find_last_gap(lines: [Line]) -> Size {
+  has_final_ending = lines.last() is some(last) and last.code.is_empty() and last.markers.is_empty()
+  above = if has_final_ending { lines[..lines.size - 1] } else { lines }
+  complete = above.find_last_where(line => not is_continued(line)) else return 0
+  complete + 1
+}
+
+// A comment below such a line would become part of it. C compilers allow blanks after the
+// backslash.
+fn is_continued(line: Line) -> Bool { line.code.trim_end_chars(blanks).ends_with("\\") }
+
+// New markers go below any that are already under a line, so that those keep their offsets.
 fn can_insert_between(above: Line, below: Line) -> Bool {
   points_up = below.markers.any(each => each.expectation.offset() < 0)
-  not above.code.ends_with("\\") and not (below.code.is_empty() and points_up)
+  not is_continued(above) and not (below.code.is_empty() and points_up)
 }
 
 // Adds an old line with its markers updated, unless that leaves nothing of it.

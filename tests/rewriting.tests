@@ -95,7 +95,7 @@ test "a backslash continues its line even if blanks follow it" {
 test "a new marker goes above a line that's still being continued when the sample ends" {
   ending = each("\n", "")
   expect rewritten("x\ny \\\n  z\\{ending}", [error(3, "a")])
-    == "x\n//~ error@+2 \"a\"\ny \\\n  z\\{ending}"
+    == "x\n  //~ error@+2 \"a\"\ny \\\n  z\\{ending}"
 }
 
 test "a diagnostic about the whole file, or its end, gets a marker too" {
