@@ -74,6 +74,16 @@ test "an escape can't end a comment that a brace closes" {
   expect write_marker(saying("no }}"), handlebars) == `{{!~ error "no \x(7d)}" }}`
 }
 
+test "a brace can't nest a Pascal comment" {
+  pascal = Style { open: "\{~", close: "}" }
+  expect write_marker(saying("illegal '\{'"), pascal) == `{~ error "illegal '\x(7b)'" }`
+}
+
+test "a fragment can't end a comment whose closing text has a tag" {
+  tagged = Style { open: "/*~", close: "~*/" }
+  expect write_marker(saying("stray */"), tagged) == `/*~ error "stray \x{2a}/" ~*/`
+}
+
 table Comment | open: Str | close: Str | nests_at: Str {
   c           | "/*~"     | "*/"       | "/*"
   ml          | "(*~"     | "*)"       | "(*"
