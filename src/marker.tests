@@ -84,27 +84,29 @@ test "a fragment can't end a comment whose closing text has a tag" {
   expect write_marker(saying("stray */"), tagged) == `/*~ error "stray \x{2a}/" ~*/`
 }
 
+// These are the languages' own delimiters, which a style adds a tag to.
 table Comment | open: Str | close: Str | nests_at: Str {
-  c           | "/*~"     | "*/"       | "/*"
-  ml          | "(*~"     | "*)"       | "(*"
-  haskell     | "\{-~"    | "-}"       | "\{-"
-  lua         | "--[[~"   | "]]"       | "--[["
-  xml         | "<!--~"   | "-->"      | "--"
-  jinja       | "\{#~"    | "#}"       | "\{#"
-  pascal      | "\{~"     | "}"        | "\{~"
-  handlebars  | "\{\{!~"  | "}}"       | "\{\{"
+  c           | "/*"      | "*/"       | "/*"
+  ml          | "(*"      | "*)"       | "(*"
+  haskell     | "\{-"     | "-}"       | "\{-"
+  lua         | "--[["    | "]]"       | "--[["
+  xml         | "<!--"    | "-->"      | "--"
+  jinja       | "\{#"     | "#}"       | "\{#"
+  pascal      | "\{"      | "}"        | "\{"
+  handlebars  | "\{\{!"   | "}}"       | "\{\{"
 }
 
 test "no short fragment ends or nests a real language's comment, and each reads back" {
   comment = each(Comment.all)
-  style = Style { open: comment.open, close: comment.close }
-  pieces = "{style.open}{style.close}\t\"\\".chars.map(char => "{char}") + [""]
+  (open_tag, close_tag) = each(("~", ""), ("~", "~"), ("?", ""), (" x", ""), (" x", "x "))
+  style = Style { open: comment.open + open_tag, close: close_tag + comment.close }
+  pieces = Set.of("{style.open}{style.close}\t\"\\".chars.map(char => "{char}") + [""])
   for a in pieces {
     for b in pieces {
       for c in pieces {
         written = write_marker(saying(a + b + c), style)
         inside = written[style.open.size..written.size - 1]
-        expect not inside.contains(style.close)
+        expect not inside.contains(comment.close)
         expect not inside.trim_suffix("--").contains(comment.nests_at)
         expect parsed(written, style) == saying(a + b + c)
       }
