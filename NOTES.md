@@ -26,5 +26,5 @@
 - A diagnostic on a line that a rewrite removes moves to the line that takes its place.
 - A rewrite keeps the sample's line endings, its byte order mark, and its final newline or the lack of one. New lines end as the first line does, but code that ends with a CR of its own gets CR LF, so that its CR isn't read as part of the ending.
 - A sample's last line has no ending. So if a rewrite removes that line, and the one above is empty, the sample now ends with a newline.
-- In a block comment, a written fragment has escapes wherever it could close or nest the comment.
+- In a block comment, a written fragment has escapes wherever it could close or nest the comment. A `~` or a word at the start of the closing text is taken for a tag, and the rest for the language's own delimiter.
 - A style's opening text can't be empty. Neither delimiter can have blanks at its ends, hold a newline or start with a byte order mark. Building such a `Style` is the caller's bug, and panics.

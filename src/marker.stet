@@ -6,6 +6,7 @@ pub const byte_order_mark = "\u{feff}"
 pub const blanks = ascii_set(" \t")
 const digits = ascii_set("0123456789")
 const letters = ascii_set_where(c => c is 'a'..='z' | 'A'..='Z')
+const tag_chars = ascii_set_where(c => c is '~' | ' ' | 'a'..='z' | 'A'..='Z')
 
 // The text that opens a marker, and the text that closes it if it's a block comment.
 pub data Style { open: Text = "//~", close: Text = "" }
@@ -136,9 +137,19 @@ pub fn write_columns(columns: Columns) -> Text {
 }
 
 // What the sample's own language mustn't see inside a block comment. The first two characters of
-// each delimiter cover an early `*/`, a nested `/*` and XML's `--`.
+// its delimiters cover an early `*/`, a nested `/*` and XML's `--`. A comment that one character
+// closes, such as Pascal's, is opened by one too.
 fn avoided_in(style: Style) -> List<Str> {
-  if style.close.is_empty() { [] } else { [style.open.first_chars(2), style.close.first_chars(2)] }
+  if style.close.is_empty() { return [] }
+  close = without_tag(style.close).first_chars(2)
+  [style.open.first_chars(close.char_count()), close]
+}
+
+// The language's own part of a closing text, such as the `*/` of `~*/`. That may be all of it, even
+// if it's a word.
+fn without_tag(close: Str) -> Str {
+  rest = close.trim_start_chars(tag_chars)
+  if rest.is_empty() { close } else { rest }
 }
 
 // Puts the text in quotes, on one line. Escapes break up each of the `avoided` texts.
