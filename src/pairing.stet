@@ -1,6 +1,6 @@
 // Pairs as many expectations with diagnostics as possible, one to one. Taking the first diagnostic
 // that fits isn't enough, since a vague marker could take the only one that a precise marker fits.
-import ./diagnostic { Diagnostic, Expectation }
+import ./diagnostic { Columns, Diagnostic, Expectation, Severity }
 
 // Which diagnostics an expectation may be paired with. Either way, they're on the line it names.
 pub type Fit = satisfied | reworded
@@ -9,6 +9,18 @@ pub fn Fit.accepts(self, expectation: Expectation, diagnostic: Diagnostic) -> Bo
   match self {
     :satisfied => expectation.is_satisfied_by(diagnostic)
     :reworded => expectation.is_at(diagnostic) and expectation.severity == diagnostic.severity
+  }
+}
+
+// All that `accepts` looks at in an expectation.
+type Demand { line: Int, severity: Severity, columns: Columns?, fragment: Text }
+
+fn Fit.demand_of(self, expectation: Expectation) -> Demand {
+  Demand {
+    line: expectation.line,
+    severity: expectation.severity,
+    columns: expectation.columns,
+    fragment: if self == :satisfied { expectation.fragment } else { "" },
   }
 }
 
@@ -28,7 +40,8 @@ pub fn pair(expectations: [Expectation], diagnostics: [Diagnostic], fit: Fit) ->
     is_reached: List.filled(diagnostics.size, false),
   }
 
-  for start in 0..expectations.size { search.place(start, expectations, diagnostics, by_line, fit) }
+  var groups = group_by_demand(expectations, diagnostics, by_line, fit)
+  for start in 0..expectations.size { search.place(start, edit groups) }
   if not search.is_best(expectations, diagnostics, by_line, fit) { panic("the pairing is wrong") }
   prove every other: List<Size?> {
     if is_pairing(expectations, diagnostics, fit, other) {
@@ -54,29 +67,51 @@ fn index_by_line(diagnostics: [Diagnostic]) -> Map<Int, List<Size>> {
   by_line
 }
 
+// Expectations that demand the same are one group, so that a search needs to try their candidates
+// only once, however many of them it reaches. `of` has each expectation's group.
+type Groups { all: List<Group> = [], of: List<Size> = [] }
+
+// `tried_for` is where the last search that tried these candidates started.
+type Group { candidates: List<Size>, tried_for: Size? = none }
+
+fn group_by_demand(
+  expectations: [Expectation],
+  diagnostics: [Diagnostic],
+  by_line: Map<Int, List<Size>>,
+  fit: Fit,
+) -> Groups {
+  var groups = Groups {}, by_demand = Map<Demand, Size>()
+  for expectation in expectations {
+    at = by_demand.get_or_insert(fit.demand_of(expectation), groups.all.size)
+    groups.of.push(at)
+    if at < groups.all.size { continue }
+    candidates = by_line.get(expectation.line)
+      .map(on_line => on_line.filter(each => fit.accepts(expectation, diagnostics[each])))
+
+    groups.all.push(Group { candidates: candidates else [] })
+  }
+
+  groups
+}
+
 // `partners` has each expectation's diagnostic, and `owners` has each diagnostic's expectation.
 type Search { partners: List<Size?>, owners: List<Size?>, is_reached: List<Bool> }
 
 // Finds a diagnostic for the expectation at `start`, moving others to different ones if that makes
 // room. This is a breadth-first search for an augmenting path. If there's none, the diagnostics
 // that it reached can never be freed, so they stay marked and later searches skip them.
-fn Search.place(
-  edit self,
-  start: Size,
-  expectations: [Expectation],
-  diagnostics: [Diagnostic],
-  by_line: Map<Int, List<Size>>,
-  fit: Fit,
-) {
+fn Search.place(edit self, start: Size, edit groups: Groups) {
   var steps: List<Step> = [Step { expectation: start, previous: none }], at = 0
   while at < steps.size {
-    expectation = expectations[steps[at].expectation]
-    candidates = by_line.get(expectation.line) else return
-    for candidate in candidates {
-      if @is_reached[candidate] or not fit.accepts(expectation, diagnostics[candidate]) { continue }
-      owner = @owners[candidate] else return @shift_along(steps, at, candidate)
-      @is_reached[candidate] = true
-      steps.push(Step { expectation: owner, previous: at })
+    edit group = groups.all[groups.of[steps[at].expectation]]
+    if group.tried_for != start {
+      group.tried_for = start
+      for candidate in group.candidates {
+        if @is_reached[candidate] { continue }
+        owner = @owners[candidate] else return @shift_along(steps, at, candidate)
+        @is_reached[candidate] = true
+        steps.push(Step { expectation: owner, previous: at })
+      }
     }
 
     at += 1
