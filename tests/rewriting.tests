@@ -148,6 +148,11 @@ test "a new marker has the first line of its message, and the indentation of its
   expect rewritten("x\n \ty\n", [error(2, " a \nhelp: b")]) == "x\n \ty\n \t//~ error@-1 \"a\"\n"
 }
 
+test "a new marker about a line of markers has that line's indentation" {
+  expect rewritten("  x\n  //~ error@-1 \"a\"\n", [error(1, "a"), warning(2, "too long")])
+    == "  x\n  //~ error@-1 \"a\"\n  //~ warning@-1 \"too long\"\n"
+}
+
 test "a new marker goes below only those lines of markers that point up" {
   stray = warning(1, "new")
   expect rewritten("x\ny //~ error@-1 \"a\"\n", [stray, error(1, "a")])
