@@ -1,7 +1,7 @@
 // The rules of rewriting, tried on generated samples.
 import expected { Diagnostic, Options, Rewritten, Severity, Style, check, rewrite }
 import ./helpers { error, warning }
-import ./worlds { Mark, Said }
+import ./worlds { LineNumber, Mark, Said }
 
 table Code  | source: Str {
   blank     | ""
@@ -127,6 +127,19 @@ test "a marker that's satisfied still says the same" (world: World) {
     expect at is not none
     if at is some(found) { rest.remove_range(0, found + 1) }
   }
+}
+
+fn indentation_of(line: Str) -> Str { line[..line.bytes.skip(0, ascii_set(" \t"))] }
+
+test "a new marker is indented like the line that it's about" (world: World, line: LineNumber) {
+  stray = Diagnostic { severity: :error, line, message: "new" }
+  report = expected.compare(world.sample(), [stray], world.options())
+  if report.unexpected.is_empty() { return }
+
+  before = world.sample().trim_prefix(world.preamble()).split('\n').get(line - 1) else ""
+  result = rewrite(world.sample(), [stray], world.options())
+  added = result.sample.trim_prefix(world.preamble()).lines().filter(each => each.contains("new"))
+  expect added.map(each => indentation_of(each)) == [indentation_of(before)]
 }
 
 test "a diagnostic changes only its line, and stays with the code that it was about" (
