@@ -170,7 +170,6 @@ fn Layout.add_markers(edit self, diagnostics: [Diagnostic], sample: Sample) {
   }
 
   for diagnostic in diagnostics {
-    code = sample.lines.get(diagnostic.line - 1)?.code else ""
     expectation = Expectation {
       marker_line: @lines.size + 1,
       line: diagnostic.line,
@@ -179,7 +178,12 @@ fn Layout.add_markers(edit self, diagnostics: [Diagnostic], sample: Sample) {
       fragment: headline(diagnostic.message),
     }
 
-    indentation = code[..code.bytes.skip(0, blanks)]
+    indentation = if sample.lines.get(diagnostic.line - 1) is some(line) {
+      line.indentation()
+    } else {
+      ""
+    }
+
     marker = Marker { leading_blanks: indentation, source: none, expectation }
     @lines.push(Line { code: "", markers: [marker], trailing_blanks: "", ending: "" })
   }

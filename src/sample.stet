@@ -115,6 +115,19 @@ fn parse_line(text: Str, number: Size, style: Style) -> Line fails Mistake {
   }
 }
 
+// The blanks that the line starts with. If it has only markers, those belong to the first.
+pub fn Line.indentation(self) -> Str {
+  claim is_blanks(result.bytes)
+
+  start = if @code.is_empty() and @markers.first() is some(first) {
+    first.leading_blanks
+  } else {
+    @code
+  }
+
+  start[..start.bytes.skip(0, blanks)]
+}
+
 // They're in the order in which their markers are written.
 pub fn Sample.expectations(self) -> List<Expectation> {
   @lines.flat_map(line => line.markers.map(each => each.expectation))
