@@ -39,7 +39,7 @@ total += 1
 eval(input)
 ```
 
-In a test, just call `check` and let it fail. demo/main.stet has a tiny linter that shows each kind of mismatch.
+In a test, write `expected.check(sample, diagnostics) catch problem { panic("{problem}") }`, which prints that report. If you just let `check` fail, `stet test` prints the start of the raw record instead. demo/main.stet has a tiny linter that shows each kind of mismatch.
 
 ## Markers
 
