@@ -52,7 +52,7 @@ In a test, write `expected.check(sample, diagnostics) catch problem { panic("{pr
 | Columns | `5-9`, or `5` for `5-5` | it has exactly that start and end, counted however your tool counts. With none, any will do |
 | Fragment | `"unused"`, `""` | its message contains that text, in the same case. Write `\"` for a quote, `\\` for a backslash and `\x{a}` for any character by its hex code, or `\x(a)` where a brace would close the comment |
 
-Lines are counted from 1, and end with LF or CR LF. A line can have several markers, but no code after them. Anything that opens like a marker and isn't one fails with a `BadMarker`, which has its line and the mistake.
+Lines are counted from 1, and end with LF or CR LF. A line can have several markers, but no code after them. Anything that opens like a marker and isn't one fails with a `BadMarker`, which has its line and the mistake. A typo in the opening text itself, as in `// ~`, makes an ordinary comment.
 
 The package doesn't know the sample's language, so `//~` opens a marker even inside a string. For other comments, pass a style, as in `Options { style: Style { open: "#~" } }` or `Style { open: "<!--~", close: "-->" }`.
 
@@ -80,7 +80,7 @@ Run your tool again after a rewrite, and read the diff. Its answer can change if
 
 These hold for every call that returns, and none of them rules out a panic. The claims are on the public calls in expected.stet and in proved.stet, and their terms are in src/rules.stet and src/rows.stet.
 
-**Reading.** Every byte of a sample is read as code or as markers, and an opening text is never taken for code. Each marker that's read is returned. A typo in the opening text itself, as in `// ~`, makes an ordinary comment.
+**Reading.** Every byte of a sample is read as code or as markers, and an opening text is never taken for code. Each marker that's read is returned. Finding where a marker ends, and so whether another follows it on its line, is only tested.
 
 **Comparing,** given the markers that were read:
 - `check` passes exactly when every marker can be given a diagnostic of its own, with its line, severity and fragment and any columns, so that those left over are all ones that you chose to tolerate. Otherwise it fails with `compare`'s report, whose `passed()` follows the same rule.
@@ -91,7 +91,7 @@ These hold for every call that returns, and none of them rules out a panic. The 
 
 **Rewriting:**
 - A sample is refused only if its markers can't be read.
-- The new sample has the same lines of code, byte for byte and in the same order, and the same byte order mark. Each keeps its line ending, except that the last may gain or lose one as markers come and go below it. Here a line's markers run from the blanks before its first opening text to its end.
+- The new sample has the same lines of code, byte for byte and in the same order, and the same byte order mark. Each keeps its line ending, except that the last may gain or lose one as markers come and go below it. Here a line's markers run from the blanks before its first opening text to its end, so it's only tested that a CR LF after a marker keeps its CR.
 - The diagnostics come back in the same order, with only their lines changed. One that was on a line of code is still on that line of code.
 - A sample that passes is left exactly as it is, and so are its diagnostics.
 - The new sample is the same whatever order the diagnostics arrive in.
@@ -101,8 +101,8 @@ These hold for every call that returns, and none of them rules out a panic. The 
 - A rewritten sample can be read, and passes against the adjusted diagnostics. It's proved that `rewrite` returns no other. That it never has to panic is tested on generated samples.
 
 **Only tested,** with examples and generated input:
-- What a marker's text means, that it reads back as it was written, and that a bad one is refused. Every one-character typo in some typical markers is tried against the grammar above.
-- That a written marker doesn't close or nest its block comment, in eight languages' styles.
+- What a marker's text means, that it reads back as it was written, and that a good one is accepted and a bad one refused. Every one-character typo in some typical markers is tried against the grammar above.
+- That a written marker doesn't close or nest its block comment, in eight languages, and that a new one doesn't cut a line that's continued with a backslash.
 - Which leftovers are chosen as misplaced or reworded, `mismatches()`, and the report's wording.
 - Which markers a rewrite keeps, what the new ones say and where they go, and that it keeps the final newline.
 
