@@ -74,7 +74,7 @@ The last argument is optional. With `Options { tolerate_below: :warning }`, an u
 | missing | Nothing explains the marker. | Removes it, and its line if nothing else is there. |
 | unexpected | Nothing explains the diagnostic. | Adds a marker on a new line below. |
 
-Run your tool again after a rewrite, and read the diff. Its answer can change if it looks at comments, if its messages quote line numbers, or if a new marker landed inside a string or a comment of several lines.
+Run your tool again after a rewrite, and read the diff. Its answer can change if it looks at comments, if its messages quote line numbers, if a new marker landed inside a string or a comment of several lines, or if one that was removed came after a backslash. Write `//~` and not `///~`, whose first slash counts as code and would be left behind.
 
 ## What's proved
 
