@@ -108,4 +108,4 @@ These hold for every call that returns, and none of them rules out a panic. The 
 
 ## Speed
 
-There's no limit on size. Marking and checking a sample with 10,000 diagnostics takes about 20 ms. The time grows with the square of the number of markers that aren't satisfied, and with the square of the number that name the same line, unless each message there fits many different markers. If all 10,000 name one line, checking them takes under a second, and if all are stale, explaining them takes 1 to 6 seconds.
+There's no limit on size. Marking and checking a sample with 10,000 diagnostics takes about 20 ms. The time grows with the square of the number of markers that aren't satisfied, and with the square of the number that name the same line, unless each message there fits many different markers. If all 10,000 name one line, checking them takes up to about a second, and if all are stale, explaining them takes 1 to 6 seconds.
