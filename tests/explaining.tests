@@ -1,4 +1,4 @@
-import expected { Diagnostic, Options, Outcome, compare }
+import expected { Diagnostic, Options, Outcome, compare, rewrite }
 import ./helpers { error, span, warning }
 import ./worlds { Mark, Said, sample_with }
 
@@ -28,6 +28,48 @@ test "another severity, or other words in another place, is a different diagnost
 test "a misplaced diagnostic goes to the nearest marker, and not the first" {
   sample = "x //~ error \"a\"\n\n\ny //~ error \"a\"\n"
   expect outcomes(sample, [error(5, "a")]) == [:missing, :misplaced(error(5, "a"))]
+}
+
+const two_unused = """
+  a //~ warning "unused variable"
+  b //~ warning "unused"
+  c
+  d
+  """
+
+test "a vague marker that has moved gives way to a precise one" {
+  (variable, module) = (warning(3, "unused variable n"), warning(4, "unused import os"))
+  diagnostics = each([variable, module], [module, variable])
+  expect "{compare(two_unused, diagnostics)}" == """
+    failed: 0 of 2 markers satisfied
+      line 1: misplaced warning "unused variable": it was reported at line 3
+      line 2: misplaced warning "unused": it was reported at line 4
+    """
+
+  expect rewrite(two_unused, diagnostics).sample == """
+    a //~ warning@+2 "unused variable"
+    b //~ warning@+2 "unused"
+    c
+    d
+    """
+}
+
+test "the closer marker keeps its diagnostic if it has no other" {
+  variable = warning(3, "unused variable n")
+  expect outcomes(two_unused, [variable]) == [:missing, :misplaced(variable)]
+}
+
+test "three markers that have all moved are all misplaced" {
+  sample = "p //~ error \"abc\"\nq //~ error \"ab\"\nr //~ error \"a\"\ns\nt\nu"
+  moved = [error(4, "abc"), error(5, "ab"), error(6, "a")]
+  expect outcomes(sample, moved) == moved.map(got => Outcome.misplaced(got))
+  expect rewrite(sample, moved).sample == sample.replace("error", "error@+3")
+}
+
+test "a match at any distance comes before a rewording in place" {
+  (in_place, far) = (warning(1, "a is never used"), warning(5, "unused import e"))
+  report = compare("import a //~ warning \"unused import\"\nb\nc\nd\nimport e", [in_place, far])
+  expect report.findings[0].outcome == :misplaced(far) and report.unexpected == [in_place]
 }
 
 test "diagnostics that all moved by a line aren't taken for rewordings" {
