@@ -1,4 +1,4 @@
-import expected { Diagnostic, Options, Outcome, compare, rewrite }
+import expected { Diagnostic, Expectation, Options, Outcome, compare, rewrite }
 import ./helpers { error, span, warning }
 import ./worlds { Mark, Said, sample_with }
 
@@ -121,4 +121,26 @@ test "each explanation is true, and none is overlooked" (marks: List<Mark>, said
       }
     }
   }
+}
+
+// The most markers that can each be given a diagnostic with their severity and fragment, found by
+// trying every way.
+fn most_described(wanted: [Expectation], reported: [Diagnostic]) -> Int {
+  want = wanted.first() else return 0
+  var most = most_described(wanted[1..], reported)
+  for at, got in reported {
+    if got.severity == want.severity and got.message.contains(want.fragment) {
+      most = max(most, 1 + most_described(wanted[1..], reported[..at] + reported[at + 1..]))
+    }
+  }
+
+  most
+}
+
+test "no pairing of the leftovers has more that are misplaced" (marks: [Mark; 5], said: [Said; 6]) {
+  report = compare(sample_with(marks), said.map(each => each.diagnostic()))
+  left = report.findings.filter(finding => finding.outcome is not :satisfied(_))
+  reported = left.filter_map(finding => finding.outcome.diagnostic()) + report.unexpected
+  expect left.count(finding => finding.outcome is :misplaced(_))
+    == most_described(left.map(finding => finding.expectation), reported)
 }
