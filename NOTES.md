@@ -8,7 +8,6 @@
 - **Should a near miss of the opening text be refused?** It isn't, since the package doesn't know the language. So `x // ~ error "a"` has no marker, and passes if the tool says nothing. And in `x ///~ error "a"` the first slash counts as code, so removing the marker leaves `x /`. Refusing both would also refuse some ordinary comments.
 - **Should a new marker stay out of strings and comments of several lines?** It doesn't. One for the line that opens such a string goes inside it, and a block marker inside a C comment closes that comment. Avoiding it would take an option that says which lines are safe.
 - **May removing a marker join two lines?** It does in C, if the marker followed a backslash or was alone on the line below one. Leaving an empty line would mend the second case, but add a line that the sample's author didn't write.
-- **Should the explanations account for as many markers as they can?** They go by distance alone. So a marker that was reworded can be called misplaced, and pointed at a match far away. And if `"un"` and `"unused"` both move, the vague one can take the other's only diagnostic, which leaves that one missing, and a rewrite removes it. The check fails either way. The alternatives are a limit on the distance, and the largest pairing in place of the closest.
 
 ## Rules that must always hold
 1. One diagnostic never satisfies two markers, and one marker never excuses two diagnostics.
@@ -18,9 +17,11 @@
 5. A marker with a typo after its opening text is refused, and never skipped.
 6. Rewriting changes only the markers, and never my code.
 7. The rewritten sample passes against the same diagnostics, once their lines are adjusted.
+8. As many leftover markers are called misplaced as any pairing could manage, whatever order the diagnostics arrive in.
 
 ## Other rules
 - Leftovers are explained as misplaced before any is called reworded. The closest marker and diagnostic go together first, however far apart they are, and equal columns settle a tie.
+- Markers that are left out then take turns to make room, starting with the one that's closest to a diagnostic that it describes. Each has as few others as it can move to another diagnostic, and leaves none of them without one. Where that leaves a choice, it takes the closest diagnostic, and so in turn does each that gives way.
 - A diagnostic that could be tolerated is still used to explain a marker that isn't satisfied.
 - A diagnostic or an offset may name a line that isn't in the sample, such as 0. A rewrite moves the line after the last along with the end of the sample, and leaves any other such number alone.
 - Columns are only compared, so a range may end before it starts, as one that spans lines does.

@@ -74,6 +74,8 @@ The last argument is optional. With `Options { tolerate_below: :warning }`, an u
 | missing | Nothing explains the marker. | Removes it, and its line if nothing else is there. |
 | unexpected | Nothing explains the diagnostic. | Adds a marker on a new line below. |
 
+Of the markers and diagnostics that are left over, as many are called misplaced as any one-to-one pairing could manage, and close pairs are preferred. Rewordings come from what remains. So a match at any distance comes before a rewording in place, since the input can't say which happened, and a rewrite can point a marker far away.
+
 Run your tool again after a rewrite, and read the diff. Its answer can change if it looks at comments, if its messages quote line numbers, if a new marker landed inside a string or a comment of several lines, or if one that was removed came after a backslash. Write `//~` and not `///~`, whose first slash counts as code and would be left behind.
 
 ## What's proved
@@ -103,9 +105,9 @@ These hold for every call that returns, and none of them rules out a panic. The 
 **Only tested,** with examples and generated input:
 - What a marker's text means, that it reads back as it was written, and that a good one is accepted and a bad one refused. Every one-character typo in some typical markers is tried against the grammar above.
 - That a written marker doesn't close or nest its block comment, in eight languages, and that a new one doesn't cut a line that's continued with a backslash.
-- Which leftovers are chosen as misplaced or reworded, `mismatches()`, and the report's wording.
+- That as many leftovers as possible are called misplaced, which are chosen as misplaced or reworded, `mismatches()`, and the report's wording.
 - Which markers a rewrite keeps, what the new ones say and where they go, and that it keeps the final newline.
 
 ## Speed
 
-There's no limit on size. Marking and checking a sample with 10,000 diagnostics takes about 20 ms. The time grows with the square of the number of markers that aren't satisfied, and with the square of the number that name the same line, unless each message there fits many different markers. If all 10,000 name one line, checking them takes up to about a second, and if all are stale, explaining them takes 1 to 6 seconds.
+There's no limit on size. Marking and checking a sample with 10,000 diagnostics takes about 20 ms. The time grows with the square of the number of markers that aren't satisfied, and with the square of the number that name the same line, unless each message there fits many different markers. If all 10,000 name one line, checking them takes up to about a second, and if all are stale, explaining them takes up to about 3 seconds, even if thousands have to give way to others. That needs up to a bit for each pair of a stale marker and a leftover diagnostic, or 13 MB at that size.

@@ -1,13 +1,15 @@
 // Pairs as many expectations with diagnostics as possible, one to one. Taking the first diagnostic
 // that fits isn't enough, since a vague marker could take the only one that a precise marker fits.
+import bitset { BitSet }
 import ./diagnostic { Columns, Diagnostic, Expectation, Severity }
 
-// Which diagnostics an expectation may be paired with. Either way, they're on the line it names.
-pub type Fit = satisfied | reworded
+// Which diagnostics an expectation may be paired with.
+pub type Fit = satisfied | misplaced | reworded
 
 pub fn Fit.accepts(self, expectation: Expectation, diagnostic: Diagnostic) -> Bool {
   match self {
     :satisfied => expectation.is_satisfied_by(diagnostic)
+    :misplaced => expectation.describes(diagnostic)
     :reworded => expectation.is_at(diagnostic) and expectation.severity == diagnostic.severity
   }
 }
@@ -20,12 +22,14 @@ fn Fit.demand_of(self, expectation: Expectation) -> Demand {
     line: expectation.line,
     severity: expectation.severity,
     columns: expectation.columns,
-    fragment: if self == :satisfied { expectation.fragment } else { "" },
+    fragment: if self == :reworded { "" } else { expectation.fragment },
   }
 }
 
-// Returns the index of each expectation's diagnostic, if it has one.
+// Returns the index of each expectation's diagnostic, if it has one. It only looks on the line that
+// the expectation names, so nearest.stet pairs those that are misplaced.
 pub fn pair(expectations: [Expectation], diagnostics: [Diagnostic], fit: Fit) -> List<Size?> {
+  proved require fit != :misplaced
   claim is_pairing(expectations, diagnostics, fit, result)
   claim every other: List<Size?> {
     if is_pairing(expectations, diagnostics, fit, other) {
@@ -34,12 +38,7 @@ pub fn pair(expectations: [Expectation], diagnostics: [Diagnostic], fit: Fit) ->
   }
 
   by_line = index_by_line(diagnostics)
-  var search = Search {
-    partners: List.filled(expectations.size, none),
-    owners: List.filled(diagnostics.size, none),
-    is_reached: List.filled(diagnostics.size, false),
-  }
-
+  var search = Search.new(expectations.size, diagnostics.size)
   var groups = group_by_demand(expectations, diagnostics, by_line, fit)
   for start in 0..expectations.size { search.place(start, edit groups) }
   if not search.is_best(expectations, diagnostics, by_line, fit) { panic("the pairing is wrong") }
@@ -95,7 +94,15 @@ fn group_by_demand(
 }
 
 // `partners` has each expectation's diagnostic, and `owners` has each diagnostic's expectation.
-type Search { partners: List<Size?>, owners: List<Size?>, is_reached: List<Bool> }
+pub data Search { partners: List<Size?>, owners: List<Size?>, reached: BitSet }
+
+pub fn Search.new(expectation_count: Size, diagnostic_count: Size) -> Search {
+  Search {
+    partners: List.filled(expectation_count, none),
+    owners: List.filled(diagnostic_count, none),
+    reached: BitSet.new(),
+  }
+}
 
 // Finds a diagnostic for the expectation at `start`, moving others to different ones if that makes
 // room. This is a breadth-first search for an augmenting path. If there's none, the diagnostics
@@ -107,9 +114,9 @@ fn Search.place(edit self, start: Size, edit groups: Groups) {
     if group.tried_for != start {
       group.tried_for = start
       for candidate in group.candidates {
-        if @is_reached[candidate] { continue }
+        if @reached.has(candidate) { continue }
         owner = @owners[candidate] else return @shift_along(steps, at, candidate)
-        @is_reached[candidate] = true
+        @reached.add(candidate)
         steps.push(Step { expectation: owner, previous: at })
       }
     }
@@ -119,13 +126,13 @@ fn Search.place(edit self, start: Size, edit groups: Groups) {
 }
 
 // An expectation that the search reached, and the earlier step that could use its diagnostic.
-type Step { expectation: Size, previous: Size? }
+pub data Step { expectation: Size, previous: Size? }
 
 // Gives the free diagnostic to the step at `last`, that step's old one to the step before it, and
 // so on back to the start.
-fn Search.shift_along(edit self, steps: [Step], last: Size, free: Size) {
+pub fn Search.shift_along(edit self, steps: [Step], last: Size, free: Size) {
   for step in steps {
-    if @partners[step.expectation] is some(reached) { @is_reached[reached] = false }
+    if @partners[step.expectation] is some(taken) { @reached.remove(taken) }
   }
 
   var at = last, vacant = free
@@ -145,12 +152,37 @@ fn Search.is_best(
   by_line: Map<Int, List<Size>>,
   fit: Fit,
 ) -> Bool {
-  proved require is_index(by_line, diagnostics)
+  proved require is_index(by_line, diagnostics), fit != :misplaced
   claim if result { is_pairing(expectations, diagnostics, fit, @partners) }
   claim if result { @is_cover(expectations, diagnostics, fit) }
 
-  if @partners.size != expectations.size { return false }
-  if @owners.size != diagnostics.size or @is_reached.size != diagnostics.size { return false }
+  if not @is_consistent(expectations, diagnostics, fit) { return false }
+  for at, expectation in expectations {
+    if @partners[at] is some(taken) and not @reached.has(taken) { continue }
+    candidates = by_line.get(expectation.line) else continue
+    if candidates.any(
+      each => not @reached.has(each) and fit.accepts(expectation, diagnostics[each])
+    ) {
+      return false
+    }
+  }
+
+  true
+}
+
+// The part of that check that doesn't ask what else an expectation could be paired with.
+pub fn Search.is_consistent(
+  self,
+  expectations: [Expectation],
+  diagnostics: [Diagnostic],
+  fit: Fit,
+) -> Bool {
+  claim if result { is_pairing(expectations, diagnostics, fit, @partners) }
+  claim if result {
+    @owners.size == diagnostics.size and @has_paired_all_reached()
+  }
+
+  if @partners.size != expectations.size or @owners.size != diagnostics.size { return false }
   for at, partner in @partners {
     if partner is some(taken) {
       if taken >= diagnostics.size or @owners[taken] != at { return false }
@@ -158,20 +190,10 @@ fn Search.is_best(
     }
   }
 
-  for at, is_reached in @is_reached {
-    if not is_reached { continue }
+  for at in 0..diagnostics.size {
+    if not @reached.has(at) { continue }
     owner = @owners[at] else return false
     if owner >= @partners.size or @partners[owner] != at { return false }
-  }
-
-  for at, expectation in expectations {
-    if @partners[at] is some(taken) and not @is_reached[taken] { continue }
-    candidates = by_line.get(expectation.line) else continue
-    if candidates.any(
-      each => not @is_reached[each] and fit.accepts(expectation, diagnostics[each])
-    ) {
-      return false
-    }
   }
 
   true
@@ -218,7 +240,7 @@ spec fn is_index(by_line: Map<Int, List<Size>>, diagnostics: [Diagnostic]) -> Bo
 
 // Every diagnostic that was reached is paired, and an expectation that fits one that wasn't reached
 // is paired with one that wasn't.
-spec fn Search.is_cover(
+pub spec fn Search.is_cover(
   self,
   expectations: [Expectation],
   diagnostics: [Diagnostic],
@@ -226,28 +248,31 @@ spec fn Search.is_cover(
 ) -> Bool {
   @partners.size == expectations.size
     and @owners.size == diagnostics.size
-    and @is_reached.size == diagnostics.size
-    and (every at in 0..diagnostics.size {
-      if @is_reached[at] {
-        @owners[at] is some(owner)
-          and owner < @partners.size
-          and @partners[owner] is some(taken)
-          and taken == at
-      }
-    })
+    and @has_paired_all_reached()
     and every at in 0..expectations.size {
       every each in 0..diagnostics.size {
-        if not @is_reached[each] and fit.accepts(expectations[at], diagnostics[each]) {
-          @partners[at] is some(taken) and taken < diagnostics.size and not @is_reached[taken]
+        if not @reached.has(each) and fit.accepts(expectations[at], diagnostics[each]) {
+          @partners[at] is some(taken) and taken < diagnostics.size and not @reached.has(taken)
         }
       }
     }
 }
 
+spec fn Search.has_paired_all_reached(self) -> Bool {
+  every at in 0..@owners.size {
+    if @reached.has(at) {
+      @owners[at] is some(owner)
+        and owner < @partners.size
+        and @partners[owner] is some(taken)
+        and taken == at
+    }
+  }
+}
+
 // This is the easy half of König's theorem. Each of the other pairing's pairs stands for a
 // different one of ours: the one that has its diagnostic if that was reached, and otherwise its
 // expectation.
-proof fn none_is_larger(
+pub proof fn none_is_larger(
   expectations: [Expectation],
   diagnostics: [Diagnostic],
   fit: Fit,
@@ -263,7 +288,7 @@ proof fn none_is_larger(
 
 spec fn Search.stand_in(self, other: [Size?], at: Int) -> Int {
   if other.get(at) is some(some(taken))
-      and @is_reached.get(taken) == some(true)
+      and @reached.has(taken)
       and @owners.get(taken) is some(some(owner)) {
     owner
   } else {
