@@ -88,6 +88,7 @@ These hold for every call that returns, and none of them rules out a panic. The 
 - `check` passes exactly when every marker can be given a diagnostic of its own, with its line, severity and fragment and any columns, so that those left over are all ones that you chose to tolerate. Otherwise it fails with `compare`'s report, whose `passed()` follows the same rule.
 - Whatever the options, `check` only passes if there are as many errors as error markers, and an error that's reported twice has two markers that fit it.
 - A report has each marker once, and each diagnostic exactly as often as it was reported. No other pairing satisfies more markers.
+- No other pairing of the markers and diagnostics that are left over has more that are misplaced.
 - A misplaced diagnostic has its marker's severity and fragment, and a reworded one has its severity and place.
 - The report is the same whatever order the diagnostics arrive in.
 
@@ -99,13 +100,13 @@ These hold for every call that returns, and none of them rules out a panic. The 
 - The new sample is the same whatever order the diagnostics arrive in.
 
 **Checked on every call,** with a panic in place of a wrong answer:
-- The search's pairing is one to one and as large as possible. The check is proved right, and the proofs about comparing rest on it. That the search always passes it is tested against trying every pairing.
+- Each search's pairing, of satisfied markers or of leftovers, is one to one and as large as possible. The check is proved right, and the proofs about comparing rest on it. That the searches always pass it is tested against trying every pairing.
 - A rewritten sample can be read, and passes against the adjusted diagnostics. It's proved that `rewrite` returns no other. That it never has to panic is tested on generated samples.
 
 **Only tested,** with examples and generated input:
 - What a marker's text means, that it reads back as it was written, and that a good one is accepted and a bad one refused. Every one-character typo in some typical markers is tried against the grammar above.
 - That a written marker doesn't close or nest its block comment, in eight languages, and that a new one doesn't cut a line that's continued with a backslash.
-- That as many leftovers as possible are called misplaced, which are chosen as misplaced or reworded, `mismatches()`, and the report's wording.
+- Which leftovers are chosen as misplaced or reworded, `mismatches()`, and the report's wording.
 - Which markers a rewrite keeps, what the new ones say and where they go, and that it keeps the final newline.
 
 ## Speed

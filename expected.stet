@@ -79,6 +79,8 @@ pub fn compare(sample: Str, diagnostics: [Diagnostic], options: Options = Option
     fails
   }
 
+  claim if succeeds { rules.misplaces_most(result, diagnostics) }
+
   comparing.compare(expectations(sample, options.style), diagnostics, options.tolerate_below)
 }
 

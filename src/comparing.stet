@@ -3,11 +3,12 @@ part comparing_proofs
 
 import ./diagnostic { Diagnostic, Expectation, Severity }
 import ./nearest { pair_nearest }
-import ./pairing { is_one_to_one, is_pairing, pair, paired }
+import ./pairing { Fit, is_one_to_one, is_pairing, pair, paired }
 import ./report { Finding, Report }
 import ./rules {
-  has_a_marker_per_error, has_each_diagnostic, has_each_marker, is_borne_out, is_complete,
-  is_possible, satisfies_most, should_pass, times_listed, tolerates_just,
+  could_be_misplaced, has_a_marker_per_error, has_each_diagnostic, has_each_marker, is_borne_out,
+  is_complete, is_possible, misplaces_most, satisfies_most, should_pass, times_listed,
+  tolerates_just,
 }
 
 pub fn compare(
@@ -30,11 +31,13 @@ pub fn compare(
   claim has_each_diagnostic(result, diagnostics)
   claim tolerates_just(result, tolerate_below)
   claim satisfies_most(result, expectations, diagnostics)
+  claim misplaces_most(result, diagnostics)
   claim result.passed() == should_pass(expectations, diagnostics, tolerate_below) by {
     passes_when_it_should(result, expectations, diagnostics, tolerate_below)
   }
 
   var report = match_up(expectations, in_order(diagnostics))
+  spec matched = report
 
   // The other way around, diagnostics that had all moved by a line would look like rewordings of
   // their neighbors.
@@ -44,6 +47,7 @@ pub fn compare(
   report.tolerated = report.unexpected.filter(each => is_tolerated(each, tolerate_below))
   report.unexpected.retain(each => not is_tolerated(each, tolerate_below))
   proof none_satisfies_more(report, expectations, diagnostics, ordered, partners)
+  proof none_misplaces_more(matched, report, diagnostics)
   report
 }
 
@@ -79,6 +83,7 @@ fn match_up(expectations: [Expectation], diagnostics: [Diagnostic]) -> Report {
   spec found = pair(expectations, diagnostics, :satisfied)
 
   claim shows_pairs(result.findings, expectations, diagnostics, found)
+  claim result.findings.all(finding => finding.outcome is :satisfied(_) | :missing)
   claim result.unexpected == unpaired(diagnostics, found)
   claim result.tolerated.is_empty() and has_each_diagnostic(result, diagnostics)
 
@@ -111,12 +116,20 @@ fn explain(edit report: Report, explanation: Explanation) {
 
   claim report.tolerated == old report.tolerated
   claim every got: Diagnostic { times_listed(report, got) == times_listed(old report, got) }
+  claim count_misplaced(report.findings) >= count_misplaced(old report.findings)
+  claim if explanation == :misplaced {
+    explains_at_most(old report, count_misplaced(report.findings))
+  }
 
   var missing = List<Size>()
   for at, finding in report.findings {
     invariant every each in missing { each < at and report.findings[each].outcome is :missing }
     invariant every i in 0..missing.size {
       every j in 0..i { missing[j] < missing[i] }
+    }
+
+    invariant every each in 0..at {
+      if report.findings[each].outcome is :missing { missing.has(each) }
     }
 
     if finding.outcome is :missing { missing.push(at) }
@@ -130,7 +143,17 @@ fn explain(edit report: Report, explanation: Explanation) {
     :reworded => pair(expectations, report.unexpected, :reworded)
   }
 
+  proof if explanation == :misplaced { none_explains_more(report, missing, expectations, partners) }
+
   for index, at in missing {
+    invariant count_misplaced(report.findings)
+      == count_misplaced(old report.findings)
+        + if explanation == :misplaced {
+          partners[..index].count(partner => partner is not none)
+        } else {
+          0
+        }
+
     invariant if (old report.findings).all(finding => is_borne_out(finding)) {
       report.findings.all(finding => is_borne_out(finding))
     }

@@ -70,9 +70,15 @@ proof fn is_a_pairing_too(
   chosen: [Diagnostic?],
   expectations: [Expectation],
   diagnostics: [Diagnostic],
+  fit: Fit,
 ) {
-  require is_possible(chosen, expectations, diagnostics), diagnostics.size <= 1 << 48
-  claim is_pairing(expectations, diagnostics, :satisfied, partners_for(chosen, diagnostics))
+  require chosen.size == expectations.size, diagnostics.size <= 1 << 48
+  require every at, choice in chosen {
+    if choice is some(got) { fit.accepts(expectations[at], got) }
+  }
+
+  require every got: Diagnostic { chosen.count_of(some(got)) <= diagnostics.count_of(got) }
+  claim is_pairing(expectations, diagnostics, fit, partners_for(chosen, diagnostics))
   claim paired(partners_for(chosen, diagnostics)).size == chosen.count(choice => choice is not none)
 
   partners = partners_for(chosen, diagnostics)
@@ -123,7 +129,116 @@ proof fn none_satisfies_more(
       chosen.count(choice => choice is not none) <= paired(partners).size
     }
   } by {
-    is_a_pairing_too(chosen, expectations, ordered)
+    is_a_pairing_too(chosen, expectations, ordered, :satisfied)
+  }
+}
+
+spec fn count_misplaced(findings: [Finding]) -> Int {
+  findings.count(finding => finding.outcome is :misplaced(_))
+}
+
+// `chosen` gives some of the missing markers an unexpected diagnostic that they describe.
+spec fn can_explain(chosen: [Diagnostic?], report: Report) -> Bool {
+  chosen.size == report.findings.size
+    and (every at, finding in report.findings {
+      if chosen[at] is some(got) {
+        finding.outcome is :missing and finding.expectation.describes(got)
+      }
+    })
+    and every got: Diagnostic {
+      chosen.count_of(some(got)) <= report.unexpected.count_of(got)
+    }
+}
+
+spec fn explains_at_most(report: Report, most: Int) -> Bool {
+  every chosen: List<Diagnostic?> {
+    if can_explain(chosen, report) { chosen.count(choice => choice is not none) <= most }
+  }
+}
+
+spec fn choices_at(chosen: [Diagnostic?], places: [Size]) -> [Diagnostic?] {
+  places.map(at => if at < chosen.size { chosen[at] } else { none })
+}
+
+// Leaving out markers that chose nothing changes no count.
+proof fn keeps_choices(chosen: [Diagnostic?], places: [Size]) {
+  require every at in places { at < chosen.size }
+  require every i in 0..places.size {
+    every j in 0..i { places[j] < places[i] }
+  }
+
+  require every at, choice in chosen { choice is none or places.has(at) }
+  decreases chosen.size
+  claim choices_at(chosen, places).count(choice => choice is not none)
+    == chosen.count(choice => choice is not none)
+  claim every got: Diagnostic {
+    choices_at(chosen, places).count_of(some(got)) == chosen.count_of(some(got))
+  }
+
+  if chosen.size > 0 {
+    front = chosen[..chosen.size - 1]
+    if places.last() is some(last) and last == front.size {
+      keeps_choices(front, places[..places.size - 1])
+      prove choices_at(chosen, places)
+        == choices_at(front, places[..places.size - 1]) + [chosen[last]]
+    } else {
+      keeps_choices(front, places)
+      prove choices_at(chosen, places) == choices_at(front, places)
+    }
+  }
+}
+
+proof fn none_explains_more(
+  report: Report,
+  missing: [Size],
+  expectations: [Expectation],
+  partners: [Size?],
+) {
+  require every at in missing { at < report.findings.size }
+  require every i in 0..missing.size {
+    every j in 0..i { missing[j] < missing[i] }
+  }
+
+  require every at, finding in report.findings {
+    if finding.outcome is :missing { missing.has(at) }
+  }
+
+  require expectations.size == missing.size
+  require every index, at in missing { expectations[index] == report.findings[at].expectation }
+  require every other: List<Size?> {
+    if is_pairing(expectations, report.unexpected, :misplaced, other) {
+      paired(other).size <= paired(partners).size
+    }
+  }
+
+  claim explains_at_most(report, partners.count(partner => partner is not none))
+
+  paired_size(partners)
+  prove every chosen: List<Diagnostic?> {
+    if can_explain(chosen, report) {
+      chosen.count(choice => choice is not none) <= paired(partners).size
+    }
+  } by {
+    keeps_choices(chosen, missing)
+    is_a_pairing_too(choices_at(chosen, missing), expectations, report.unexpected, :misplaced)
+  }
+}
+
+// `matched` is the report as it was before anything was explained.
+proof fn none_misplaces_more(matched: Report, report: Report, diagnostics: [Diagnostic]) {
+  require matched.findings.all(finding => finding.outcome is :satisfied(_) | :missing)
+  require matched.tolerated.is_empty(), has_each_diagnostic(matched, diagnostics)
+  require keeps_pairs(matched.findings, report.findings)
+  require explains_at_most(matched, count_misplaced(report.findings))
+  claim misplaces_most(report, diagnostics)
+
+  prove every got: Diagnostic {
+    report.findings.count(finding => finding.outcome == :satisfied(got))
+      == matched.findings.count(finding => finding.outcome.diagnostic() == some(got))
+  }
+
+  prove every chosen: List<Diagnostic?> {
+    if could_be_misplaced(chosen, report, diagnostics) { can_explain(chosen, matched) }
   }
 }
 

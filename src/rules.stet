@@ -68,6 +68,38 @@ pub spec fn satisfies_most(
   }
 }
 
+// `chosen` gives some of the markers that the report doesn't satisfy a diagnostic with their
+// severity and fragment, and doesn't use any diagnostic more often than it's left over.
+pub spec fn could_be_misplaced(
+  chosen: [Diagnostic?],
+  report: Report,
+  diagnostics: [Diagnostic],
+) -> Bool {
+  chosen.size == report.findings.size
+    and (every at, finding in report.findings {
+      if chosen[at] is some(got) {
+        finding.outcome is not :satisfied(_)
+          and finding.expectation.severity == got.severity
+          and got.message.contains(finding.expectation.fragment)
+      }
+    })
+    and every got: Diagnostic {
+      chosen.count_of(some(got))
+          + report.findings.count(finding => finding.outcome == :satisfied(got))
+        <= diagnostics.count_of(got)
+    }
+}
+
+// No way of pairing the leftovers has more misplaced markers than the report does.
+pub spec fn misplaces_most(report: Report, diagnostics: [Diagnostic]) -> Bool {
+  every chosen: List<Diagnostic?> {
+    if could_be_misplaced(chosen, report, diagnostics) {
+      chosen.count(choice => choice is not none)
+        <= report.findings.count(finding => finding.outcome is :misplaced(_))
+    }
+  }
+}
+
 // Every marker can be given a diagnostic of its own, so that only tolerated ones are left over.
 pub spec fn should_pass(
   expectations: [Expectation],
