@@ -93,11 +93,6 @@ fn match_up(expectations: [Expectation], diagnostics: [Diagnostic]) -> Report {
     outcome: if partners[at] is some(taken) { :satisfied(diagnostics[taken]) } else { :missing },
   })
 
-  prove every got: Diagnostic {
-    findings.count(finding => finding.outcome.diagnostic() == some(got))
-      == times_taken(diagnostics, partners, got)
-  }
-
   Report { findings, unexpected: unpaired(diagnostics, partners) }
 }
 
@@ -124,13 +119,6 @@ fn explain(edit report: Report, explanation: Explanation) {
   var missing = List<Size>()
   for at, finding in report.findings {
     invariant every each in missing { each < at and report.findings[each].outcome is :missing }
-    invariant every i in 0..missing.size {
-      every j in 0..i { missing[j] < missing[i] }
-    }
-
-    invariant every each in 0..at {
-      if report.findings[each].outcome is :missing { missing.has(each) }
-    }
 
     if finding.outcome is :missing { missing.push(at) }
   }

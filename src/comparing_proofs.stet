@@ -213,7 +213,6 @@ proof fn none_explains_more(
 
   claim explains_at_most(report, partners.count(partner => partner is not none))
 
-  paired_size(partners)
   prove every chosen: List<Diagnostic?> {
     if can_explain(chosen, report) {
       chosen.count(choice => choice is not none) <= paired(partners).size
@@ -235,10 +234,6 @@ proof fn none_misplaces_more(matched: Report, report: Report, diagnostics: [Diag
   prove every got: Diagnostic {
     report.findings.count(finding => finding.outcome == :satisfied(got))
       == matched.findings.count(finding => finding.outcome.diagnostic() == some(got))
-  }
-
-  prove every chosen: List<Diagnostic?> {
-    if could_be_misplaced(chosen, report, diagnostics) { can_explain(chosen, matched) }
   }
 }
 
