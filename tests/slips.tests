@@ -1,0 +1,31 @@
+// The slips in a marker's opening text that are refused.
+import expected { BadMarker, Diagnostic, Options, Style, check, compare, expectations, rewrite }
+import ./helpers { error }
+
+fn expect_refused(sample: Str, style: Style, line: Size) {
+  options = Options { style }
+  diagnostics = each(List<Diagnostic>(), [error(line, "eval"), error(line, "y")])
+  expect expectations(sample, style) fails BadMarker(bad) and bad.line == line
+  expect check(sample, diagnostics, options) fails BadMarker(bad) and bad.line == line
+  expect compare(sample, diagnostics, options) fails BadMarker(bad) and bad.line == line
+  expect rewrite(sample, diagnostics, options) fails BadMarker(bad) and bad.line == line
+}
+
+test "a blank that's added to the opening text, or left out of it, is refused" {
+  (text, style) = each(
+    (`eval(x) // ~ error "eval"`, Style {}),
+    (`b # ~ warning@-1 3-4 "x"`, Style { open: "#~" }),
+    (`a /* ~ warning "x" */`, Style { open: "/*~", close: "*/" }),
+    (`a --expect: error "x"`, Style { open: "-- expect:" }),
+    (`a // ~ error "x" //~ error "y"`, Style {}),
+  )
+
+  expect_refused("ok\n{text}", style, 2)
+}
+
+test "an ordinary comment, or a marker's fragment, may look like such a slip" {
+  sample = "a // ~ 5 ms\nb // ~ error rate is low\nc"
+  result = rewrite(sample, [error(3, "see // ~ error")])
+  expect result.sample == sample + "\n" + `//~ error@-1 "see // ~ error"`
+  expect "{compare(result.sample, result.diagnostics)}" == "passed: 1 of 1 marker satisfied"
+}
