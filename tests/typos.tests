@@ -52,11 +52,15 @@ fn after_fragment(text: Str) -> Str? {
   rest[1..]
 }
 
-fn after_marker(text: Str, style: Style) -> Str? {
-  var rest = after_blanks(try text.strip_prefix(style.open))
-  rest = after_blanks(try after_severity(rest))
+// The parts between the opening text and the fragment.
+fn after_head(text: Str) -> Str? {
+  var rest = after_blanks(try after_severity(after_blanks(text)))
   rest = after_blanks(after_offset(rest) else rest)
-  rest = after_blanks(after_columns(rest) else rest)
+  after_blanks(after_columns(rest) else rest)
+}
+
+fn after_marker(text: Str, style: Style) -> Str? {
+  rest = try after_head(try text.strip_prefix(style.open))
   after_blanks(try after_fragment(rest)).strip_prefix(style.close)
 }
 
@@ -93,6 +97,60 @@ test "a marker with a typo is refused, with its line, unless the typo makes anot
       expect expectations(sample, style).size == count
     } else {
       expect expectations(sample, style) fails BadMarker { line: 3, .. }
+    }
+  }
+}
+
+fn without_blanks(text: Str) -> Text { text.replace(" ", "").replace("\t", "") }
+
+// It's none if README.md says that the line is refused.
+fn markers_on(line: Str, style: Style) -> Int? {
+  code = line.cut_text(style.open).0
+  for end in 0..=code.size {
+    rest = after_head(line.slice(end, line.size) else continue) else continue
+    if rest.starts_with("\"")
+        and without_blanks(code[..end]).ends_with(without_blanks(style.open)) {
+      return none
+    }
+  }
+
+  count_markers(line[code.size..], style)
+}
+
+fn expect_read_by_the_grammar(line: Str, style: Style) {
+  sample = "x\n\n{line}\nz\n"
+  if markers_on(line, style) is some(count) {
+    expect expectations(sample, style).size == count
+  } else {
+    expect expectations(sample, style) fails BadMarker { line: 3, .. }
+  }
+}
+
+test "a typo in the opening text makes an ordinary comment, unless it's one of the refused slips" {
+  (style, line) = each(
+    (Style {}, `y //~ error@+1 5-9 "a"`),
+    (Style {}, `y // ~ error@+1 5-9 "a" //~ hint "b"`),
+    (Style {}, `y //~ note "// ~ hint \"a\""`),
+    (Style { open: "-- expect:" }, `y -- expect: warning "a"`),
+    (Style { open: "<!--~", close: "-->" }, `<!-- ~ note 3 "a" -->`),
+  )
+
+  for typo in typos_in(line, 0) { expect_read_by_the_grammar(typo, style) }
+}
+
+test "every spacing of the opening text is read or refused, whatever is around it" {
+  open = each("//~", "#~", "-- x:", "※ é", "\"~", "~")
+  before = each("", "é ", open.first_chars(1), open.first_chars(1) + " ", "{open.first_chars(2)} a")
+  gaps = ["", " ", "\t", " \t "]
+  chars = without_blanks(open).char_list()
+  for number in 0..gaps.size.pow(chars.size) {
+    var line = "{before}"
+    for at, char in chars {
+      line.add("{char}{gaps[number / gaps.size.pow(at) % gaps.size]}")
+    }
+
+    for after in [`hint"`, `info@-2 7 "a"`, "note {open} error \"a\"", `error a "b"`, `"a"`] {
+      expect_read_by_the_grammar(line + after, Style { open })
     }
   }
 }
