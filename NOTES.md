@@ -14,7 +14,7 @@
 2. As many markers are satisfied as any pairing could satisfy.
 3. The order in which my tool reports its diagnostics makes no difference.
 4. An error that I didn't expect always fails the check, and so does a marker that nothing satisfies.
-5. A marker with a typo after its opening text is refused, and never skipped.
+5. A marker with a typo after its opening text, or with blanks added to that text or left out of it, is refused, and never skipped.
 6. Rewriting changes only the markers, and never my code.
 7. The rewritten sample passes against the same diagnostics, once their lines are adjusted.
 8. As many leftover markers are called misplaced as any pairing could manage, whatever order the diagnostics arrive in.

@@ -27,6 +27,7 @@ pub table Mistake | advice: Str {
   bad_escape      | `a backslash has to begin \\, \" or \x{HEX}`
   unclosed_marker | "the comment has to be closed after the quoted text"
   trailing_text   | "only another marker can follow a marker on its line"
+  near_miss       | "write the opening text with just the blanks that the style has, as in //~ and not // ~"
 }
 
 pub data BadMarker { line: Size, mistake: Mistake }
@@ -40,12 +41,7 @@ pub fn read_marker(edit scanner: Scanner, marker_line: Size, style: Style) -> Ex
     fails Mistake {
   claim has_only_advanced(old scanner, scanner)
 
-  word = scanner.eat_word(letters)
-  prove has_only_advanced(old scanner, scanner)
-  severity = Severity.from_name(word) else fail Mistake.bad_severity
-  offset = if scanner.eat_token("@") { read_offset(edit scanner) } else { 0 }
-  prove has_only_advanced(old scanner, scanner)
-  columns = read_columns(edit scanner)
+  head = read_head(edit scanner, marker_line)
   prove has_only_advanced(old scanner, scanner)
   fragment = read_fragment(edit scanner)
   prove has_only_advanced(old scanner, scanner)
@@ -53,7 +49,52 @@ pub fn read_marker(edit scanner: Scanner, marker_line: Size, style: Style) -> Ex
     fail Mistake.unclosed_marker
   }
 
-  Expectation { marker_line, line: marker_line + offset, severity, columns, fragment }
+  Expectation { ..head, fragment }
+}
+
+// Reads as far as the fragment's opening quote, and leaves the fragment empty.
+fn read_head(edit scanner: Scanner, marker_line: Size) -> Expectation fails Mistake {
+  claim has_only_advanced(old scanner, scanner)
+
+  word = scanner.eat_word(letters)
+  prove has_only_advanced(old scanner, scanner)
+  severity = Severity.from_name(word) else fail Mistake.bad_severity
+  offset = if scanner.eat_token("@") { read_offset(edit scanner) } else { 0 }
+  prove has_only_advanced(old scanner, scanner)
+  columns = read_columns(edit scanner)
+  prove has_only_advanced(old scanner, scanner)
+  if not scanner.eat_token("\"") { fail Mistake.no_fragment }
+  Expectation { marker_line, line: marker_line + offset, severity, columns, fragment: "" }
+}
+
+// Whether the code that starts this line has what would open a marker, but for its blanks. Taking
+// that for a comment would switch an expectation off without a word.
+pub fn has_near_miss(line: Str, code: Str, style: Style) -> Bool {
+  var start = 0
+  while code.bytes[start..].find(style.open.bytes[0]) is some(skipped) {
+    decreases code.size - start
+
+    start += skipped + 1
+    end = end_of_opening(code, start - 1, style) else continue
+    var scanner = scan.new(line[end..])
+    _ = read_head(edit scanner, 0) catch _ { continue }
+    return true
+  }
+
+  false
+}
+
+// Where the opening text ends, if it's at `start` when blanks are ignored.
+fn end_of_opening(code: Str, start: Size, style: Style) -> Size? {
+  var at = start
+  for byte in style.open.bytes {
+    if blanks.has(byte) { continue }
+    at = code.bytes.skip(at, blanks)
+    if code.get(at) != byte { return none }
+    at += 1
+  }
+
+  at
 }
 
 pub spec fn has_only_advanced(before: Scanner, after: Scanner) -> Bool {
@@ -89,10 +130,10 @@ fn read_number(edit scanner: Scanner) -> Size? {
   Size.of(try scanner.eat_while(digits).to_int())
 }
 
+// Starts just after the opening quote.
 fn read_fragment(edit scanner: Scanner) -> Text fails Mistake {
   claim has_only_advanced(old scanner, scanner)
 
-  if not scanner.eat_token("\"") { fail Mistake.no_fragment }
   var fragment = ""
   while scanner.next() is some(char) {
     invariant has_only_advanced(old scanner, scanner)

@@ -1,7 +1,7 @@
 // Takes a sample apart into lines, and each line into its code and its markers.
 import scan
 import ./diagnostic { Expectation }
-import ./marker { BadMarker, Mistake, Style, blanks, byte_order_mark, read_marker }
+import ./marker { BadMarker, Mistake, Style, blanks, byte_order_mark, has_near_miss, read_marker }
 import ./rows { Row, is_blanks }
 
 // There's one more line than there are line endings, so a sample that ends with one has an empty
@@ -86,6 +86,7 @@ fn parse_line(text: Str, number: Size, style: Style) -> Line fails Mistake {
     utf8_match(content.bytes, style.open.bytes, at)
   }
 
+  if has_near_miss(content, before, style) { fail Mistake.near_miss }
   if after is none {
     return Line { code: content, markers: [], trailing_blanks: "", ending }
   }

@@ -1,14 +1,17 @@
 // The slips in a marker's opening text that are refused.
-import expected { BadMarker, Diagnostic, Options, Style, check, compare, expectations, rewrite }
+import expected {
+  BadMarker, Diagnostic, Mistake, Options, Style, check, compare, expectations, rewrite,
+}
 import ./helpers { error }
 
-fn expect_refused(sample: Str, style: Style, line: Size) {
+fn expect_refused(sample: Str, style: Style, line: Size, mistake: Mistake) {
+  wanted = BadMarker { line, mistake }
   options = Options { style }
   diagnostics = each(List<Diagnostic>(), [error(line, "eval"), error(line, "y")])
-  expect expectations(sample, style) fails BadMarker(bad) and bad.line == line
-  expect check(sample, diagnostics, options) fails BadMarker(bad) and bad.line == line
-  expect compare(sample, diagnostics, options) fails BadMarker(bad) and bad.line == line
-  expect rewrite(sample, diagnostics, options) fails BadMarker(bad) and bad.line == line
+  expect expectations(sample, style) fails BadMarker(bad) and bad == wanted
+  expect check(sample, diagnostics, options) fails BadMarker(bad) and bad == wanted
+  expect compare(sample, diagnostics, options) fails BadMarker(bad) and bad == wanted
+  expect rewrite(sample, diagnostics, options) fails BadMarker(bad) and bad == wanted
 }
 
 test "a blank that's added to the opening text, or left out of it, is refused" {
@@ -20,7 +23,12 @@ test "a blank that's added to the opening text, or left out of it, is refused" {
     (`a // ~ error "x" //~ error "y"`, Style {}),
   )
 
-  expect_refused("ok\n{text}", style, 2)
+  expect_refused("ok\n{text}", style, 2, :near_miss)
+}
+
+test "such a slip is named first, even if its fragment has the real opening text" {
+  expect_refused(`a // ~ error "write //~ here"`, Style {}, 1, :near_miss)
+  expect "{BadMarker { line: 1, mistake: :near_miss }}".ends_with("as in //~ and not // ~")
 }
 
 test "an ordinary comment, or a marker's fragment, may look like such a slip" {
@@ -28,4 +36,8 @@ test "an ordinary comment, or a marker's fragment, may look like such a slip" {
   result = rewrite(sample, [error(3, "see // ~ error")])
   expect result.sample == sample + "\n" + `//~ error@-1 "see // ~ error"`
   expect "{compare(result.sample, result.diagnostics)}" == "passed: 1 of 1 marker satisfied"
+
+  message = `see // ~ error "a" and ///~ error "b"`
+  marked = rewrite("c", [error(1, message)]).sample
+  expect expectations(marked).map(each => each.fragment) == [message]
 }
