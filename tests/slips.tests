@@ -41,3 +41,15 @@ test "an ordinary comment, or a marker's fragment, may look like such a slip" {
   marked = rewrite("c", [error(1, message)]).sample
   expect expectations(marked).map(each => each.fragment) == [message]
 }
+
+test "a marker straight after the first character of its opening text is refused" {
+  (sample, open) = each((`x = 1 ///~ error "a"`, "//~"), (`##~ error "a"`, "#~"))
+  expect rewrite(sample, [], Options { style: Style { open } }) fails BadMarker { line: 1, .. }
+}
+
+test "a blank between the two makes it good, and a block comment needs none" {
+  check(`x = 1 / //~ error "a"`, [error(1, "a")])
+  check(`f((*~ error "a" *)`, [error(1, "a")], Options {
+    style: Style { open: "(*~", close: "*)" },
+  })
+}
