@@ -241,3 +241,19 @@ test "wherever the diagnostics are, no new marker becomes part of a continued li
     }
   }
 }
+
+// The harm is judged as the sample's language would see it, which starts a comment at `comment`.
+test "removing a marker never leaves part of its comment as code, nor a sample that's refused" {
+  (comment, tag) = each(("//", "~"), ("#", "~"), ("--", " x:"), (";;", "~"), ("⍝", "~"))
+  style = Style { open: comment + tag }
+  pieces = ["", "x", " ", "\t", "é", comment.first_chars(1), tag, " error \""]
+  for number in 0..pieces.size.pow(3) {
+    code = List.filled_by(3, at => pieces[number / pieces.size.pow(at) % pieces.size]).join("")
+    sample = "{code}{style.open} error \"a\"{style.open} error \"b\""
+    _ = expected.expectations(sample, style) catch _ { continue }
+    for kept in [List<Diagnostic>(), [error(1, "b")]] {
+      after = rewrite(sample, kept, Options { style }).sample
+      expect after.cut_text(comment).0.trim_end() == sample.cut_text(comment).0.trim_end()
+    }
+  }
+}

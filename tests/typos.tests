@@ -114,6 +114,8 @@ fn markers_on(line: Str, style: Style) -> Int? {
     }
   }
 
+  is_touching = code.size < line.size and code.char_list().last() == style.open.char_list()[0]
+  if is_touching and style.close.is_empty() { return none }
   count_markers(line[code.size..], style)
 }
 
@@ -129,6 +131,8 @@ fn expect_read_by_the_grammar(line: Str, style: Style) {
 test "a typo in the opening text makes an ordinary comment, unless it's one of the refused slips" {
   (style, line) = each(
     (Style {}, `y //~ error@+1 5-9 "a"`),
+    (Style {}, `y / //~ error "a"`),
+    (Style { open: "(*~", close: "*)" }, `f((*~ error "a" *)`),
     (Style {}, `y // ~ error@+1 5-9 "a" //~ hint "b"`),
     (Style {}, `y //~ note "// ~ hint \"a\""`),
     (Style { open: "-- expect:" }, `y -- expect: warning "a"`),
