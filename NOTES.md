@@ -5,7 +5,6 @@
 - **May anything unexpected pass?** The spec only says that an error may not. By default nothing does, and a caller can choose to tolerate the milder severities.
 - **Is a change of severity a rewording?** It's taken not to be, so it shows as one missing and one unexpected diagnostic.
 - **Does a column range have to be exact?** It's taken to: a range that overlaps the marker's, or lies inside it, is misplaced.
-- **Should a near miss of the opening text be refused?** It isn't, since the package doesn't know the language. So `x // ~ error "a"` has no marker, and passes if the tool says nothing. And in `x ///~ error "a"` the first slash counts as code, so removing the marker leaves `x /`. Refusing both would also refuse some ordinary comments.
 - **Should a new marker stay out of strings and comments of several lines?** It doesn't. One for the line that opens such a string goes inside it, and a block marker inside a C comment closes that comment. Avoiding it would take an option that says which lines are safe.
 - **May removing a marker join two lines?** It does in C, if the marker followed a backslash or was alone on the line below one. Leaving an empty line would mend the second case, but add a line that the sample's author didn't write.
 
@@ -14,10 +13,11 @@
 2. As many markers are satisfied as any pairing could satisfy.
 3. The order in which my tool reports its diagnostics makes no difference.
 4. An error that I didn't expect always fails the check, and so does a marker that nothing satisfies.
-5. A marker with a typo after its opening text, or with blanks added to that text or left out of it, is refused, and never skipped.
+5. A marker with a typo after its opening text, or with one of README.md's two slips in it, is refused and never skipped.
 6. Rewriting changes only the markers, and never my code.
 7. The rewritten sample passes against the same diagnostics, once their lines are adjusted.
 8. As many leftover markers are called misplaced as any pairing could manage, whatever order the diagnostics arrive in.
+9. A rewrite never returns a sample that would be refused.
 
 ## Other rules
 - Leftovers are explained as misplaced before any is called reworded. The closest marker and diagnostic go together first, however far apart they are, and equal columns settle a tie.

@@ -52,7 +52,11 @@ In a test, write `expected.check(sample, diagnostics) catch problem { panic("{pr
 | Columns | `5-9`, or `5` for `5-5` | it has exactly that start and end, counted however your tool counts. With none, any will do |
 | Fragment | `"unused"`, `""` | its message contains that text, in the same case. Write `\"` for a quote, `\\` for a backslash and `\x{a}` for any character by its hex code, or `\x(a)` where a brace would close the comment |
 
-Lines are counted from 1, and end with LF or CR LF. A line can have several markers, but no code after them. Anything that opens like a marker and isn't one fails with a `BadMarker`, which has its line and the mistake. So does a near miss: text in a line's code that differs from the opening text only in spaces or tabs, added or left out, if what follows reads as a marker as far as the fragment's opening quote. That refuses `// ~ error "a"`, but not `// ~ 5 ms`, nor anything inside a real marker's fragment. Any other slip in the opening text, as in `//- error "a"`, makes an ordinary comment.
+Lines are counted from 1, and end with LF or CR LF. A line can have several markers, but no code after them. Anything that opens like a marker and isn't one fails with a `BadMarker`, which has its line and the mistake. So do two slips in the opening text:
+- **A near miss:** text in a line's code that differs from the opening text only in spaces or tabs, added or left out, if what follows reads as a marker as far as the fragment's opening quote. That refuses `// ~ error "a"`, but not `// ~ 5 ms`, nor anything inside a real marker's fragment.
+- **A marker that touches its code:** in a style with no closing text, one that comes straight after code that ends in the opening text's first character, as in `x = 1 ///~ error "a"`. A blank between the two makes it good.
+
+Any other slip in the opening text, as in `//- error "a"`, makes an ordinary comment.
 
 The package doesn't know the sample's language, so `//~` opens a marker even inside a string. For other comments, pass a style, as in `Options { style: Style { open: "#~" } }` or `Style { open: "<!--~", close: "-->" }`.
 
@@ -76,7 +80,7 @@ The last argument is optional. With `Options { tolerate_below: :warning }`, an u
 
 Of the markers and diagnostics that are left over, as many are called misplaced as any one-to-one pairing could manage, and close pairs are preferred. Rewordings come from what remains. So a match at any distance comes before a rewording in place, since the input can't say which happened, and a rewrite can point a marker far away.
 
-Run your tool again after a rewrite, and read the diff. Its answer can change if it looks at comments, if its messages quote line numbers, if a new marker landed inside a string or a comment of several lines, or if one that was removed came after a backslash. Write `//~` and not `///~`, whose first slash counts as code and would be left behind.
+Run your tool again after a rewrite, and read the diff. Its answer can change if it looks at comments, if its messages quote line numbers, if a new marker landed inside a string or a comment of several lines, or if one that was removed came after a backslash.
 
 ## What's proved
 
@@ -104,7 +108,7 @@ These hold for every call that returns, and none of them rules out a panic. The 
 - A rewritten sample can be read, and passes against the adjusted diagnostics. It's proved that `rewrite` returns no other. That it never has to panic is tested on generated samples.
 
 **Only tested,** with examples and generated input:
-- What a marker's text means, that it reads back as it was written, and that a good one is accepted and a bad one refused. That includes near misses. Every one-character typo in some typical markers, and many spacings of their opening texts, are tried against the grammar above.
+- What a marker's text means, that it reads back as it was written, and that a good one is accepted and a bad one refused. That includes the two slips in the opening text. Every one-character typo in some typical markers, and many spacings of their opening texts, are tried against the grammar above.
 - That a written marker doesn't close or nest its block comment, in eight languages, and that a new one doesn't cut a line that's continued with a backslash.
 - Which leftovers are chosen as misplaced or reworded, `mismatches()`, and the report's wording.
 - Which markers a rewrite keeps, what the new ones say and where they go, and that it keeps the final newline.

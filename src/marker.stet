@@ -28,6 +28,7 @@ pub table Mistake | advice: Str {
   unclosed_marker | "the comment has to be closed after the quoted text"
   trailing_text   | "only another marker can follow a marker on its line"
   near_miss       | "write the opening text with just the blanks that the style has, as in //~ and not // ~"
+  touches_code    | "put a blank before the marker, or drop the extra character, as in //~ and not ///~"
 }
 
 pub data BadMarker { line: Size, mistake: Mistake }
@@ -95,6 +96,12 @@ fn end_of_opening(code: Str, start: Size, style: Style) -> Size? {
   }
 
   at
+}
+
+// Whether a marker straight after this code could have opened its comment a character earlier, as
+// `///~` does. Removing the marker would then leave that character behind as code.
+pub fn would_touch(code: Str, style: Style) -> Bool {
+  style.close.is_empty() and code.ends_with(style.open.first_chars(1))
 }
 
 pub spec fn has_only_advanced(before: Scanner, after: Scanner) -> Bool {

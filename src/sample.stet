@@ -1,7 +1,9 @@
 // Takes a sample apart into lines, and each line into its code and its markers.
 import scan
 import ./diagnostic { Expectation }
-import ./marker { BadMarker, Mistake, Style, blanks, byte_order_mark, has_near_miss, read_marker }
+import ./marker {
+  BadMarker, Mistake, Style, blanks, byte_order_mark, has_near_miss, read_marker, would_touch,
+}
 import ./rows { Row, is_blanks }
 
 // There's one more line than there are line endings, so a sample that ends with one has an empty
@@ -91,6 +93,7 @@ fn parse_line(text: Str, number: Size, style: Style) -> Line fails Mistake {
     return Line { code: content, markers: [], trailing_blanks: "", ending }
   }
 
+  if would_touch(before, style) { fail Mistake.touches_code }
   code = before.trim_end_chars(blanks)
   prove content.bytes == code.bytes + content.bytes[code.size..]
   var scanner = scan.new(content[code.size..]), markers = List<Marker>()

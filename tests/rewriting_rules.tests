@@ -47,7 +47,12 @@ fn World.sample(self) -> Text {
   for row in @rows.filter_map(row => row) {
     sample.add(ending + row.code.source)
     marks = row.marks.filter_map(mark => mark)
-    for (gap, mark) in marks { sample.add(gap.source + mark.source(@options().style)) }
+    for (gap, mark) in marks {
+      // A marker that touches its code is refused, which tests/slips.tests shows.
+      if @comment == :slashes and gap == :nothing and sample.ends_with("/") { sample.add(" ") }
+      sample.add(gap.source + mark.source(@options().style))
+    }
+
     if not marks.is_empty() { sample.add(row.after_marks.source) }
     ending = if row.is_crlf { "\r\n" } else { "\n" }
   }
@@ -191,6 +196,8 @@ table Piece | source: Str {
   carriage  | "\r"
   bom       | "\u{feff}"
   slash     | "/"
+  near_miss | "// ~"
+  head      | "error\""
   marker    | "//~ error@+1 \"a\"\n"
   last      | "//~warning@-1\"\""
 }

@@ -44,7 +44,8 @@ test "an ordinary comment, or a marker's fragment, may look like such a slip" {
 
 test "a marker straight after the first character of its opening text is refused" {
   (sample, open) = each((`x = 1 ///~ error "a"`, "//~"), (`##~ error "a"`, "#~"))
-  expect rewrite(sample, [], Options { style: Style { open } }) fails BadMarker { line: 1, .. }
+  expect_refused(sample, Style { open }, 1, :touches_code)
+  expect "{BadMarker { line: 1, mistake: :touches_code }}".contains("put a blank before the marker")
 }
 
 test "a blank between the two makes it good, and a block comment needs none" {
