@@ -71,6 +71,8 @@ fn read_head(edit scanner: Scanner, marker_line: Size) -> Expectation fails Mist
 // Whether the code that starts this line has what would open a marker, but for its blanks. Taking
 // that for a comment would switch an expectation off without a word.
 pub fn has_near_miss(line: Str, code: Str, style: Style) -> Bool {
+  // Most lines have no quote, and so needn't be searched.
+  if not line.has('"') { return false }
   var start = 0
   while code.bytes[start..].find(style.open.bytes[0]) is some(skipped) {
     decreases code.size - start
