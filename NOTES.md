@@ -1,12 +1,7 @@
 # Notes
 
 ## Open questions about the spec
-- **What does a marker look like?** The spec gives its parts and no syntax. README.md has the one that was chosen.
-- **May anything unexpected pass?** The spec only says that an error may not. By default nothing does, and a caller can choose to tolerate the milder severities.
-- **Is a change of severity a rewording?** It's taken not to be, so it shows as one missing and one unexpected diagnostic.
-- **Does a column range have to be exact?** It's taken to: a range that overlaps the marker's, or lies inside it, is misplaced.
-- **Should a new marker stay out of strings and comments of several lines?** It doesn't. One for the line that opens such a string goes inside it, and a block marker inside a C comment closes that comment. Avoiding it would take an option that says which lines are safe.
-- **May removing a marker join two lines?** It does in C, if the marker followed a backslash or was alone on the line below one. Leaving an empty line would mend the second case, but add a line that the sample's author didn't write.
+- **Should the choice of satisfied markers help to explain the rest?** It doesn't, since the leftovers are only looked at once the satisfied are paired. Say `"a"` and `"ab"` both name line 1, and the tool reports "ab" there and "a" on line 2. The first marker is satisfied, so the second is missing and line 2 is unexpected, where the other choice would leave one misplaced marker. The check fails either way.
 
 ## Rules that must always hold
 1. One diagnostic never satisfies two markers, and one marker never excuses two diagnostics.
@@ -20,8 +15,8 @@
 9. A rewrite never returns a sample that would be refused.
 
 ## Other rules
-- Leftovers are explained as misplaced before any is called reworded. The closest marker and diagnostic go together first, however far apart they are, and equal columns settle a tie.
-- Markers that are left out then take turns to make room, starting with the one that's closest to a diagnostic that it describes. Each has as few others as it can move to another diagnostic, and leaves none of them without one. Where that leaves a choice, it takes the closest diagnostic, and so in turn does each that gives way.
+- To choose what's misplaced, the closest marker and diagnostic go together first. Equal columns settle a tie, and then the earlier marker and the earlier diagnostic.
+- Markers that are left out then take turns to make room, starting with the one that's closest to a diagnostic with its severity and fragment. Each moves as few other markers as it can, and only if they all get another diagnostic. Where that leaves a choice, it takes the closest diagnostic, and so in turn does each marker that gives way.
 - A diagnostic that could be tolerated is still used to explain a marker that isn't satisfied.
 - A diagnostic or an offset may name a line that isn't in the sample, such as 0. A rewrite moves the line after the last along with the end of the sample, and leaves any other such number alone.
 - Columns are only compared, so a range may end before it starts, as one that spans lines does.

@@ -78,9 +78,14 @@ The last argument is optional. With `Options { tolerate_below: :warning }`, an u
 | missing | Nothing explains the marker. | Removes it, and its line if nothing else is there. |
 | unexpected | Nothing explains the diagnostic. | Adds a marker on a new line below. |
 
-Of the markers and diagnostics that are left over, as many are called misplaced as any one-to-one pairing could manage, and close pairs are preferred. Rewordings come from what remains. So a match at any distance comes before a rewording in place, since the input can't say which happened, and a rewrite can point a marker far away.
+Of the markers and diagnostics that are left over, as many are called misplaced as any one-to-one pairing could manage, and close pairs are preferred. Rewordings come from what remains. A change of severity is one missing and one unexpected diagnostic.
 
-Run your tool again after a rewrite, and read the diff. Its answer can change if it looks at comments, if its messages quote line numbers, if a new marker landed inside a string or a comment of several lines, or if one that was removed came after a backslash.
+## Limits
+
+Run your tool again after a rewrite, and read the diff. Its answer can change if it looks at comments, or if its messages quote line numbers. Also:
+- A match at any distance comes before a rewording in place, since the input can't say which happened. So a rewrite can point a marker far away when its message was only reworded.
+- A new marker may land inside a string or a comment of several lines.
+- Removing a marker that comes after a backslash, on its line or alone on the next, may join two lines.
 
 ## What's proved
 
