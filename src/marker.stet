@@ -46,10 +46,7 @@ pub fn read_marker(edit scanner: Scanner, marker_line: Size, style: Style) -> Ex
   prove has_only_advanced(old scanner, scanner)
   fragment = read_fragment(edit scanner)
   prove has_only_advanced(old scanner, scanner)
-  if not style.close.is_empty() and not scanner.eat_token(style.close) {
-    fail Mistake.unclosed_marker
-  }
-
+  if not style.close.is_empty() { read_token(edit scanner, style.close, :unclosed_marker) }
   Expectation { ..head, fragment }
 }
 
@@ -64,7 +61,7 @@ fn read_head(edit scanner: Scanner, marker_line: Size) -> Expectation fails Mist
   prove has_only_advanced(old scanner, scanner)
   columns = read_columns(edit scanner)
   prove has_only_advanced(old scanner, scanner)
-  if not scanner.eat_token("\"") { fail Mistake.no_fragment }
+  read_token(edit scanner, "\"", :no_fragment)
   Expectation { marker_line, line: marker_line + offset, severity, columns, fragment: "" }
 }
 
@@ -110,6 +107,12 @@ pub spec fn has_only_advanced(before: Scanner, after: Scanner) -> Bool {
   after.text == before.text
     and after.rest.size <= before.rest.size
     and after.rest.bytes == before.rest.bytes[before.rest.size - after.rest.size..]
+}
+
+fn read_token(edit scanner: Scanner, token: Str, if_absent: Mistake) fails Mistake {
+  claim has_only_advanced(old scanner, scanner)
+
+  if not scanner.eat_token(token) { fail if_absent }
 }
 
 // The sign is required, since `@3` could be taken to mean the third line of the sample.
