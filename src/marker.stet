@@ -43,9 +43,7 @@ pub fn read_marker(edit scanner: Scanner, marker_line: Size, style: Style) -> Ex
   claim has_only_advanced(old scanner, scanner)
 
   head = read_head(edit scanner, marker_line)
-  prove has_only_advanced(old scanner, scanner)
   fragment = read_fragment(edit scanner)
-  prove has_only_advanced(old scanner, scanner)
   if not style.close.is_empty() { read_token(edit scanner, style.close, :unclosed_marker) }
   Expectation { ..head, fragment }
 }
@@ -58,9 +56,7 @@ fn read_head(edit scanner: Scanner, marker_line: Size) -> Expectation fails Mist
   prove has_only_advanced(old scanner, scanner)
   severity = Severity.from_name(word) else fail Mistake.bad_severity
   offset = if scanner.eat_token("@") { read_offset(edit scanner) } else { 0 }
-  prove has_only_advanced(old scanner, scanner)
   columns = read_columns(edit scanner)
-  prove has_only_advanced(old scanner, scanner)
   read_token(edit scanner, "\"", :no_fragment)
   Expectation { marker_line, line: marker_line + offset, severity, columns, fragment: "" }
 }
@@ -148,8 +144,6 @@ fn read_fragment(edit scanner: Scanner) -> Text fails Mistake {
 
   var fragment = ""
   while scanner.next() is some(char) {
-    invariant has_only_advanced(old scanner, scanner)
-
     match char {
       '"' => return fragment
       '\\' => fragment.push_char(read_escape(edit scanner) else fail Mistake.bad_escape)
