@@ -1,7 +1,7 @@
 # Notes
 
 ## Open questions about the spec
-- **Should the choice of satisfied markers help to explain the rest?** It doesn't, since the leftovers are only looked at once the satisfied are paired. Say `"a"` and `"ab"` both name line 1, and the tool reports "ab" there and "a" on line 2. The first marker is satisfied, so the second is missing and line 2 is unexpected, where the other choice would leave one misplaced marker. The check fails either way.
+- **What should a configuration that wasn't run expect of a line that isn't code?** Its marker follows the rules below for a diagnostic's line, as it would if that configuration had been run and passed. So one that names a line of markers that's removed now names the line that takes its place, and one that names a number well past the end keeps that number, even if the sample grows that far. Either may then be a line of code.
 
 ## Rules that must always hold
 1. One diagnostic never satisfies two markers, and one marker never excuses two diagnostics.
@@ -13,6 +13,9 @@
 7. The rewritten sample passes against the same diagnostics, once their lines are adjusted.
 8. As many leftover markers are called misplaced as any pairing could manage, whatever order the diagnostics arrive in.
 9. A rewrite never returns a sample that would be refused.
+10. With configurations, the rules above hold for each run, and the order of the runs makes no difference.
+11. A rewrite never changes what a configuration that wasn't run expects, or of which line of code.
+12. A sample that passes for every run given is left exactly as it is.
 
 ## Other rules
 - To choose what's misplaced, the closest marker and diagnostic go together first. Equal columns settle a tie, and then the earlier marker and the earlier diagnostic.
@@ -28,3 +31,9 @@
 - A sample's last line has no ending. So if a rewrite removes that line, and the one above is empty, the sample now ends with a newline.
 - In a block comment, a written fragment has escapes wherever it could close or nest the comment. A `~` or a word at the start of the closing text is taken for a tag, and the rest for the language's own delimiter.
 - A style's opening text can't be empty. Neither delimiter can have blanks at its ends, hold a newline or start with a byte order mark. Building such a `Style` is the caller's bug, and panics.
+- A near miss's list only has to be one or more names between brackets, with commas between them. They needn't be declared or differ, and the calls without configurations refuse it as a near miss too.
+- Of several mistakes in the configurations and runs, the one that's named is the first among the declared names, or else that of the run whose name sorts first.
+- To settle which markers a run's unexpected diagnostics join, the markers take turns in the order in which they're written. Each takes the first free diagnostic that satisfies it, by columns and then by message. If none is free, as few earlier markers as possible switch to others to make room, and none of them is left without.
+- A split marker's versions are put in order before anything joins them.
+- To decide what's shared or joined, lines are compared as they were before the rewrite.
+- Two runs need the same new marker if it would be written the same, even if their messages differ after the first line. New markers are in order of line, columns, severity from the most severe, and message, and a shared one goes by the first of its diagnostics.

@@ -87,6 +87,8 @@ Run your tool again after a rewrite, and read the diff. Its answer can change if
 - A new marker may land inside a string or a comment of several lines.
 - Removing a marker that comes after a backslash, on its line or alone on the next, may join two lines.
 
+The choice of which markers are satisfied doesn't look ahead to the leftovers. Say `"a"` and `"ab"` both name line 1, and the tool reports "ab" there and "a" on line 2. The first marker is satisfied, so the second is missing and line 2 is unexpected, where the other choice would leave one misplaced marker. The check fails either way.
+
 ## What's proved
 
 These hold for every call that returns, and none of them rules out a panic. The claims are on the public calls in expected.stet and in proved.stet, and their terms are in src/rules.stet and src/rows.stet.
