@@ -1,4 +1,4 @@
-// Reads and writes a single marker, such as `//~ warning@-1 5-9 "unused variable"`.
+// Reads and writes a single marker, such as `//~ [strict] warning@-1 5-9 "unused variable"`.
 import scan { Scanner }
 import ./diagnostic { Columns, Expectation, Severity }
 
@@ -6,6 +6,7 @@ pub const byte_order_mark = "\u{feff}"
 pub const blanks = ascii_set(" \t")
 const digits = ascii_set("0123456789")
 const letters = ascii_set_where(c => c is 'a'..='z' | 'A'..='Z')
+const name_chars = ascii_set_where(c => c is 'a'..='z' | 'A'..='Z' | '0'..='9' | '_' | '.')
 const tag_chars = ascii_set_where(c => c is '~' | ' ' | 'a'..='z' | 'A'..='Z')
 
 // The text that opens a marker, and the text that closes it if it's a block comment.
@@ -18,17 +19,21 @@ fn is_delimiter(text: Str) -> Bool {
   text == text.trim() and not text.has('\n') and not text.starts_with(byte_order_mark)
 }
 
-pub table Mistake | advice: Str {
-  bad_severity    | "expected hint, note, info, warning or error"
-  bad_offset      | "expected a line offset such as @+1 or @-2"
-  bad_columns     | "expected columns such as 5 or 5-9"
-  no_fragment     | "expected a piece of the message in double quotes"
-  unclosed_quote  | "the closing quote is missing"
-  bad_escape      | `a backslash has to begin \\, \" or \x{HEX}`
-  unclosed_marker | "the comment has to be closed after the quoted text"
-  trailing_text   | "only another marker can follow a marker on its line"
-  near_miss       | "write the opening text with just the blanks that the style has, as in //~ and not // ~"
-  touches_code    | "put a blank before the marker, or drop the extra character, as in //~ and not ///~"
+pub table Mistake      | advice: Str {
+  bad_severity         | "expected hint, note, info, warning or error"
+  bad_offset           | "expected a line offset such as @+1 or @-2"
+  bad_columns          | "expected columns such as 5 or 5-9"
+  no_fragment          | "expected a piece of the message in double quotes"
+  unclosed_quote       | "the closing quote is missing"
+  bad_escape           | `a backslash has to begin \\, \" or \x{HEX}`
+  unclosed_marker      | "the comment has to be closed after the quoted text"
+  trailing_text        | "only another marker can follow a marker on its line"
+  near_miss            | "write the opening text with just the blanks that the style has, as in //~ and not // ~"
+  touches_code         | "put a blank before the marker, or drop the extra character, as in //~ and not ///~"
+  needs_configurations | "a list of names needs configurations, so use check_runs, compare_runs or rewrite_runs"
+  bad_list             | "expected a list of configurations such as [strict] or [strict,py3.8]"
+  repeated_name        | "the list names a configuration twice"
+  undeclared_name      | "the list names a configuration that wasn't declared"
 }
 
 pub data BadMarker { line: Size, mistake: Mistake }
@@ -37,7 +42,42 @@ BadMarker is Shown {
   fn text(self) -> Text { "line {@line}: bad marker: {@mistake.advice}" }
 }
 
-// Reads a marker that's on the given line, starting just after its opening text.
+// Reads the list that may follow a marker's opening text, and returns it as `as_listed` does. The
+// calls that have no configurations declare none.
+pub fn read_list(edit scanner: Scanner, declared: [Text]) -> List<Text> fails Mistake {
+  claim has_only_advanced(old scanner, scanner)
+
+  if not scanner.eat_token("[") { return [] }
+  if declared.is_empty() { fail Mistake.needs_configurations }
+  names = read_names(edit scanner)
+  if not names.all(name => declared.has(name)) { fail Mistake.undeclared_name }
+  if Set.of(names).size < names.size { fail Mistake.repeated_name }
+  as_listed(names, declared)
+}
+
+// Starts just after the opening bracket.
+fn read_names(edit scanner: Scanner) -> List<Text> fails Mistake {
+  claim has_only_advanced(old scanner, scanner)
+
+  var names = List<Text>()
+  loop {
+    decreases scanner.remaining()
+
+    name = scanner.eat_word(name_chars)
+    if name.is_empty() { fail Mistake.bad_list }
+    names.push(name)
+    if scanner.eat_token("]") { return names }
+    read_token(edit scanner, ",", :bad_list)
+  }
+}
+
+// The list that's written for a marker of just these configurations. It's in declared order, and
+// empty if they're all there, so two markers apply to the same ones if their lists are equal.
+pub fn as_listed(names: [Text], declared: [Text]) -> List<Text> {
+  if names.size == declared.size { [] } else { declared.filter(name => names.has(name)) }
+}
+
+// Reads a marker that's on the given line, starting just after its opening text and any list.
 pub fn read_marker(edit scanner: Scanner, marker_line: Size, style: Style) -> Expectation
     fails Mistake {
   claim has_only_advanced(old scanner, scanner)
@@ -73,6 +113,10 @@ pub fn has_near_miss(line: Str, code: Str, style: Style) -> Bool {
     start += skipped + 1
     end = end_of_opening(code, start - 1, style) else continue
     var scanner = scan.new(line[end..])
+    if scanner.eat_token("[") {
+      _ = read_names(edit scanner) catch _ { continue }
+    }
+
     _ = read_head(edit scanner, 0) catch _ { continue }
     return true
   }

@@ -2,7 +2,8 @@
 import scan
 import ./diagnostic { Expectation }
 import ./marker {
-  BadMarker, Mistake, Style, blanks, byte_order_mark, has_near_miss, read_marker, would_touch,
+  BadMarker, Mistake, Style, blanks, byte_order_mark, has_near_miss, read_list, read_marker,
+  would_touch,
 }
 import ./rows { Row, is_blanks }
 
@@ -14,10 +15,16 @@ pub data Sample { preamble: Str, lines: List<Line> }
 // marker aren't part of the code, so that removing the marker leaves none behind.
 pub data Line { code: Str, markers: List<Marker>, trailing_blanks: Str, ending: Str }
 
-// A marker that a rewrite added or changed has no source.
-pub data Marker { leading_blanks: Str, source: Str?, expectation: Expectation }
+// A marker that a rewrite added or changed has no source. `names` has the configurations that it
+// applies to, in declared order, or is empty if that's all of them.
+pub data Marker {
+  leading_blanks: Str,
+  source: Str?,
+  names: List<Text> = [],
+  expectation: Expectation,
+}
 
-pub fn parse(text: Str, style: Style) -> Sample fails BadMarker {
+pub fn parse(text: Str, style: Style, declared: [Text] = []) -> Sample fails BadMarker {
   claim if succeeds { result.is_reading_of(text, style) }
 
   (preamble, body) = if text.strip_prefix(byte_order_mark) is some(rest) {
@@ -37,7 +44,7 @@ pub fn parse(text: Str, style: Style) -> Sample fails BadMarker {
     }
 
     number = index + 1
-    line = parse_line(piece, number, style) catch mistake {
+    line = parse_line(piece, number, style, declared) catch mistake {
       fail BadMarker { line: number, mistake }
     }
 
@@ -73,7 +80,7 @@ spec fn is_one_line(text: Str) -> Bool {
 }
 
 // Code can't follow a marker, because rewriting the marker would move that code to other columns.
-fn parse_line(text: Str, number: Size, style: Style) -> Line fails Mistake {
+fn parse_line(text: Str, number: Size, style: Style, declared: [Text]) -> Line fails Mistake {
   proved require is_one_line(text)
   claim if succeeds { result.row().text() == text.bytes }
   claim if succeeds { result.is_well_read(number, style) }
@@ -113,9 +120,10 @@ fn parse_line(text: Str, number: Size, style: Style) -> Line fails Mistake {
 
     from_start = scanner.rest
     if not scanner.eat(style.open) { fail Mistake.trailing_text }
+    names = read_list(edit scanner, declared)
     expectation = read_marker(edit scanner, number, style)
     source = from_start[..from_start.size - scanner.remaining()]
-    markers.push(Marker { leading_blanks, source, expectation })
+    markers.push(Marker { leading_blanks, source, names, expectation })
   }
 }
 

@@ -1,4 +1,4 @@
-// The slips in a marker's opening text that are refused.
+// The slips in a marker's opening text that are refused, and lists where they can't be used.
 import expected {
   BadMarker, Diagnostic, Mistake, Options, Style, check, compare, expectations, rewrite,
 }
@@ -53,4 +53,20 @@ test "a blank between the two makes it good, and a block comment needs none" {
   check(`f((*~ error "a" *)`, [error(1, "a")], Options {
     style: Style { open: "(*~", close: "*)" },
   })
+}
+
+test "the calls that have no configurations refuse any list, and say what it needs" {
+  list = each("[lax]", "[ strict , lax ]", "[]", "[lax")
+  expect_refused("ok\na //~ {list} error \"x\"", Style {}, 2, :needs_configurations)
+  expect "{BadMarker { line: 2, mistake: :needs_configurations }}".contains("needs configurations")
+}
+
+test "a near miss may have a well-formed list" {
+  list = each("[strict]", "[ a , py3.8 ]", "[a,a]")
+  expect_refused("ok\na // ~ {list} error \"x\"", Style {}, 2, :near_miss)
+}
+
+test "an ordinary comment may have brackets" {
+  rest = each("[1, 2] items", `[1, 2] "items"`, `[] error "x"`, `[a b] error "x"`, `[a error "x"`)
+  expect expectations("a // ~ {rest}").is_empty()
 }
