@@ -4,6 +4,7 @@
 pub module
 
 import ./src/comparing
+import ./src/configurations
 import ./src/diagnostic
 import ./src/marker
 import ./src/report
@@ -26,6 +27,11 @@ pub type Finding = report.Finding
 pub type Outcome = report.Outcome
 pub type Mismatch = report.Mismatch
 pub type Rewritten = rewriting.Rewritten
+
+pub type Run = configurations.Run
+pub type BadSetup = configurations.BadSetup
+pub type Comparison = configurations.Comparison
+pub type Configuration = configurations.Configuration
 
 // An unexpected diagnostic that's milder than `tolerate_below` doesn't fail the check, and isn't
 // given a marker by a rewrite. Since an error is the most severe, it's never tolerated.
@@ -125,4 +131,25 @@ pub fn expectations(sample: Str, style: Style = Style {}) -> List<Expectation> f
   }
 
   samples.parse(sample, style).expectations()
+}
+
+// Like `check`, for a checker that has several configurations. `declared` has all of their names,
+// and `runs` has the diagnostics of one or more. It fails with the Comparison unless every run
+// passes.
+pub fn check_runs(sample: Str, declared: [Text], runs: [Run], options: Options = Options {})
+    fails BadSetup | BadMarker | Comparison {
+  found = compare_runs(sample, declared, runs, options)
+  if not found.passed() { fail found }
+}
+
+// Like `check_runs`, but it returns the comparison whether or not it passed.
+pub fn compare_runs(
+  sample: Str,
+  declared: [Text],
+  runs: [Run],
+  options: Options = Options {},
+) -> Comparison fails BadSetup | BadMarker {
+  configurations.check_setup(declared, runs)
+  parsed = samples.parse(sample, options.style, declared)
+  configurations.compare(parsed, declared, runs, options.tolerate_below)
 }

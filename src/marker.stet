@@ -42,6 +42,10 @@ BadMarker is Shown {
   fn text(self) -> Text { "line {@line}: bad marker: {@mistake.advice}" }
 }
 
+pub fn is_name(text: Str) -> Bool {
+  not text.is_empty() and text.bytes.all(byte => name_chars.has(byte))
+}
+
 // Reads the list that may follow a marker's opening text, and returns it as `as_listed` does. The
 // calls that have no configurations declare none.
 pub fn read_list(edit scanner: Scanner, declared: [Text]) -> List<Text> fails Mistake {

@@ -145,6 +145,17 @@ pub fn Sample.expectations(self) -> List<Expectation> {
   @lines.flat_map(line => line.markers.map(each => each.expectation))
 }
 
+// The same, for just the markers that apply to the configuration.
+pub fn Sample.expectations_of(self, name: Str) -> List<Expectation> {
+  @lines.flat_map(line => line.markers.filter_map(each => if each.applies_to(name) {
+    each.expectation
+  } else {
+    none
+  }))
+}
+
+pub fn Marker.applies_to(self, name: Str) -> Bool { @names.is_empty() or @names.has(name) }
+
 // The sample has every byte of the text, and no marker has been taken for code.
 pub spec fn Sample.is_reading_of(self, text: Str, style: Style) -> Bool {
   @preamble == (if text.starts_with(byte_order_mark) { byte_order_mark } else { "" })

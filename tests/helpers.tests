@@ -1,4 +1,4 @@
-import expected { Columns, Diagnostic }
+import expected { Columns, Diagnostic, Run }
 
 pub fn error(line: Size, message: Str, columns: Columns? = none) -> Diagnostic {
   Diagnostic { severity: :error, line, columns, message }
@@ -9,3 +9,10 @@ pub fn warning(line: Size, message: Str, columns: Columns? = none) -> Diagnostic
 }
 
 pub fn span(start: Size, end: Size) -> Columns { Columns { start, end } }
+
+// The configurations that most tests declare, and a run of each.
+pub const both: List<Text> = ["lax", "strict"]
+
+pub fn lax(take diagnostics: List<Diagnostic>) -> Run { Run { name: "lax", diagnostics } }
+
+pub fn strict(take diagnostics: List<Diagnostic>) -> Run { Run { name: "strict", diagnostics } }

@@ -1,0 +1,89 @@
+// Compares one sample with the runs of several configurations of a checker.
+import ./comparing
+import ./diagnostic { Diagnostic, Severity }
+import ./marker { is_name, quote }
+import ./report { Report }
+import ./sample { Sample }
+
+// What the checker reported under the configuration that has this name.
+pub data Run { name: Text, diagnostics: List<Diagnostic> }
+
+// A caller's mistake in the names that it declared, or in the runs that it gave.
+pub type BadSetup =
+  | bad_name(Text)
+  | declared_twice(Text)
+  | no_run
+  | run_twice(Text)
+  | undeclared_run(Text)
+
+BadSetup is Shown {
+  fn text(self) -> Text {
+    match self {
+      :bad_name(name) => "{quote(name)} can't name a configuration: use one or more ASCII letters, digits, underscores or dots"
+      :declared_twice(name) => "the configuration {quote(name)} is declared twice"
+      :no_run => "no run was given"
+      :run_twice(name) => "two runs were given for {quote(name)}"
+      :undeclared_run(name) => "a run was given for {quote(name)}, which isn't declared"
+    }
+  }
+}
+
+pub fn check_setup(declared: [Text], runs: [Run]) fails BadSetup {
+  for at, name in declared {
+    if not is_name(name) { fail :bad_name(name) }
+    if declared[..at].has(name) { fail :declared_twice(name) }
+  }
+
+  if runs.is_empty() { fail :no_run }
+
+  // They're sorted so that the same mistake is named whatever order the runs come in.
+  names = runs.map(run => run.name).sorted()
+  for at, name in names {
+    if not declared.has(name) { fail :undeclared_run(name) }
+    if names[..at].has(name) { fail :run_twice(name) }
+  }
+}
+
+// One that wasn't run has no report.
+pub data Configuration { name: Text, report: Report? }
+
+// It has every declared configuration, in order.
+pub data Comparison { configurations: List<Configuration> }
+
+pub fn Comparison.passed(self) -> Bool {
+  @configurations.all(each => each.report is not some(report) or report.passed())
+}
+
+// It's none if no run had that name.
+pub fn Comparison.report(self, name: Str) -> Report? {
+  (try @configurations.first_where(each => each.name == name)).report
+}
+
+Comparison is Shown {
+  fn text(self) -> Text {
+    @configurations
+      .map(each => {
+        if each.report is some(report) { "{each.name}: {report}" } else { "{each.name}: not run" }
+      })
+      .join("\n")
+  }
+}
+
+// The setup has to have been checked.
+pub fn compare(
+  sample: Sample,
+  declared: [Text],
+  runs: [Run],
+  tolerate_below: Severity,
+) -> Comparison {
+  var configurations = List<Configuration>()
+  for name in declared {
+    report = runs
+      .first_where(run => run.name == name)
+      .map(run => comparing.compare(sample.expectations_of(name), run.diagnostics, tolerate_below))
+
+    configurations.push(Configuration { name, report })
+  }
+
+  Comparison { configurations }
+}
