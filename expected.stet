@@ -7,6 +7,7 @@ import ./src/comparing
 import ./src/configurations
 import ./src/diagnostic
 import ./src/marker
+import ./src/planning
 import ./src/report
 import ./src/rewriting
 import ./src/rows
@@ -110,8 +111,9 @@ pub fn rewrite(sample: Str, diagnostics: [Diagnostic], options: Options = Option
 
   parsed = samples.parse(sample, options.style)
   found = comparing.compare(parsed.expectations(), diagnostics, options.tolerate_below)
-  rewritten = rewriting.rewrite(parsed, found, diagnostics, options.style)
-  proof rewriting.only_markers_change(sample, parsed, diagnostics, rewritten, options.style)
+  draft = rewriting.rewrite(parsed, planning.for_report(found), options.style)
+  proof rewriting.only_markers_change(sample, parsed, draft, options.style)
+  rewritten = Rewritten { diagnostics: draft.moved(diagnostics), sample: draft.sample }
 
   // The caller will save this over their file, so it's read back first, as their next run would.
   check(rewritten.sample, rewritten.diagnostics, options) catch _ {

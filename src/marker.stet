@@ -215,10 +215,12 @@ fn read_escape(edit scanner: Scanner) -> Char? {
   Char.of(try u32.of(code))
 }
 
-pub fn write_marker(expectation: Expectation, style: Style) -> Text {
+pub fn write_marker(expectation: Expectation, style: Style, names: [Text] = []) -> Text {
   claim result.starts_with(style.open) and not result.bytes.has('\n')
 
-  var marker = "{style.open} {expectation.severity.name}"
+  var marker = "{style.open} "
+  if not names.is_empty() { marker.add("[{names.join(",")}] ") }
+  marker.add(expectation.severity.name)
   offset = expectation.offset()
   if offset > 0 { marker.add("@+{offset}") } else if offset < 0 { marker.add("@{offset}") }
   if expectation.columns is some(columns) { marker.add(" {write_columns(columns)}") }

@@ -61,6 +61,10 @@ test "a marker is written with only the parts that it has" {
   expect write_marker(full, block) == `/*~ error@+1 5-9 "no \"b\"" */`
 }
 
+test "a list is written before the severity, with commas and no blanks" {
+  expect write_marker(saying("a"), block, ["lax", "py3.8"]) == `/*~ [lax,py3.8] error "a" */`
+}
+
 test "a fragment can't end or nest the comment that it's in" {
   expect write_marker(saying("/* a */"), block) == `/*~ error "\x{2f}* a \x{2a}/" */`
   xml = Style { open: "<!--~", close: "-->" }

@@ -1,10 +1,10 @@
-// Brings a sample's markers into line with a report. It first decides which lines the new sample
+// Brings a sample's markers into line with a plan. It first decides which lines the new sample
 // has, while markers still name the old line numbers, and then works out their offsets.
 part rewriting_proofs
 
 import ./diagnostic { Diagnostic, Expectation }
 import ./marker { Style, blanks, write_marker }
-import ./report { Finding, Report }
+import ./planning { Plan, Version }
 import ./rows {
   Row, are_alike, are_well_cut, diagnostics_follow, differ_only_in_markers, has_same_code,
   have_followed, is_blanks, is_same_place, opens_a_marker, text_of,
@@ -14,72 +14,73 @@ import ./sample { Line, Marker, Sample }
 // The diagnostics are the caller's, in the same order, with the lines that they have in `sample`.
 pub data Rewritten { sample: Text, diagnostics: List<Diagnostic> }
 
-// The report has to be the one for this sample and these diagnostics.
-pub fn rewrite(
-  sample: Sample,
-  report: Report,
-  diagnostics: [Diagnostic],
-  style: Style,
-) -> Rewritten {
-  claim if is_readable(sample, style) { is_written_from(sample, diagnostics, result, style) }
-  claim if needs_no_change(sample, report) and are_as_read(sample.lines, style) {
+// The new sample, and where the old one's lines are in it, as in a Layout.
+pub type Draft { pub readonly sample: Text, new_numbers: List<Size> }
+
+// The plan has to be one for this sample.
+pub fn rewrite(sample: Sample, plan: Plan, style: Style) -> Draft {
+  claim if is_readable(sample, style) { is_written_from(sample, result, style) }
+  claim if needs_no_change(sample, plan) and are_as_read(sample.lines, style) {
     result.sample.bytes == sample.preamble.bytes + sample.lines.flat_map(line => line.row().text())
-      and result.diagnostics == diagnostics
+      and result.moves_nothing()
   }
 
-  layout = lay_out(sample, report)
+  layout = lay_out(sample, plan)
   body = layout.write(usual_ending(sample), style)
-  moved = diagnostics.map(each => Diagnostic { ..each, line: layout.new_number(each.line) })
-  proof if is_readable(sample, style) { all_is_kept(sample, diagnostics, layout, moved) }
-  Rewritten { sample: sample.preamble + body, diagnostics: moved }
+  proof if is_readable(sample, style) { all_is_kept(sample, layout) }
+  Draft { sample: sample.preamble + body, new_numbers: layout.new_numbers }
+}
+
+// The diagnostics, with the lines that they have in the new sample.
+pub fn Draft.moved(self, diagnostics: [Diagnostic]) -> List<Diagnostic> {
+  claim @has_moved(diagnostics, result)
+  claim if @moves_nothing() { result == diagnostics }
+
+  diagnostics.map(each => Diagnostic { ..each, line: new_number(@new_numbers, each.line) })
 }
 
 // `new_numbers` says where each old line went, and then where the line after the last did. A line
 // that was removed has the number of whatever comes next.
 type Layout { lines: List<Line> = [], new_numbers: List<Size> = [] }
 
-fn lay_out(sample: Sample, report: Report) -> Layout {
+fn lay_out(sample: Sample, plan: Plan) -> Layout {
   claim code_in(result.lines) == code_in(sample.lines)
   claim result.new_numbers.size == sample.lines.size + 1 and result.tracks(sample.lines)
-  claim if needs_no_change(sample, report) {
-    result.lines == sample.lines and result.moves_nothing()
-  }
+  claim if needs_no_change(sample, plan) { result.lines == sample.lines and result.moves_nothing() }
 
   claim every style: Style {
     if are_writable(sample.lines, style) { are_writable(result.lines, style) }
   }
 
   last_gap = find_last_gap(sample.lines)
-  var layout = Layout {}, findings = report.findings[..], unmarked = report.unexpected[..]
+  var layout = Layout {}, versions = plan.versions[..], unplaced = plan.added[..]
   for index, line in sample.lines {
     invariant code_in(layout.lines) == code_in(sample.lines[..index])
     invariant layout.new_numbers.size == index and layout.tracks(sample.lines)
-    invariant if needs_no_change(sample, report) {
+    invariant if needs_no_change(sample, plan) {
       layout.lines == sample.lines[..index]
         and layout.moves_nothing()
-        and unmarked.is_empty()
-        and are_all_satisfied(sample.lines[index..], findings)
+        and unplaced.is_empty()
+        and are_all_kept(sample.lines[index..], versions)
     }
 
     due = if index == last_gap {
-      unmarked.size
+      unplaced.size
     } else if index > 0 and can_insert_between(sample.lines[index - 1], line) {
-      unmarked.partition_point(each => each.line <= index)
+      unplaced.partition_point(each => each.expectation.line <= index)
     } else {
       0
     }
 
-    proof if needs_no_change(sample, report) {
-      first_line_is_satisfied(sample.lines[index..], findings)
-    }
+    proof if needs_no_change(sample, plan) { first_line_is_kept(sample.lines[index..], versions) }
 
-    layout.add_markers(unmarked[..due], sample)
-    unmarked = unmarked[due..]
-    layout.add_line(line, findings[..line.markers.size])
-    findings = findings[line.markers.size..]
+    layout.add_markers(unplaced[..due], sample)
+    unplaced = unplaced[due..]
+    layout.add_line(line, versions[..line.markers.size])
+    versions = versions[line.markers.size..]
   }
 
-  layout.add_markers(unmarked, sample)
+  layout.add_markers(unplaced, sample)
   layout.new_numbers.push(layout.lines.size + 1)
   layout
 }
@@ -104,12 +105,12 @@ fn can_insert_between(above: Line, below: Line) -> Bool {
 }
 
 // Adds an old line with its markers updated, unless that leaves nothing of it.
-fn Layout.add_line(edit self, line: Line, findings: [Finding]) {
+fn Layout.add_line(edit self, line: Line, versions: [List<Version>]) {
   from line
   claim code_in(@lines) == code_in(old @lines) + code_in([line])
   claim @new_numbers == old @new_numbers + [old @lines.size + 1]
   claim (old @lines).is_prefix_of(@lines)
-  claim if is_satisfied(line, findings) { @lines == old @lines + [line] }
+  claim if is_kept(line, versions) { @lines == old @lines + [line] }
   claim if is_code(line) {
     @lines.size > old @lines.size and is_code(@lines[old @lines.size])
   }
@@ -121,19 +122,15 @@ fn Layout.add_line(edit self, line: Line, findings: [Finding]) {
   @new_numbers.push(@lines.size + 1)
   var markers = List<Marker>()
   for at, marker in line.markers {
-    invariant markers.size <= at
-    invariant if is_satisfied(line, findings) { markers == line.markers[..at] }
+    invariant if is_kept(line, versions) { markers == line.markers[..at] }
+    invariant if at == 0 { markers.is_empty() }
     invariant every style: Style {
       if is_writable(line, style) { markers.all(each => can_be_written(each, style)) }
     }
 
-    expectation = updated(findings[at]) else continue
-    markers.push(Marker {
-      // The line's indentation, or its gap after the code, outlives its first marker.
-      leading_blanks: line.markers[if markers.is_empty() { 0 } else { at }].leading_blanks,
-      source: if expectation == marker.expectation { marker.source } else { none },
-      expectation,
-    })
+    // The line's indentation, or its gap after the code, outlives its first marker.
+    leading_blanks = line.markers[if markers.is_empty() { 0 } else { at }].leading_blanks
+    markers += in_place_of(marker, versions[at], leading_blanks)
   }
 
   if markers.is_empty() and not line.markers.is_empty() {
@@ -143,58 +140,54 @@ fn Layout.add_line(edit self, line: Line, findings: [Finding]) {
   }
 }
 
-// What the marker should say, or none if it should go. Only the parts that were wrong change.
-fn updated(finding: Finding) -> Expectation? {
-  wanted = finding.expectation
-  match finding.outcome {
-    :satisfied(_) => wanted
-    :misplaced(got) => Expectation {
-      ..wanted,
-      line: got.line,
-      columns: if wanted.columns is none { none } else { got.columns },
+// The versions are one space apart, and one that says just what the marker did keeps its spelling.
+fn in_place_of(marker: Marker, versions: [Version], leading_blanks: Str) -> List<Marker> {
+  from marker, leading_blanks
+
+  List.filled_by(versions.size, at => {
+    version = versions[at]
+    is_same = version.names == marker.names and version.expectation == marker.expectation
+    Marker {
+      leading_blanks: if at == 0 { leading_blanks } else { " " },
+      source: if is_same { marker.source } else { none },
+      names: version.names,
+      expectation: version.expectation,
     }
-    :reworded(got) => Expectation { ..wanted, fragment: headline(got.message) }
-    :missing => none
-  }
+  })
 }
 
 // Each new marker gets a line of its own, since one at the end of a line could land in another
 // comment, or make the line too long for the checker.
-fn Layout.add_markers(edit self, diagnostics: [Diagnostic], sample: Sample) {
+fn Layout.add_markers(edit self, added: [Version], sample: Sample) {
   from sample
   claim code_in(@lines) == code_in(old @lines)
-  claim if diagnostics.is_empty() { @lines == old @lines }
+  claim if added.is_empty() { @lines == old @lines }
   claim @new_numbers == old @new_numbers and (old @lines).is_prefix_of(@lines)
   claim every style: Style {
     if are_writable(old @lines, style) { are_writable(@lines, style) }
   }
 
-  for diagnostic in diagnostics {
-    expectation = Expectation {
-      marker_line: @lines.size + 1,
-      line: diagnostic.line,
-      severity: diagnostic.severity,
-      columns: diagnostic.columns,
-      fragment: headline(diagnostic.message),
-    }
-
-    indentation = if sample.lines.get(diagnostic.line - 1) is some(line) {
+  for version in added {
+    indentation = if sample.lines.get(version.expectation.line - 1) is some(line) {
       line.indentation()
     } else {
       ""
     }
 
-    marker = Marker { leading_blanks: indentation, source: none, expectation }
+    marker = Marker {
+      leading_blanks: indentation,
+      source: none,
+      names: version.names,
+      expectation: version.expectation,
+    }
+
     @lines.push(Line { code: "", markers: [marker], trailing_blanks: "", ending: "" })
   }
 }
 
-// The rest of a long message tends to be advice or an excerpt, which would swamp the sample.
-fn headline(message: Str) -> Text { message.trim_start().cut('\n').0.trim_end() }
-
 // A number that's no place in the sample, such as 0 for the whole file, doesn't move.
-fn Layout.new_number(self, old_number: Int) -> Int {
-  @new_numbers.get(old_number - 1) else old_number
+fn new_number(new_numbers: [Size], old_number: Int) -> Int {
+  new_numbers.get(old_number - 1) else old_number
 }
 
 fn Layout.write(self, usual_ending: Str, style: Style) -> Text {
@@ -255,13 +248,18 @@ fn Layout.write_markers(self, line: Line, number: Size, style: Style) -> Text {
     }
 
     before = marker.expectation
-    after = Expectation { ..before, marker_line: number, line: @new_number(before.line) }
+    after = Expectation {
+      ..before,
+      marker_line: number,
+      line: new_number(@new_numbers, before.line),
+    }
+
     text.add(marker.leading_blanks)
     spec start = text.size
     if marker.source is some(source) and after.offset() == before.offset() {
       text.add(source)
     } else {
-      text.add(write_marker(after, style))
+      text.add(write_marker(after, style, marker.names))
     }
 
     proof if is_writable(line, style) and at == 0 {

@@ -44,17 +44,28 @@ spec fn is_row_of(line: Line, row: Row) -> Bool {
 
 spec fn rows_in(sample: Sample) -> [Row] { sample.lines.map(line => line.row()) }
 
-pub spec fn is_written_from(
-  sample: Sample,
-  diagnostics: [Diagnostic],
-  rewritten: Rewritten,
-  style: Style,
-) -> Bool {
+pub spec fn is_written_from(sample: Sample, draft: Draft, style: Style) -> Bool {
   any rows: List<Row> {
-    rewritten.sample.bytes == sample.preamble.bytes + text_of(rows)
+    draft.sample.bytes == sample.preamble.bytes + text_of(rows)
       and are_well_cut(rows, style)
       and has_same_code(rows_in(sample), rows)
-      and have_followed(rows_in(sample), diagnostics, rows, rewritten.diagnostics)
+      and are_same_places(rows_in(sample), rows, draft.new_numbers)
+  }
+}
+
+spec fn are_same_places(old_rows: [Row], new_rows: [Row], new_numbers: [Size]) -> Bool {
+  new_numbers.size == old_rows.size + 1
+    and every at, number in new_numbers { is_same_place(old_rows, at + 1, new_rows, number) }
+}
+
+spec fn Draft.has_moved_line(self, old_line: Int, new_line: Int) -> Bool {
+  new_line == if 1 <= old_line <= @new_numbers.size { @new_numbers[old_line - 1] } else { old_line }
+}
+
+pub spec fn Draft.has_moved(self, diagnostics: [Diagnostic], moved: [Diagnostic]) -> Bool {
+  moved.size == diagnostics.size and every at, original in diagnostics {
+    moved[at] == Diagnostic { ..original, line: moved[at].line }
+      and @has_moved_line(original.line, moved[at].line)
   }
 }
 
@@ -72,17 +83,15 @@ spec fn is_moved_to(old_lines: [Line], old_index: Int, lines: [Line], index: Int
     }
 }
 
-proof fn place_is_kept(sample: Sample, layout: Layout, rows: [Row], old_line: Size, new_line: Int) {
-  require layout.new_numbers.size == sample.lines.size + 1, layout.tracks(sample.lines)
+proof fn place_is_kept(sample: Sample, layout: Layout, rows: [Row], at: Size) {
+  require at < layout.new_numbers.size, layout.tracks(sample.lines)
   require are_rows_of(layout.lines, rows), are_rows_of(sample.lines, rows_in(sample))
-  require new_line == layout.new_number(old_line)
-  claim is_same_place(rows_in(sample), old_line, rows, new_line)
+  claim is_same_place(rows_in(sample), at + 1, rows, layout.new_numbers[at])
 
-  if 1 <= old_line <= sample.lines.size + 1 {
-    prove is_moved_to(sample.lines, old_line - 1, layout.lines, new_line - 1)
-    rows_have_the_code(sample.lines[..old_line - 1], rows_in(sample)[..old_line - 1])
-    rows_have_the_code(layout.lines[..new_line - 1], rows[..new_line - 1])
-  }
+  new_line = layout.new_numbers[at]
+  prove is_moved_to(sample.lines, at, layout.lines, new_line - 1)
+  rows_have_the_code(sample.lines[..at], rows_in(sample)[..at])
+  rows_have_the_code(layout.lines[..new_line - 1], rows[..new_line - 1])
 }
 
 proof fn opens_after_blanks(gap: [u8], rest: [u8], style: Style) {
@@ -127,32 +136,21 @@ proof fn code_is_kept(sample: Sample, lines: [Line], rows: [Row]) {
   read_rows_have_the_code(sample.lines, rows_in(sample))
 }
 
-// However the layout's markers are written, its code and its diagnostics are the sample's.
-proof fn all_is_kept(
-  sample: Sample,
-  diagnostics: [Diagnostic],
-  layout: Layout,
-  moved: [Diagnostic],
-) {
+// However the layout's markers are written, its code and its places are the sample's.
+proof fn all_is_kept(sample: Sample, layout: Layout) {
   require are_rows_of(sample.lines, rows_in(sample)), code_in(layout.lines) == code_in(sample.lines)
   require layout.new_numbers.size == sample.lines.size + 1, layout.tracks(sample.lines)
-  require moved.size == diagnostics.size
-  require every at, original in diagnostics {
-    moved[at] == Diagnostic { ..original, line: moved[at].line }
-      and moved[at].line == layout.new_number(original.line)
-  }
-
   claim every rows: List<Row> {
     if are_rows_of(layout.lines, rows) {
       has_same_code(rows_in(sample), rows)
-        and have_followed(rows_in(sample), diagnostics, rows, moved)
+        and are_same_places(rows_in(sample), rows, layout.new_numbers)
     }
   } by {
     code_is_kept(sample, layout.lines, rows)
-    prove every at, original in diagnostics {
-      is_same_place(rows_in(sample), original.line, rows, moved[at].line)
+    prove every at, number in layout.new_numbers {
+      is_same_place(rows_in(sample), at + 1, rows, number)
     } by {
-      place_is_kept(sample, layout, rows, original.line, moved[at].line)
+      place_is_kept(sample, layout, rows, at)
     }
   }
 }
@@ -192,35 +190,37 @@ pub spec fn is_readable(sample: Sample, style: Style) -> Bool {
   are_writable(sample.lines, style) and are_rows_of(sample.lines, rows_in(sample))
 }
 
-pub proof fn only_markers_change(
-  text: Str,
-  sample: Sample,
-  diagnostics: [Diagnostic],
-  rewritten: Rewritten,
-  style: Style,
-) {
+pub proof fn only_markers_change(text: Str, sample: Sample, draft: Draft, style: Style) {
   require sample.is_reading_of(text, style)
-  require if is_readable(sample, style) { is_written_from(sample, diagnostics, rewritten, style) }
-  claim differ_only_in_markers(text, rewritten.sample, style)
-  claim diagnostics_follow(text, diagnostics, rewritten.sample, rewritten.diagnostics, style)
+  require if is_readable(sample, style) { is_written_from(sample, draft, style) }
+  claim differ_only_in_markers(text, draft.sample, style)
+  claim every diagnostics: List<Diagnostic>, moved: List<Diagnostic> {
+    if draft.has_moved(diagnostics, moved) {
+      diagnostics_follow(text, diagnostics, draft.sample, moved, style)
+    }
+  }
 
   all_are_read_as_cut(text, sample, style)
 }
 
-pub spec fn needs_no_change(sample: Sample, report: Report) -> Bool {
-  report.unexpected.is_empty() and are_all_satisfied(sample.lines, report.findings)
+pub spec fn needs_no_change(sample: Sample, plan: Plan) -> Bool {
+  plan.added.is_empty() and are_all_kept(sample.lines, plan.versions)
 }
 
-// The findings are those of the lines' markers, in order.
-spec fn are_all_satisfied(lines: [Line], findings: [Finding]) -> Bool {
-  findings.all(finding => finding.outcome is :satisfied(_))
-    and findings.map(finding => finding.expectation)
-      == lines.flat_map(line => line.markers.map(each => each.expectation))
+// The versions are those of the lines' markers, in order, and each is just its marker.
+spec fn are_all_kept(lines: [Line], versions: [List<Version>]) -> Bool {
+  keeps_each(lines.flat_map(line => line.markers), versions)
 }
 
-spec fn is_satisfied(line: Line, findings: [Finding]) -> Bool {
-  findings.size == line.markers.size and every at, finding in findings {
-    finding.outcome is :satisfied(_) and finding.expectation == line.markers[at].expectation
+spec fn is_kept(line: Line, versions: [List<Version>]) -> Bool {
+  keeps_each(line.markers, versions)
+}
+
+spec fn keeps_each(markers: [Marker], versions: [List<Version>]) -> Bool {
+  versions.size == markers.size and every at, marker in markers {
+    versions[at].size == 1
+      and versions[at][0].names == marker.names
+      and versions[at][0].expectation == marker.expectation
   }
 }
 
@@ -234,11 +234,15 @@ spec fn Layout.moves_nothing(self) -> Bool {
   every at, number in @new_numbers { number == at + 1 }
 }
 
-proof fn first_line_is_satisfied(lines: [Line], findings: [Finding]) {
-  require lines.size > 0, are_all_satisfied(lines, findings)
-  claim lines[0].markers.size <= findings.size
-  claim is_satisfied(lines[0], findings[..lines[0].markers.size])
-  claim are_all_satisfied(lines[1..], findings[lines[0].markers.size..])
+pub spec fn Draft.moves_nothing(self) -> Bool {
+  every at, number in @new_numbers { number == at + 1 }
+}
+
+proof fn first_line_is_kept(lines: [Line], versions: [List<Version>]) {
+  require lines.size > 0, are_all_kept(lines, versions)
+  claim lines[0].markers.size <= versions.size
+  claim is_kept(lines[0], versions[..lines[0].markers.size])
+  claim are_all_kept(lines[1..], versions[lines[0].markers.size..])
 
   prove lines == [lines[0]] + lines[1..]
 }
