@@ -33,6 +33,7 @@ pub type Run = configurations.Run
 pub type BadSetup = configurations.BadSetup
 pub type Comparison = configurations.Comparison
 pub type Configuration = configurations.Configuration
+pub type RewrittenRuns = rewriting.RewrittenRuns
 
 // An unexpected diagnostic that's milder than `tolerate_below` doesn't fail the check, and isn't
 // given a marker by a rewrite. Since an error is the most severe, it's never tolerated.
@@ -154,4 +155,37 @@ pub fn compare_runs(
   configurations.check_setup(declared, runs)
   parsed = samples.parse(sample, options.style, declared)
   configurations.compare(parsed, declared, runs, options.tolerate_below)
+}
+
+// Like `rewrite`, for all of the runs at once. What the other configurations expect doesn't change.
+pub fn rewrite_runs(
+  sample: Str,
+  declared: [Text],
+  runs: [Run],
+  options: Options = Options {},
+) -> RewrittenRuns fails BadSetup | BadMarker {
+  configurations.check_setup(declared, runs)
+  parsed = samples.parse(sample, options.style, declared)
+  found = configurations.compare(parsed, declared, runs, options.tolerate_below)
+  draft = rewriting.rewrite(parsed, planning.for_comparison(parsed, found), options.style)
+  moved = runs.map(run => Run { name: run.name, diagnostics: draft.moved(run.diagnostics) })
+
+  // As in `rewrite`, it's read back first. That matters most for the configurations that weren't
+  // run, since the caller may have no way to try them.
+  reread = samples.parse(draft.sample, options.style, declared) catch _ {
+    panic("the rewritten sample can't be read")
+  }
+
+  if not configurations.compare(reread, declared, moved, options.tolerate_below).passed() {
+    panic("the rewritten sample doesn't pass")
+  }
+
+  for name in declared {
+    if runs.any(run => run.name == name) { continue }
+    if not draft.has_kept(parsed.expectations_of(name), reread.expectations_of(name)) {
+      panic("the rewritten sample changes a configuration that wasn't run")
+    }
+  }
+
+  RewrittenRuns { sample: draft.sample, runs: moved }
 }

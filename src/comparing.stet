@@ -64,19 +64,11 @@ pub fn is_tolerated(diagnostic: Diagnostic, tolerate_below: Severity) -> Bool {
   Int(diagnostic.severity) < Int(tolerate_below)
 }
 
-// The key has every field, so nothing that follows can tell what order the diagnostics came in.
+// Nothing that follows can tell what order the diagnostics came in.
 fn in_order(diagnostics: [Diagnostic]) -> List<Diagnostic> {
   claim is_permutation(result, diagnostics)
 
-  diagnostics.sorted_by(
-    each => (
-      each.line,
-      each.columns?.start else -1,
-      each.columns?.end else -1,
-      -Int(each.severity),
-      each.message[..],
-    )
-  )
+  diagnostics.sorted_by(each => each.sort_key())
 }
 
 fn match_up(expectations: [Expectation], diagnostics: [Diagnostic]) -> Report {

@@ -10,6 +10,11 @@ pub data Columns { start: Size, end: Size }
 // about the whole file, or the line after the last for one about its end.
 pub data Diagnostic { severity: Severity, line: Size, columns: Columns? = none, message: Text }
 
+// It has every field, so only diagnostics that are equal can tie.
+internal fn Diagnostic.sort_key(self) -> (Size, Int, Int, Int, Str) {
+  (@line, @columns?.start else -1, @columns?.end else -1, -Int(@severity), @message[..])
+}
+
 // What the marker on `marker_line` says will be reported on `line`.
 pub data Expectation {
   marker_line: Size,

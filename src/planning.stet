@@ -1,7 +1,10 @@
 // Decides which markers a rewritten sample has. Lines have the numbers that they had before the
 // rewrite, and rewriting.stet works out where everything goes.
+import ./configurations { Comparison, Configuration }
 import ./diagnostic { Diagnostic, Expectation }
+import ./marker { as_listed }
 import ./report { Finding, Report }
+import ./sample { Marker, Sample }
 
 // What a marker of the new sample says. `names` is as in a Marker.
 pub data Version { names: List<Text> = [], expectation: Expectation }
@@ -22,6 +25,84 @@ pub fn for_report(report: Report) -> Plan {
     }),
     added: report.unexpected.map(each => Version { expectation: marker_for(each) }),
   }
+}
+
+// The comparison has to be one of this sample.
+pub fn for_comparison(sample: Sample, comparison: Comparison) -> Plan {
+  markers = sample.lines.flat_map(line => line.markers)
+  if comparison.passed() { return keeping(markers) }
+
+  // Until the end, a version names all of its configurations, in any order.
+  var versions = List.filled(markers.size, List<Version>()), needs = List<Need>()
+  for configuration in comparison.configurations {
+    add_wishes(edit versions, markers, configuration)
+  }
+
+  for configuration in comparison.configurations {
+    report = configuration.report else continue
+    for diagnostic in report.unexpected {
+      needs.push(Need { name: configuration.name, diagnostic })
+    }
+  }
+
+  var plan = Plan { versions, added: new_markers(needs) }
+  declared = comparison.configurations.map(each => each.name)
+  for edit of_marker in plan.versions { tidy_lists(edit of_marker, declared) }
+  tidy_lists(edit plan.added, declared)
+  plan
+}
+
+fn keeping(markers: [Marker]) -> Plan {
+  Plan {
+    versions: markers.map(each => [Version { names: each.names, expectation: each.expectation }]),
+  }
+}
+
+// Gives the configuration the version that it wants of each of its markers, and shares that with
+// any earlier configuration that wants the same.
+fn add_wishes(edit versions: [List<Version>], markers: [Marker], configuration: Configuration) {
+  var seen = 0
+  for at, marker in markers {
+    if not marker.applies_to(configuration.name) { continue }
+    seen += 1
+    expectation = if configuration.report is some(report) {
+      updated(report.findings[seen - 1]) else continue
+    } else {
+      marker.expectation
+    }
+
+    if versions[at].find_where(each => each.expectation == expectation) is some(same) {
+      versions[at][same].names.push(configuration.name)
+    } else {
+      versions[at].push(Version { names: [configuration.name], expectation })
+    }
+  }
+}
+
+// A configuration needs a new marker for this diagnostic.
+type Need { name: Str, diagnostic: Diagnostic }
+
+// Runs that need the same marker share it, first copy with first and second with second.
+fn new_markers(take needs: List<Need>) -> List<Version> {
+  needs.sort_by(need => need.diagnostic.sort_key())
+  var added = List<Version>(), copies_of = Map<Expectation, List<Size>>()
+  for need in needs {
+    expectation = marker_for(need.diagnostic)
+    edit copies = copies_of.get_or_insert(expectation, [])
+    next = copies.partition_point(at => added[at].names.has(need.name))
+    if next == copies.size {
+      copies.push(added.size)
+      added.push(Version { expectation })
+    }
+
+    added[copies[next]].names.push(need.name)
+  }
+
+  added
+}
+
+fn tidy_lists(edit versions: [Version], declared: [Text]) {
+  for edit version in versions { version.names = as_listed(version.names, declared) }
 }
 
 // What the marker should say, or none if it should go. Only the parts that were wrong change.

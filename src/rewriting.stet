@@ -2,6 +2,7 @@
 // has, while markers still name the old line numbers, and then works out their offsets.
 part rewriting_proofs
 
+import ./configurations { Run }
 import ./diagnostic { Diagnostic, Expectation }
 import ./marker { Style, blanks, write_marker }
 import ./planning { Plan, Version }
@@ -13,6 +14,9 @@ import ./sample { Line, Marker, Sample }
 
 // The diagnostics are the caller's, in the same order, with the lines that they have in `sample`.
 pub data Rewritten { sample: Text, diagnostics: List<Diagnostic> }
+
+// The same, for the caller's runs, which are in the order that they were given.
+pub data RewrittenRuns { sample: Text, runs: List<Run> }
 
 // The new sample, and where the old one's lines are in it, as in a Layout.
 pub type Draft { pub readonly sample: Text, new_numbers: List<Size> }
@@ -37,6 +41,16 @@ pub fn Draft.moved(self, diagnostics: [Diagnostic]) -> List<Diagnostic> {
   claim if @moves_nothing() { result == diagnostics }
 
   diagnostics.map(each => Diagnostic { ..each, line: new_number(@new_numbers, each.line) })
+}
+
+// Whether the markers of the new sample expect just what those of the old one did, in the same
+// places.
+pub fn Draft.has_kept(self, before: [Expectation], after: [Expectation]) -> Bool {
+  after == before.map(each => Expectation {
+    ..each,
+    marker_line: new_number(@new_numbers, each.marker_line),
+    line: new_number(@new_numbers, each.line),
+  })
 }
 
 // `new_numbers` says where each old line went, and then where the line after the last did. A line

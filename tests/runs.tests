@@ -1,6 +1,7 @@
 // Checking one sample against the runs of several configurations.
 import expected {
   BadMarker, BadSetup, Comparison, Mistake, Options, Run, check_runs, compare, compare_runs,
+  rewrite_runs,
 }
 import ./helpers { both, error, lax, strict, warning }
 
@@ -66,6 +67,7 @@ test "a bad list is refused, whichever configurations were run" {
   runs = each(List.filled(1, lax([])), [lax([]), strict([])])
   expect check_runs("ok\n{line}", both, runs) fails BadMarker(bad) and bad == wanted
   expect compare_runs("ok\n{line}", both, runs) fails BadMarker(bad) and bad == wanted
+  expect rewrite_runs("ok\n{line}", both, runs) fails BadMarker(bad) and bad == wanted
 }
 
 expect check_runs("ok\na // ~ [1, 2] items", both, [lax([])]) succeeds
@@ -75,6 +77,7 @@ fn run_of(name: Str) -> Run { Run { name, diagnostics: [] } }
 fn expect_bad_setup(declared: [Text], runs: [Run], wanted: BadSetup, message: Str) {
   expect check_runs("//~ oops", declared, runs) fails BadSetup(bad) and bad == wanted
   expect compare_runs("//~ oops", declared, runs) fails BadSetup(bad) and bad == wanted
+  expect rewrite_runs("//~ oops", declared, runs) fails BadSetup(bad) and bad == wanted
   expect "{wanted}".starts_with(message)
 }
 

@@ -1,0 +1,110 @@
+// Rewriting one sample for the runs of several configurations.
+import expected { Diagnostic, Options, Run, Style, check_runs, rewrite_runs }
+import ./helpers { both, error, lax, span, strict, warning }
+
+const three: List<Text> = ["lax", "strict", "old"]
+
+fn old_run(take diagnostics: List<Diagnostic>) -> Run { Run { name: "old", diagnostics } }
+
+// The new sample, which has to pass, and be the same with the runs and their diagnostics reversed.
+fn rewritten(sample: Str, declared: [Text], runs: [Run], options: Options = Options {}) -> Text {
+  result = rewrite_runs(sample, declared, runs, options)
+  check_runs(result.sample, declared, result.runs, options)
+  reversed = runs.reversed().map(run => Run { ..run, diagnostics: run.diagnostics.reversed() })
+  expect rewrite_runs(sample, declared, reversed, options).sample == result.sample
+  result.sample
+}
+
+test "a marker splits where its configurations differ, and is shared where they agree" {
+  sample = "a //~ error \"bad\"\nb"
+  (first, second) = each((0, 1), (0, 2), (1, 0), (1, 2), (2, 0), (2, 1))
+  order = [first, second, 3 - first - second]
+  var runs = [lax([error(1, "bad a")]), strict([error(2, "bad a")]), old_run([error(1, "wrong a")])]
+  expect rewritten(sample, three, order.map(at => runs[at]))
+    == `a //~ [lax] error "bad" //~ [strict] error@+1 "bad" //~ [old] error "wrong a"` + "\nb"
+
+  runs[2].diagnostics = runs[0].diagnostics
+  expect rewritten(sample, three, order.map(at => runs[at]))
+    == `a //~ [lax,old] error "bad" //~ [strict] error@+1 "bad"` + "\nb"
+}
+
+test "a marker's versions take its place, one space apart" {
+  sample = "a\t//~ note \"gone\"  //~ error \"x\"\t\t//~error\"y\" \r\n"
+  runs = [lax([error(1, "z"), error(1, "y")]), strict([error(1, "x"), error(1, "y")])]
+  expect rewritten(sample, both, runs)
+    == "a\t//~ [lax] error \"z\" //~ [strict] error \"x\"\t\t//~error\"y\" \r\n"
+}
+
+test "runs that correct a marker in the same way go on sharing it" {
+  runs = [lax([error(1, "y\nwhy")]), strict([error(1, "y\nwhy not")])]
+  expect rewritten(`a //~[strict,lax] error "x"`, both, runs) == `a //~ error "y"`
+  expect rewritten(`a //~[strict,lax] error "x"`, three, runs) == `a //~ [lax,strict] error "y"`
+  expect rewritten(`a //~[strict,lax] error "x"`, three, [lax([]), strict([])]) == "a"
+}
+
+test "runs share a new marker, first copy with first" {
+  x = error(1, "x")
+  result = rewrite_runs("a\nb", both, [strict([x, warning(2, "y"), x]), lax([x])])
+  expect result.runs == [strict([x, warning(4, "y"), x]), lax([x])]
+  expect result.sample == """
+    a
+    //~ error@-1 "x"
+    //~ [strict] error@-2 "x"
+    b
+    //~ [strict] warning@-1 "y"
+    """
+}
+
+test "a new marker is shared if it would be written the same, and goes by its first diagnostic" {
+  runs = [
+    lax([error(1, "x\nz"), error(1, "x", span(1, 1))]),
+    strict([error(1, "x\na"), error(1, "x\nb"), error(1, "w")]),
+  ]
+
+  expect rewritten("a", three, runs) == """
+    a
+    //~ [strict] error@-1 "w"
+    //~ [lax,strict] error@-2 "x"
+    //~ [strict] error@-3 "x"
+    //~ [lax] error@-4 1 "x"
+    """
+}
+
+test "a configuration that wasn't run keeps its markers, on the same lines of code" {
+  sample = "//~ [lax] error@+2 \"x\"\na\nb //~ warning \"w\""
+  after = rewritten(sample, both, [strict([error(2, "n")])])
+  check_runs(after, both, [lax([error(4, "x"), warning(4, "w")])])
+  expect after == """
+    //~ [lax] error@+3 "x"
+    a
+    //~ [strict] error@-1 "n"
+    b //~ [lax] warning "w"
+    """
+
+  expect rewritten(`a //~ error "x"`, both, [lax([])]) == `a //~ [strict] error "x"`
+}
+
+test "where such a marker names no line of code, it moves as a diagnostic would" {
+  expect rewritten("//~ [strict] note \"gone\"\na //~ [lax] error@-1 \"x\"", both, [strict([])])
+    == `a //~ [lax] error "x"`
+  expect rewritten("a\nb //~ [lax] error@-5 \"x\" //~ [lax] note@+7 \"y\"", both, [
+    strict([error(1, "n")]),
+  ]) == "a\n//~ [strict] error@-1 \"n\"\nb //~ [lax] error@-6 \"x\" //~ [lax] note@+6 \"y\""
+}
+
+test "a list keeps its spelling until its marker needs a change" {
+  sample = `a //~[ strict , lax ]error "x"`
+  x = error(1, "x")
+  expect rewritten(sample, both, [lax([x]), strict([x])]) == sample
+  expect rewritten(sample, both, [lax([x]), strict([])]) == `a //~ [lax] error "x"`
+  expect rewritten(sample, both, [lax([x, warning(1, "y")]), strict([x])])
+    == sample + "\n" + `//~ [lax] warning@-1 "y"`
+  expect rewritten("//~[ strict , lax ]error@+2 \"x\"\na\nb", three, [old_run([error(2, "y")])])
+    == "//~ [lax,strict] error@+3 \"x\"\na\n//~ [old] error@-1 \"y\"\nb"
+}
+
+test "a list is written in the caller's style" {
+  options = Options { style: Style { open: "<!--~", close: "-->" } }
+  expect rewritten(`<p> <!--~ error "x" -->`, both, [lax([error(1, "x")]), strict([])], options)
+    == `<p> <!--~ [lax] error "x" -->`
+}
