@@ -157,7 +157,7 @@ fn explain(edit report: Report, explanation: Explanation) {
   report.unexpected = unpaired(report.unexpected, partners)
 }
 
-fn unpaired(diagnostics: [Diagnostic], partners: [Size?]) -> List<Diagnostic> {
+pub fn unpaired(diagnostics: [Diagnostic], partners: [Size?]) -> List<Diagnostic> {
   claim every at in 0..diagnostics.size { partners.has(some(at)) or result.has(diagnostics[at]) }
   claim every left in result {
     any at in 0..diagnostics.size { diagnostics[at] == left and not partners.has(some(at)) }

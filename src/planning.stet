@@ -1,8 +1,10 @@
 // Decides which markers a rewritten sample has. Lines have the numbers that they had before the
 // rewrite, and rewriting.stet works out where everything goes.
+import ./comparing { unpaired }
 import ./configurations { Comparison, Configuration }
 import ./diagnostic { Diagnostic, Expectation }
 import ./marker { as_listed }
+import ./pairing { pair }
 import ./report { Finding, Report }
 import ./sample { Marker, Sample }
 
@@ -40,7 +42,7 @@ pub fn for_comparison(sample: Sample, comparison: Comparison) -> Plan {
 
   for configuration in comparison.configurations {
     report = configuration.report else continue
-    for diagnostic in report.unexpected {
+    for diagnostic in join(edit versions, configuration.name, report.unexpected) {
       needs.push(Need { name: configuration.name, diagnostic })
     }
   }
@@ -77,6 +79,26 @@ fn add_wishes(edit versions: [List<Version>], markers: [Marker], configuration: 
       versions[at].push(Version { names: [configuration.name], expectation })
     }
   }
+}
+
+// Adds the configuration to as many markers of others as its unexpected diagnostics can satisfy,
+// one to one, and returns the diagnostics that are left.
+fn join(edit versions: [List<Version>], name: Str, unexpected: [Diagnostic]) -> List<Diagnostic> {
+  if unexpected.is_empty() { return [] }
+  var places = List<(Size, Size)>()
+  for at, of_marker in versions {
+    for index, version in of_marker {
+      if not version.names.has(name) { places.push((at, index)) }
+    }
+  }
+
+  partners =
+    pair(places.map(((at, index)) => versions[at][index].expectation), unexpected, :satisfied)
+  for place, (at, index) in places {
+    if partners[place] is not none { versions[at][index].names.push(name) }
+  }
+
+  unpaired(unexpected, partners)
 }
 
 // A configuration needs a new marker for this diagnostic.

@@ -108,3 +108,47 @@ test "a list is written in the caller's style" {
   expect rewritten(`<p> <!--~ error "x" -->`, both, [lax([error(1, "x")]), strict([])], options)
     == `<p> <!--~ [lax] error "x" -->`
 }
+
+test "an unexpected diagnostic joins a marker of other configurations, and keeps its fragment" {
+  sample = "var a //~ warning \"use let\"\neval(x) //~ [strict] error \"eval\""
+  diagnostics = [warning(1, "use let here"), error(2, "eval is unsafe")]
+  expect rewritten(sample, both, [lax(diagnostics), strict(diagnostics)])
+    == "var a //~ warning \"use let\"\neval(x) //~ error \"eval\""
+}
+
+test "as many join as any pairing allows" {
+  sample = `f //~ [lax] error "a" //~ [lax] error "ab"`
+  expect rewritten(sample, both, [strict([error(1, "ab"), error(1, "ac")])])
+    == `f //~ error "a" //~ error "ab"`
+}
+
+test "a tolerated diagnostic never joins" {
+  sample = `g //~ [lax] note "n"`
+  options = Options { tolerate_below: :warning }
+  note = Diagnostic { severity: :note, line: 1, message: "n" }
+  check_runs(sample, both, [strict([note])], options)
+  expect rewritten(sample, both, [strict([note])], options) == sample
+  expect rewritten(sample, both, [strict([note, error(1, "x")])], options)
+    == sample + "\n" + `//~ [strict] error@-1 "x"`
+}
+
+test "a diagnostic joins a marker as it's rewritten, and not as it was" {
+  sample = "a //~ [strict] error \"x\"\nb"
+  expect rewritten(sample, both, [lax([error(2, "xy")]), strict([error(2, "xz")])])
+    == "a //~ error@+1 \"x\"\nb"
+  expect rewritten(sample, both, [lax([error(1, "xy")]), strict([])])
+    == "a\n//~ [lax] error@-1 \"xy\"\nb"
+}
+
+test "the earlier marker is joined, by the first diagnostic" {
+  expect rewritten(`a //~ [lax] error "" //~ [old] error "x"`, three, [strict([error(1, "x")])])
+    == `a //~ [lax,strict] error "" //~ [old] error "x"`
+  expect rewritten(`a //~ [lax] error "x"`, both, [strict([error(1, "xb"), error(1, "xa")])])
+    == `a //~ error "x"` + "\n" + `//~ [strict] error@-1 "xb"`
+}
+
+test "a marker's versions are in order before anything joins them" {
+  runs = [lax([error(1, "y")]), old_run([error(1, "y")])]
+  expect rewritten(`a //~ [strict,old] error "x"`, three, runs)
+    == `a //~ [strict] error "x" //~ [lax,old] error "y"`
+}
