@@ -1,6 +1,8 @@
 // The rules of rewriting, tried on generated samples.
-import expected { Diagnostic, Options, Rewritten, Severity, Style, check, rewrite }
-import ./helpers { error, warning }
+import expected {
+  Diagnostic, Options, Rewritten, Run, Severity, Style, check, rewrite, rewrite_runs,
+}
+import ./helpers { both, error, lax, strict, warning }
 import ./worlds { LineNumber, Mark, Said }
 
 table Code  | source: Str {
@@ -175,6 +177,22 @@ test "the diagnostics' order makes no difference to the new sample" (world: Worl
     == world.rewritten().sample
 }
 
+test "with one configuration, the new sample is the one that `rewrite` gives" (world: World) {
+  // Headlines needn't be in the order of their messages, nor differ when the messages do.
+  awkward = [" b", "a\nz", "a\tb", "a\na", "b"].map(message => error(2, message))
+  diagnostics = world.diagnostics() + awkward
+  alone = rewrite(world.sample(), diagnostics, world.options())
+  result = rewrite_runs(world.sample(), ["lax"], [lax(diagnostics)], world.options())
+  expect result.sample == alone.sample and result.runs == [lax(alone.diagnostics)]
+}
+
+test "only the markers change as configurations take turns" (world: World, later: List<Said>) {
+  first = rewrite_runs(world.sample(), both, [lax(world.diagnostics())], world.options())
+  run = strict(later.map(each => each.diagnostic()))
+  second = rewrite_runs(first.sample, both, [run], world.options())
+  expect world.without_markers(second.sample) == world.without_markers(world.sample())
+}
+
 test "any sample, diagnostics and style can be rewritten, if its markers can be read" (
   sample: Text,
   diagnostics: List<Diagnostic>,
@@ -185,6 +203,20 @@ test "any sample, diagnostics and style can be rewritten, if its markers can be 
   options = Options { style, tolerate_below }
   result = rewrite(sample, diagnostics, options)
   check(result.sample, result.diagnostics, options)
+}
+
+test "so can any two runs, with a third configuration that wasn't run" (
+  sample: Text,
+  one: List<Diagnostic>,
+  other: List<Diagnostic>,
+  style: Style,
+) {
+  _ = expected.expectations(sample, style) catch _ { return }
+  declared: List<Text> = ["lax", "strict", "old"]
+  options = Options { style }
+  marked = rewrite_runs(sample, declared, [Run { name: "old", diagnostics: one }], options).sample
+  result = rewrite_runs(marked, declared, [lax(one), strict(other)], options)
+  expected.check_runs(result.sample, declared, result.runs, options)
 }
 
 // `rewrite` panics if its result doesn't pass, so this looks for a sample that would make it.

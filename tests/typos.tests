@@ -1,7 +1,8 @@
 // Tries every one-character typo in some markers against README.md's grammar, which is written out
 // here a second time. Each of its parts returns the text that follows it, or none if it isn't
 // there.
-import expected { BadMarker, Style, expectations }
+import expected { BadMarker, Run, Style, compare_runs, expectations }
+import ./helpers { lax }
 
 fn after_blanks(text: Str) -> Str { text.trim_start_chars(ascii_set(" \t")) }
 
@@ -101,13 +102,43 @@ test "a marker with a typo is refused, with its line, unless the typo makes anot
   }
 }
 
+const declared: List<Text> = ["lax", "Lax", "py3.8", "py3_8", "l"]
+
+// The names in the list that the text starts with, and what follows it.
+fn cut_list(text: Str) -> (List<Str>, Str)? {
+  (inside, rest) = (try after_blanks(text).strip_prefix("[")).cut(']')
+  names = inside.split(',').map(name => name.trim_chars(ascii_set(" \t")))
+  is_well_formed = names.all(name => {
+    not name.is_empty() and name.bytes.all(c => c.is_letter() or c.is_digit() or c is '_' | '.')
+  })
+
+  if is_well_formed { (names, try rest) } else { none }
+}
+
+test "a list with a typo is refused, unless the typo makes another list" {
+  for typo in typos_in(`//~ [lax, py3.8,l] error "a"`, 3) {
+    sample = "x\n\ny {typo}\nz\n"
+    if cut_list(typo[3..]) is some((names, rest))
+        and names.all(name => declared.has(name) and names.count(each => each == name) == 1)
+        and count_markers("//~{rest}", Style {}) == 1 {
+      for name in declared {
+        report = compare_runs(sample, declared, [Run { name, diagnostics: [] }]).report(name)
+        expect report.map(each => each.findings.size) == Int(names.has(name))
+      }
+    } else {
+      expect compare_runs(sample, declared, [lax([])]) fails BadMarker { line: 3, .. }
+    }
+  }
+}
+
 fn without_blanks(text: Str) -> Text { text.replace(" ", "").replace("\t", "") }
 
 // It's none if README.md says that the line is refused.
 fn markers_on(line: Str, style: Style) -> Int? {
   code = line.cut_text(style.open).0
   for end in 0..=code.size {
-    rest = after_head(line.slice(end, line.size) else continue) else continue
+    tail = line.slice(end, line.size) else continue
+    rest = after_head(cut_list(tail)?.1 else tail) else continue
     if rest.starts_with("\"")
         and without_blanks(code[..end]).ends_with(without_blanks(style.open)) {
       return none
@@ -134,6 +165,7 @@ test "a typo in the opening text makes an ordinary comment, unless it's one of t
     (Style {}, `y / //~ error "a"`),
     (Style { open: "(*~", close: "*)" }, `f((*~ error "a" *)`),
     (Style {}, `y // ~ error@+1 5-9 "a" //~ hint "b"`),
+    (Style {}, `y // ~ [a, b.1] error "a"`),
     (Style {}, `y //~ note "// ~ hint \"a\""`),
     (Style { open: "-- expect:" }, `y -- expect: warning "a"`),
     (Style { open: "<!--~", close: "-->" }, `<!-- ~ note 3 "a" -->`),
