@@ -9,6 +9,9 @@ const letters = ascii_set_where(c => c is 'a'..='z' | 'A'..='Z')
 const name_chars = ascii_set_where(c => c is 'a'..='z' | 'A'..='Z' | '0'..='9' | '_' | '.')
 const tag_chars = ascii_set_where(c => c is '~' | ' ' | 'a'..='z' | 'A'..='Z')
 
+// A line number and an offset that are each a Size can't add up to more.
+const farthest_line = 1 << 57
+
 // The text that opens a marker, and the text that closes it if it's a block comment.
 pub data Style { open: Text = "//~", close: Text = "" }
   where not open.is_empty() and is_delimiter(open) and is_delimiter(close)
@@ -82,24 +85,29 @@ pub fn as_listed(names: [Text], declared: [Text]) -> List<Text> {
 }
 
 // Reads a marker that's on the given line, starting just after its opening text and any list.
-pub fn read_marker(edit scanner: Scanner, marker_line: Size, style: Style) -> Expectation
-    fails Mistake {
+pub fn read_marker(
+  edit scanner: Scanner,
+  marker_line: Size,
+  style: Style,
+  has_list: Bool = false,
+) -> Expectation fails Mistake {
   claim has_only_advanced(old scanner, scanner)
 
-  head = read_head(edit scanner, marker_line)
+  head = read_head(edit scanner, marker_line, has_list)
   fragment = read_fragment(edit scanner)
   if not style.close.is_empty() { read_token(edit scanner, style.close, :unclosed_marker) }
   Expectation { ..head, fragment }
 }
 
 // Reads as far as the fragment's opening quote, and leaves the fragment empty.
-fn read_head(edit scanner: Scanner, marker_line: Size) -> Expectation fails Mistake {
+fn read_head(edit scanner: Scanner, marker_line: Size, has_list: Bool = false) -> Expectation
+    fails Mistake {
   claim has_only_advanced(old scanner, scanner)
 
   word = scanner.eat_word(letters)
   prove has_only_advanced(old scanner, scanner)
   severity = Severity.from_name(word) else fail Mistake.bad_severity
-  offset = if scanner.eat_token("@") { read_offset(edit scanner) } else { 0 }
+  offset = if scanner.eat_token("@") { read_offset(edit scanner, marker_line, has_list) } else { 0 }
   columns = read_columns(edit scanner)
   read_token(edit scanner, "\"", :no_fragment)
   Expectation { marker_line, line: marker_line + offset, severity, columns, fragment: "" }
@@ -160,13 +168,24 @@ fn read_token(edit scanner: Scanner, token: Str, if_absent: Mistake) fails Mista
 }
 
 // The sign is required, since `@3` could be taken to mean the third line of the sample.
-fn read_offset(edit scanner: Scanner) -> Int fails Mistake {
+fn read_offset(edit scanner: Scanner, marker_line: Size, has_list: Bool) -> Int fails Mistake {
   claim has_only_advanced(old scanner, scanner)
 
   is_below = scanner.eat("+")
   if not is_below and not scanner.eat("-") { fail Mistake.bad_offset }
-  distance = read_number(edit scanner) else fail Mistake.bad_offset
-  if is_below { distance } else { -distance }
+  distance = scanner.eat_while(digits).to_int() else fail Mistake.bad_offset
+  offset = if is_below { distance } else { -distance }
+
+  // A rewrite may move a marker with a list even if no diagnostic could be on its line. To stay
+  // readable, it's limited by that line, and not by how far away that is.
+  is_in_range = if has_list {
+    -farthest_line - marker_line <= offset <= farthest_line - marker_line
+  } else {
+    Size.of(distance) is not none
+  }
+
+  if not is_in_range { fail Mistake.bad_offset }
+  offset
 }
 
 fn read_columns(edit scanner: Scanner) -> Columns? fails Mistake {

@@ -121,7 +121,7 @@ fn parse_line(text: Str, number: Size, style: Style, declared: [Text]) -> Line f
     from_start = scanner.rest
     if not scanner.eat(style.open) { fail Mistake.trailing_text }
     names = read_list(edit scanner, declared)
-    expectation = read_marker(edit scanner, number, style)
+    expectation = read_marker(edit scanner, number, style, has_list: not names.is_empty())
     source = from_start[..from_start.size - scanner.remaining()]
     markers.push(Marker { leading_blanks, source, names, expectation })
   }

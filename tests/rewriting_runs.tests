@@ -1,5 +1,5 @@
 // Rewriting one sample for the runs of several configurations.
-import expected { Diagnostic, Options, Run, Style, check_runs, rewrite_runs }
+import expected { BadMarker, Diagnostic, Options, Run, Style, check_runs, rewrite_runs }
 import ./helpers { both, error, lax, span, strict, warning }
 
 const three: List<Text> = ["lax", "strict", "old"]
@@ -90,6 +90,19 @@ test "where such a marker names no line of code, it moves as a diagnostic would"
   expect rewritten("a\nb //~ [lax] error@-5 \"x\" //~ [lax] note@+7 \"y\"", both, [
     strict([error(1, "n")]),
   ]) == "a\n//~ [strict] error@-1 \"n\"\nb //~ [lax] error@-6 \"x\" //~ [lax] note@+6 \"y\""
+}
+
+test "such a marker can still be read once it has moved, however far its line is" {
+  far = 1 << 56
+  expect rewritten("a\nb //~ error@-{far} \"x\"", both, [strict([error(1, "n")])])
+    == "a\n//~ [strict] error@-1 \"n\"\nb //~ [lax] error@-{far + 1} \"x\""
+  expect rewritten("//~ [strict] note \"gone\"\nb //~ error@+{far} \"x\"", both, [strict([])])
+    == "b //~ [lax] error@+{far + 1} \"x\""
+  offset = each("+{Int.max_value()}", "-{Int.max_value()}", "+99999999999999999999")
+  expect rewrite_runs("//~ [lax] error@{offset} \"x\"", both, [strict([])]) fails BadMarker {
+    mistake: :bad_offset,
+    ..,
+  }
 }
 
 test "a list keeps its spelling until its marker needs a change" {
