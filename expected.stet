@@ -112,7 +112,9 @@ pub fn rewrite(sample: Str, diagnostics: [Diagnostic], options: Options = Option
 
   parsed = samples.parse(sample, options.style)
   found = comparing.compare(parsed.expectations(), diagnostics, options.tolerate_below)
-  draft = rewriting.rewrite(parsed, planning.for_report(found), options.style)
+  plan = planning.for_report(found)
+  proof if found.passed() { rewriting.found_is_kept(parsed, found, plan) }
+  draft = rewriting.rewrite(parsed, plan, options.style)
   proof rewriting.only_markers_change(sample, parsed, draft, options.style)
   rewritten = Rewritten { diagnostics: draft.moved(diagnostics), sample: draft.sample }
 
@@ -141,6 +143,22 @@ pub fn expectations(sample: Str, style: Style = Style {}) -> List<Expectation> f
 // passes.
 pub fn check_runs(sample: Str, declared: [Text], runs: [Run], options: Options = Options {})
     fails BadSetup | BadMarker | Comparison {
+  claim if not rules.is_good_setup(declared, runs) {
+    fails BadSetup
+  } else if samples.parse(sample, options.style, declared) returns parsed {
+    if every run in runs {
+      rules.should_pass(parsed.expectations_of(run.name), run.diagnostics, options.tolerate_below)
+    } {
+      succeeds
+    } else {
+      fails Comparison
+    }
+  } else {
+    fails BadMarker
+  }
+
+  claim if fails Comparison(failure) { failure == compare_runs(sample, declared, runs, options) }
+
   found = compare_runs(sample, declared, runs, options)
   if not found.passed() { fail found }
 }
@@ -152,6 +170,22 @@ pub fn compare_runs(
   runs: [Run],
   options: Options = Options {},
 ) -> Comparison fails BadSetup | BadMarker {
+  claim if not rules.is_good_setup(declared, runs) {
+    fails BadSetup
+  } else if samples.parse(sample, options.style, declared) returns parsed {
+    succeeds and rules.has_each_configuration(result, declared, runs) and every run in runs {
+      result.report(run.name) is some(report)
+        and rules.is_right_report(
+          report,
+          parsed.expectations_of(run.name),
+          run.diagnostics,
+          options.tolerate_below,
+        )
+    }
+  } else {
+    fails BadMarker
+  }
+
   configurations.check_setup(declared, runs)
   parsed = samples.parse(sample, options.style, declared)
   configurations.compare(parsed, declared, runs, options.tolerate_below)

@@ -3,6 +3,7 @@ import ./comparing
 import ./diagnostic { Diagnostic, Severity }
 import ./marker { is_name, quote }
 import ./report { Report }
+import ./rules { has_each_configuration, is_good_setup, is_right_report, should_pass }
 import ./sample { Sample }
 
 // What the checker reported under the configuration that has this name.
@@ -29,6 +30,8 @@ BadSetup is Shown {
 }
 
 pub fn check_setup(declared: [Text], runs: [Run]) fails BadSetup {
+  claim succeeds == is_good_setup(declared, runs)
+
   for at, name in declared {
     if not is_name(name) { fail :bad_name(name) }
     if declared[..at].has(name) { fail :declared_twice(name) }
@@ -69,15 +72,55 @@ Comparison is Shown {
   }
 }
 
-// The setup has to have been checked.
 pub fn compare(
   sample: Sample,
   declared: [Text],
   runs: [Run],
   tolerate_below: Severity,
 ) -> Comparison {
+  proved require runs.all(run => declared.has(run.name)), runs.all_distinct(run => run.name)
+  claim has_each_configuration(result, declared, runs)
+  claim every each in result.configurations {
+    every run in runs {
+      if run.name == each.name {
+        each.report is some(report)
+          and report
+            == comparing.compare(sample.expectations_of(run.name), run.diagnostics, tolerate_below)
+      }
+    }
+  }
+
+  claim every run in runs {
+    result.report(run.name) is some(report)
+      and is_right_report(report, sample.expectations_of(run.name), run.diagnostics, tolerate_below)
+  }
+
+  claim result.passed() == every run in runs {
+    should_pass(sample.expectations_of(run.name), run.diagnostics, tolerate_below)
+  }
+
   var configurations = List<Configuration>()
-  for name in declared {
+  for at, name in declared {
+    invariant has_each_configuration(Comparison { configurations }, declared[..at], runs)
+    invariant every each in configurations {
+      every run in runs {
+        if run.name == each.name {
+          each.report is some(report)
+            and report == comparing.compare(
+              sample.expectations_of(run.name),
+              run.diagnostics,
+              tolerate_below,
+            )
+            and is_right_report(
+              report,
+              sample.expectations_of(run.name),
+              run.diagnostics,
+              tolerate_below,
+            )
+        }
+      }
+    }
+
     report = runs
       .first_where(run => run.name == name)
       .map(run => comparing.compare(sample.expectations_of(name), run.diagnostics, tolerate_below))

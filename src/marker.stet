@@ -53,6 +53,7 @@ pub fn is_name(text: Str) -> Bool {
 // calls that have no configurations declare none.
 pub fn read_list(edit scanner: Scanner, declared: [Text]) -> List<Text> fails Mistake {
   claim has_only_advanced(old scanner, scanner)
+  claim if succeeds and declared.is_empty() { result.is_empty() }
 
   if not scanner.eat_token("[") { return [] }
   if declared.is_empty() { fail Mistake.needs_configurations }
@@ -235,6 +236,7 @@ fn read_escape(edit scanner: Scanner) -> Char? {
 }
 
 pub fn write_marker(expectation: Expectation, style: Style, names: [Text] = []) -> Text {
+  require names.all(name => is_name(name))
   claim result.starts_with(style.open) and not result.bytes.has('\n')
 
   var marker = "{style.open} "

@@ -17,6 +17,8 @@ pub data Plan { versions: List<List<Version>>, added: List<Version> = [] }
 
 // The plan for a sample that has no configurations.
 pub fn for_report(report: Report) -> Plan {
+  claim if report.passed() { result.is_as_found(report) }
+
   Plan {
     versions: report.findings.map(finding => {
       if updated(finding) is some(expectation) {
@@ -155,3 +157,14 @@ fn marker_for(diagnostic: Diagnostic) -> Expectation {
 
 // The rest of a long message tends to be advice or an excerpt, which would swamp the sample.
 fn headline(message: Str) -> Text { message.trim_start().cut('\n').0.trim_end() }
+
+// Each of the report's markers is kept as it is, with no list, and none is added.
+pub spec fn Plan.is_as_found(self, report: Report) -> Bool {
+  @added.is_empty()
+    and @versions.size == report.findings.size
+    and every at, finding in report.findings {
+      @versions[at].size == 1
+        and @versions[at][0].names.is_empty()
+        and @versions[at][0].expectation == finding.expectation
+    }
+}

@@ -6,10 +6,12 @@ import ./configurations { Run }
 import ./diagnostic { Diagnostic, Expectation }
 import ./marker { Style, blanks, write_marker }
 import ./planning { Plan, Version }
+import ./report { Report }
 import ./rows {
   Row, are_alike, are_well_cut, diagnostics_follow, differ_only_in_markers, has_same_code,
   have_followed, is_blanks, is_same_place, opens_a_marker, text_of,
 }
+import ./rules { has_each_marker }
 import ./sample { Line, Marker, Sample }
 
 // The diagnostics are the caller's, in the same order, with the lines that they have in `sample`.

@@ -224,6 +224,28 @@ spec fn keeps_each(markers: [Marker], versions: [List<Version>]) -> Bool {
   }
 }
 
+pub proof fn found_is_kept(sample: Sample, report: Report, plan: Plan) {
+  require sample.lines.all(line => line.has_no_list()), plan.is_as_found(report)
+  require has_each_marker(
+    report,
+    sample.lines.flat_map(line => line.markers.map(each => each.expectation)),
+  )
+  claim needs_no_change(sample, plan)
+
+  markers_are_in_order(sample.lines)
+}
+
+proof fn markers_are_in_order(lines: [Line]) {
+  decreases lines.size
+  claim lines.flat_map(line => line.markers.map(each => each.expectation))
+    == lines.flat_map(line => line.markers).map(each => each.expectation)
+  claim if lines.all(line => line.has_no_list()) {
+    lines.flat_map(line => line.markers).all(each => each.names.is_empty())
+  }
+
+  if lines.size > 0 { markers_are_in_order(lines[..lines.size - 1]) }
+}
+
 pub spec fn are_as_read(lines: [Line], style: Style) -> Bool {
   every at, line in lines {
     line.is_well_read(at + 1, style) and line.ending.is_empty() == (at == lines.size - 1)

@@ -1,7 +1,9 @@
 // The terms in which a comparison's claims are stated. They're about the caller's own diagnostics,
 // in any order, and say nothing of how a report is worked out.
 import ./comparing { is_tolerated }
+import ./configurations { Comparison, Run }
 import ./diagnostic { Diagnostic, Expectation, Severity }
+import ./marker { is_name }
 import ./report { Finding, Report }
 
 // There's a finding for each marker, in order, and its diagnostic agrees with it as far as it says.
@@ -132,4 +134,37 @@ pub spec fn has_a_marker_per_error(expectations: [Expectation], diagnostics: [Di
         diagnostics.count_of(got) <= expectations.count(wanted => wanted.is_satisfied_by(got))
       }
     }
+}
+
+// The declared names are good and differ, and there are runs for one or more of them, one for each.
+pub spec fn is_good_setup(declared: [Text], runs: [Run]) -> Bool {
+  declared.all(name => is_name(name))
+    and declared.all_distinct(name => name)
+    and not runs.is_empty()
+    and runs.all(run => declared.has(run.name))
+    and runs.all_distinct(run => run.name)
+}
+
+// The comparison has each declared configuration, in order, and a report for just those that were
+// run.
+pub spec fn has_each_configuration(comparison: Comparison, declared: [Text], runs: [Run]) -> Bool {
+  comparison.configurations.size == declared.size and every at, each in comparison.configurations {
+    each.name == declared[at]
+      and (each.report is not none) == runs.any(run => run.name == each.name)
+  }
+}
+
+// All that's claimed of one report.
+pub spec fn is_right_report(
+  report: Report,
+  expectations: [Expectation],
+  diagnostics: [Diagnostic],
+  tolerate_below: Severity,
+) -> Bool {
+  has_each_marker(report, expectations)
+    and has_each_diagnostic(report, diagnostics)
+    and satisfies_most(report, expectations, diagnostics)
+    and misplaces_most(report, diagnostics)
+    and tolerates_just(report, tolerate_below)
+    and report.passed() == should_pass(expectations, diagnostics, tolerate_below)
 }
