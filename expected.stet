@@ -198,10 +198,59 @@ pub fn rewrite_runs(
   runs: [Run],
   options: Options = Options {},
 ) -> RewrittenRuns fails BadSetup | BadMarker {
+  claim if not rules.is_good_setup(declared, runs) {
+    fails BadSetup
+  } else if samples.parse(sample, options.style, declared) succeeds {
+    succeeds
+  } else {
+    fails BadMarker
+  }
+
+  claim if succeeds {
+    rows.differ_only_in_markers(sample, result.sample, options.style)
+  }
+
+  claim if succeeds {
+    result.runs.size == runs.size and every at, run in runs {
+      result.runs[at].name == run.name
+        and rows.diagnostics_follow(
+          sample,
+          run.diagnostics,
+          result.sample,
+          result.runs[at].diagnostics,
+          options.style,
+        )
+    }
+  }
+
+  claim if succeeds {
+    check_runs(result.sample, declared, result.runs, options) succeeds
+  }
+
+  claim if check_runs(sample, declared, runs, options) succeeds {
+    succeeds and result.sample == sample and result.runs == runs
+  }
+
+  claim if succeeds {
+    samples.parse(sample, options.style, declared) returns before
+      and samples.parse(result.sample, options.style, declared) returns after
+      and every name in declared {
+        runs.any(run => run.name == name)
+          or rows.expectations_follow(
+            sample,
+            before.expectations_of(name),
+            result.sample,
+            after.expectations_of(name),
+            options.style,
+          )
+      }
+  }
+
   configurations.check_setup(declared, runs)
   parsed = samples.parse(sample, options.style, declared)
   found = configurations.compare(parsed, declared, runs, options.tolerate_below)
   draft = rewriting.rewrite(parsed, planning.for_comparison(parsed, found), options.style)
+  proof rewriting.only_markers_change(sample, parsed, draft, options.style)
   moved = runs.map(run => Run { name: run.name, diagnostics: draft.moved(run.diagnostics) })
 
   // As in `rewrite`, it's read back first. That matters most for the configurations that weren't
@@ -214,11 +263,11 @@ pub fn rewrite_runs(
     panic("the rewritten sample doesn't pass")
   }
 
-  for name in declared {
-    if runs.any(run => run.name == name) { continue }
-    if not draft.has_kept(parsed.expectations_of(name), reread.expectations_of(name)) {
-      panic("the rewritten sample changes a configuration that wasn't run")
-    }
+  not_run = declared.filter(name => not runs.any(run => run.name == name))
+  if not not_run.all(
+    name => draft.has_kept(parsed.expectations_of(name), reread.expectations_of(name))
+  ) {
+    panic("the rewritten sample changes a configuration that wasn't run")
   }
 
   RewrittenRuns { sample: draft.sample, runs: moved }

@@ -1,6 +1,10 @@
 // Rules that compare two of the package's calls.
-import ./expected { Diagnostic, Options, compare, expectations, rewrite }
+import ./expected {
+  Diagnostic, Options, Run, compare, compare_runs, expectations, rewrite, rewrite_runs,
+}
 import ./src/comparing
+import ./src/configurations
+import ./src/sample as samples
 
 // The order in which the diagnostics arrive makes no difference to the report, or to the new
 // sample.
@@ -16,5 +20,27 @@ pub proof fn order_is_ignored(sample: Str, a: [Diagnostic], b: [Diagnostic], opt
 
   if expectations(sample, options.style) returns wanted {
     comparing.order_is_ignored(wanted, a, b, options.tolerate_below)
+  }
+}
+
+// Nor does the order of the runs, or of the diagnostics in each.
+pub proof fn order_of_runs_is_ignored(
+  sample: Str,
+  declared: [Text],
+  a: [Run],
+  b: [Run],
+  options: Options,
+) {
+  require configurations.has_each_run(a, b), configurations.has_each_run(b, a)
+  claim if compare_runs(sample, declared, a, options) returns one {
+    if compare_runs(sample, declared, b, options) returns other { one == other }
+  }
+
+  claim if rewrite_runs(sample, declared, a, options) returns one {
+    if rewrite_runs(sample, declared, b, options) returns other { one.sample == other.sample }
+  }
+
+  if samples.parse(sample, options.style, declared) returns parsed {
+    configurations.order_is_ignored(parsed, declared, a, b, options.tolerate_below)
   }
 }

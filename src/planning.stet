@@ -6,6 +6,7 @@ import ./diagnostic { Diagnostic, Expectation }
 import ./marker { as_listed }
 import ./pairing { pair }
 import ./report { Finding, Report }
+import ./rewriting { needs_no_change }
 import ./sample { Marker, Sample }
 
 // What a marker of the new sample says. `names` is as in a Marker.
@@ -33,6 +34,8 @@ pub fn for_report(report: Report) -> Plan {
 
 // The comparison has to be one of this sample.
 pub fn for_comparison(sample: Sample, comparison: Comparison) -> Plan {
+  claim if comparison.passed() { needs_no_change(sample, result) }
+
   markers = sample.lines.flat_map(line => line.markers)
   if comparison.passed() { return keeping(markers) }
 

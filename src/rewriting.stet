@@ -8,8 +8,8 @@ import ./marker { Style, blanks, write_marker }
 import ./planning { Plan, Version }
 import ./report { Report }
 import ./rows {
-  Row, are_alike, are_well_cut, diagnostics_follow, differ_only_in_markers, has_same_code,
-  have_followed, is_blanks, is_same_place, opens_a_marker, text_of,
+  Row, are_alike, are_well_cut, diagnostics_follow, expectations_follow, differ_only_in_markers,
+  has_same_code, have_followed, is_blanks, is_same_place, opens_a_marker, text_of,
 }
 import ./rules { has_each_marker }
 import ./sample { Line, Marker, Sample }
@@ -48,6 +48,8 @@ pub fn Draft.moved(self, diagnostics: [Diagnostic]) -> List<Diagnostic> {
 // Whether the markers of the new sample expect just what those of the old one did, in the same
 // places.
 pub fn Draft.has_kept(self, before: [Expectation], after: [Expectation]) -> Bool {
+  claim if result { @has_moved_markers(before, after) }
+
   after == before.map(each => Expectation {
     ..each,
     marker_line: new_number(@new_numbers, each.marker_line),

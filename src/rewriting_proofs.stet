@@ -69,6 +69,18 @@ pub spec fn Draft.has_moved(self, diagnostics: [Diagnostic], moved: [Diagnostic]
   }
 }
 
+pub spec fn Draft.has_moved_markers(
+  self,
+  expectations: [Expectation],
+  moved: [Expectation],
+) -> Bool {
+  moved.size == expectations.size and every at, original in expectations {
+    moved[at]
+        == Expectation { ..original, marker_line: moved[at].marker_line, line: moved[at].line }
+      and @has_moved_line(original.line, moved[at].line)
+  }
+}
+
 // Each number that has been noted so far is right.
 spec fn Layout.tracks(self, old_lines: [Line]) -> Bool {
   every at, number in @new_numbers { is_moved_to(old_lines, at, @lines, number - 1) }
@@ -197,6 +209,12 @@ pub proof fn only_markers_change(text: Str, sample: Sample, draft: Draft, style:
   claim every diagnostics: List<Diagnostic>, moved: List<Diagnostic> {
     if draft.has_moved(diagnostics, moved) {
       diagnostics_follow(text, diagnostics, draft.sample, moved, style)
+    }
+  }
+
+  claim every expectations: List<Expectation>, moved: List<Expectation> {
+    if draft.has_moved_markers(expectations, moved) {
+      expectations_follow(text, expectations, draft.sample, moved, style)
     }
   }
 

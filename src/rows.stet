@@ -1,5 +1,5 @@
 // The terms in which claims speak of a sample's text. They say nothing of how it's read or written.
-import ./diagnostic { Diagnostic }
+import ./diagnostic { Diagnostic, Expectation }
 import ./marker { Style, blanks, byte_order_mark }
 
 // One line as it's written. The blanks around its markers count as part of them.
@@ -95,6 +95,35 @@ pub spec fn have_followed(
 ) -> Bool {
   moved.size == diagnostics.size and every at, original in diagnostics {
     moved[at] == Diagnostic { ..original, line: moved[at].line }
+      and is_same_place(old_rows, original.line, new_rows, moved[at].line)
+  }
+}
+
+// Each marker expects the same as it did, of the same place.
+pub spec fn expectations_follow(
+  before: Str,
+  expectations: [Expectation],
+  after: Str,
+  moved: [Expectation],
+  style: Style,
+) -> Bool {
+  any old_rows: List<Row> {
+    any new_rows: List<Row> {
+      are_versions(before, old_rows, after, new_rows, style)
+        and expect_the_same(old_rows, expectations, new_rows, moved)
+    }
+  }
+}
+
+pub spec fn expect_the_same(
+  old_rows: [Row],
+  expectations: [Expectation],
+  new_rows: [Row],
+  moved: [Expectation],
+) -> Bool {
+  moved.size == expectations.size and every at, original in expectations {
+    moved[at]
+        == Expectation { ..original, marker_line: moved[at].marker_line, line: moved[at].line }
       and is_same_place(old_rows, original.line, new_rows, moved[at].line)
   }
 }
