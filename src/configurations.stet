@@ -96,8 +96,7 @@ pub fn compare(
   }
 
   var configurations = List<Configuration>()
-  for at, name in declared {
-    invariant has_each_configuration(Comparison { configurations }, declared[..at], runs)
+  for name in declared {
     invariant every each in configurations {
       every run in runs {
         if run.name == each.name {
@@ -169,7 +168,6 @@ pub proof fn order_is_ignored(
     prove every at, name in declared { one.configurations[at] == other.configurations[at] } by {
       if a.find_where(run => run.name == name) is some(first)
           and b.find_where(run => run.name == name) is some(second) {
-        prove is_permutation(a[first].diagnostics, b[second].diagnostics)
         comparing.order_is_ignored(
           sample.expectations_of(name),
           a[first].diagnostics,

@@ -38,7 +38,11 @@ pub fn parse(text: Str, style: Style, declared: [Text] = []) -> Sample fails Bad
   var lines = List<Line>()
   for index, piece in pieces {
     invariant lines.size == index
+
+    // Without configurations, any list has been refused.
     invariant if declared.is_empty() { lines.all(line => line.has_no_list()) }
+
+    // Each line so far has every byte of its piece. Without this, the proof takes a long search.
     invariant every at, line in lines {
       line.row().text() == pieces[at].bytes
         and line.is_well_read(at + 1, style)
