@@ -32,6 +32,7 @@
 - In a block comment, a written fragment has escapes wherever it could close or nest the comment. A `~` or a word at the start of the closing text is taken for a tag, and the rest for the language's own delimiter.
 - A style's opening text can't be empty. Neither delimiter can have blanks at its ends, hold a newline or start with a byte order mark. Building such a `Style` is the caller's bug, and panics.
 - A near miss's list only has to be one or more names between brackets, with commas between them. They needn't be declared or differ, and the calls without configurations refuse it as a near miss too.
+- An offset can be up to 2^56. In a marker that applies to only some configurations, the limit is on the line that it names instead, which has to be within 2^57 of 0.
 - Of several mistakes in the configurations and runs, the one that's named is the first among the declared names, or else that of the run whose name sorts first.
 - To settle which markers a run's unexpected diagnostics join, the markers take turns in the order in which they're written. Each takes the first free diagnostic that satisfies it, by columns and then by message. If none is free, as few earlier markers as possible switch to others to make room, and none of them is left without.
 - A split marker's versions are put in order before anything joins them.

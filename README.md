@@ -43,17 +43,18 @@ In a test, write `expected.check(sample, diagnostics) catch problem { panic("{pr
 
 ## Markers
 
-    //~ SEVERITY[@OFFSET] [COLUMNS] "FRAGMENT"
+    //~ [LIST] SEVERITY[@OFFSET] [COLUMNS] "FRAGMENT"
 
 | Part | Examples | A diagnostic satisfies it if |
 |-|-|-|
+| List | `[strict]`, `[strict,py3.8]` | it's from one of those [configurations](#configurations). With no list, any will do |
 | Severity | `hint`, `note`, `info`, `warning`, `error`, from mildest to most severe | it has that severity |
 | Offset | `@+1`, `@-2` | it's that many lines below or above the marker. With no offset, it's on the marker's own line |
 | Columns | `5-9`, or `5` for `5-5` | it has exactly that start and end, counted however your tool counts. With none, any will do |
 | Fragment | `"unused"`, `""` | its message contains that text, in the same case. Write `\"` for a quote, `\\` for a backslash and `\x{a}` for any character by its hex code, or `\x(a)` where a brace would close the comment |
 
 Lines are counted from 1, and end with LF or CR LF. A line can have several markers, but no code after them. Anything that opens like a marker and isn't one fails with a `BadMarker`, which has its line and the mistake. So do two slips in the opening text:
-- **A near miss:** text in a line's code that differs from the opening text only in spaces or tabs, added or left out, if what follows reads as a marker as far as the fragment's opening quote. That refuses `// ~ error "a"`, but not `// ~ 5 ms`, nor anything inside a real marker's fragment.
+- **A near miss:** text in a line's code that differs from the opening text only in spaces or tabs, added or left out, if what follows reads as a marker as far as the fragment's opening quote. That refuses `// ~ error "a"` and `// ~ [strict] error "a"`, but not `// ~ 5 ms`, nor anything inside a real marker's fragment.
 - **A marker that touches its code:** in a style with no closing text, one that comes straight after code that ends in the opening text's first character, as in `x = 1 ///~ error "a"`. A blank between the two makes it good.
 
 Any other slip in the opening text, as in `//- error "a"`, makes an ordinary comment.
@@ -80,12 +81,66 @@ The last argument is optional. With `Options { tolerate_below: :warning }`, an u
 
 Of the markers and diagnostics that are left over, as many are called misplaced as any one-to-one pairing could manage, and close pairs are preferred. Rewordings come from what remains. A change of severity is one missing and one unexpected diagnostic.
 
+## Configurations
+
+If your tool complains differently under different settings, one sample can serve them all. Declare every configuration's name, in order, and give a `Run` for each that you could run.
+
+```stet
+import tools/expected { Diagnostic, Run }
+
+const sample = """
+  var a  //~ warning "use let"
+  eval(x)  //~ [strict] error "eval"
+  """
+
+fn main() {
+  declared: List<Text> = ["lax", "strict", "py3.8"]
+
+  // These would come from running your tool once for each configuration that this machine has.
+  eval = Diagnostic { severity: :error, line: 2, message: "eval is unsafe" }
+  use_let = Diagnostic { severity: :warning, line: 1, message: "use let here" }
+  runs = [
+    Run { name: "strict", diagnostics: [use_let, eval] },
+    Run { name: "lax", diagnostics: [eval] },
+  ]
+
+  expected.check_runs(sample, declared, runs) catch problem { Console.print("{problem}") }
+  Console.print(expected.rewrite_runs(sample, declared, runs).sample)
+}
+```
+```text
+lax: failed: 0 of 1 marker satisfied
+  line 1: missing warning "use let"
+  line 2: unexpected error "eval is unsafe"
+strict: passed: 2 of 2 markers satisfied
+py3.8: not run
+var a  //~ [strict,py3.8] warning "use let"
+eval(x)  //~ [lax,strict] error "eval"
+```
+
+A marker with a list applies to just those configurations, and one without applies to all. A name is one or more ASCII letters, digits, underscores or dots, and case matters. Blanks may surround the names and the brackets. A list that's empty, is malformed, repeats a name or has one that you didn't declare is a `BadMarker`, whichever configurations were run. The calls above refuse any list.
+
+| Call | What it does |
+|-|-|
+| `check_runs(sample, declared, runs, options)` | Compares each run with the markers that apply to it, and fails with a `Comparison` unless they all pass. |
+| `compare_runs(sample, declared, runs, options)` | Returns the `Comparison` either way. It has `passed()`, `report(name)`, which is none if that wasn't run, and `configurations` in declared order. It prints as above. |
+| `rewrite_runs(sample, declared, runs, options)` | Returns the new `sample`, and the `runs`, in your order, with the lines that their diagnostics have in it. |
+
+The runs share the options, which may be left out. Before it reads the sample, each call fails with a `BadSetup` if a declared name is bad or repeated, or if there's no run, two for one name or one for a name that isn't declared. A run with no diagnostics is still a run.
+
+A rewrite takes these steps:
+1. Each configuration wants each of its markers kept, corrected or removed, as `rewrite` would. One that wasn't run wants it kept. Where they differ, the marker splits into versions, one space apart and ordered by their first declared configuration.
+2. As many unexpected diagnostics as possible join a marker of other configurations that they now satisfy, one to one. That adds their configuration to its list, and keeps your fragment. A tolerated diagnostic never joins.
+3. The rest get new markers, for just the runs that reported them. Runs that need the same one share it.
+4. A marker that needs no change keeps its spelling. Any other has its names in declared order, or no list if it applies to all.
+
 ## Limits
 
 Run your tool again after a rewrite, and read the diff. Its answer can change if it looks at comments, or if its messages quote line numbers. Also:
 - A match at any distance comes before a rewording in place, since the input can't say which happened. So a rewrite can point a marker far away when its message was only reworded.
 - A new marker may land inside a string or a comment of several lines.
 - Removing a marker that comes after a backslash, on its line or alone on the next, may join two lines.
+- A list's brackets can't be escaped, so lists don't suit a comment that the first `]` closes.
 
 The choice of which markers are satisfied doesn't look ahead to the leftovers. Say `"a"` and `"ab"` both name line 1, and the tool reports "ab" there and "a" on line 2. The first marker is satisfied, so the second is missing and line 2 is unexpected, where the other choice would leave one misplaced marker. The check fails either way.
 
@@ -110,16 +165,29 @@ These hold for every call that returns, and none of them rules out a panic. The 
 - A sample that passes is left exactly as it is, and so are its diagnostics.
 - The new sample is the same whatever order the diagnostics arrive in.
 
+**With configurations,** given the markers that apply to each:
+- A call fails with a `BadSetup` exactly when the names or the runs are wrong in one of the ways above. Otherwise it fails with a `BadMarker` exactly when the markers can't be read.
+- `check_runs` passes exactly when every run meets `check`'s rule. Otherwise it fails with `compare_runs`'s comparison.
+- A comparison has each declared configuration, in order, and a report for just those that were run. All that's said of a report under Comparing holds for each.
+- `rewrite_runs` keeps the code as `rewrite` does, and each run's diagnostics come back with their lines of code.
+- A sample that passes for every run is left exactly as it is, and so are the runs.
+- The comparison and the new sample are the same whatever order the runs, and their diagnostics, arrive in.
+
 **Checked on every call,** with a panic in place of a wrong answer:
 - Each search's pairing, of satisfied markers or of leftovers, is one to one and as large as possible. The check is proved right, and the proofs about comparing rest on it. That the searches always pass it is tested against trying every pairing.
-- A rewritten sample can be read, and passes against the adjusted diagnostics. It's proved that `rewrite` returns no other. That it never has to panic is tested on generated samples.
+- A rewritten sample can be read, and passes against the adjusted diagnostics of every run. It's proved that `rewrite` and `rewrite_runs` return no other. That they never have to panic is tested on generated samples.
+- A configuration that wasn't run expects the same in the new sample, in the same order, and a marker that named a line of code still names that line of code. That's proved and tested in the same way.
 
 **Only tested,** with examples and generated input:
 - What a marker's text means, that it reads back as it was written, and that a good one is accepted and a bad one refused. That includes the two slips in the opening text. Every one-character typo in some typical markers, and many spacings of their opening texts, are tried against the grammar above.
+- Which characters a name may have, which lists are refused, and which configurations a marker applies to.
 - That a written marker doesn't close or nest its block comment, in eight languages, and that a new one doesn't cut a line that's continued with a backslash.
 - Which leftovers are chosen as misplaced or reworded, `mismatches()`, and the report's wording.
 - Which markers a rewrite keeps, what the new ones say and where they go, and that it keeps the final newline.
+- How markers are split, joined and shared, which is tried against a slow model, and that one configuration gets the sample that `rewrite` would give.
 
 ## Speed
 
 There's no limit on size. Marking and checking a sample with 10,000 diagnostics takes about 20 ms. The time grows with the square of the number of markers that aren't satisfied, and with the square of the number that name the same line, unless each message there fits many different markers. If all 10,000 name one line, checking them takes up to about a second, and if all are stale, explaining them takes a few seconds, even if thousands have to give way to others. That needs up to a bit for each pair of a stale marker and a leftover diagnostic, or 13 MB at that size.
+
+Ten runs of 10,000 diagnostics are marked and checked in under a second, or about two if every marker splits ten ways. Each run is compared by itself, so the slow cases above cost that much for each: ten runs take up to about half a minute if all of their markers are stale and different, or name one line.
