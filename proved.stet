@@ -4,6 +4,7 @@ import ./expected {
 }
 import ./src/comparing
 import ./src/configurations
+import ./src/rules
 import ./src/sample as samples
 
 // The order in which the diagnostics arrive makes no difference to the report, or to the new
@@ -31,7 +32,7 @@ pub proof fn order_of_runs_is_ignored(
   b: [Run],
   options: Options,
 ) {
-  require configurations.has_each_run(a, b), configurations.has_each_run(b, a)
+  require rules.has_each_run(a, b), rules.has_each_run(b, a)
   claim if compare_runs(sample, declared, a, options) returns one {
     if compare_runs(sample, declared, b, options) returns other { one == other }
   }

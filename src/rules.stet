@@ -168,3 +168,12 @@ pub spec fn is_right_report(
     and tolerates_just(report, tolerate_below)
     and report.passed() == should_pass(expectations, diagnostics, tolerate_below)
 }
+
+// Each of the other runs is among these, with its diagnostics in any order.
+pub spec fn has_each_run(runs: [Run], others: [Run]) -> Bool {
+  every other in others {
+    any run in runs {
+      run.name == other.name and is_permutation(run.diagnostics, other.diagnostics)
+    }
+  }
+}
