@@ -141,6 +141,7 @@ Run your tool again after a rewrite, and read the diff. Its answer can change if
 - A new marker may land inside a string or a comment of several lines.
 - Removing a marker that comes after a backslash, on its line or alone on the next, may join two lines.
 - A list's brackets can't be escaped, so lists don't suit a comment that the first `]` closes.
+- Where a configuration that wasn't run names a line that isn't code, its marker follows the rules for a diagnostic's line. If that's a line of markers that's removed, it now names the line that takes its place, and if it's a number well past the end, it keeps that number, even if the sample grows that far. Either may then be a line of code.
 
 The choice of which markers are satisfied doesn't look ahead to the leftovers. Say `"a"` and `"ab"` both name line 1, and the tool reports "ab" there and "a" on line 2. The first marker is satisfied, so the second is missing and line 2 is unexpected, where the other choice would leave one misplaced marker. The check fails either way.
 
