@@ -37,7 +37,14 @@ pub type RewrittenRuns = rewriting.RewrittenRuns
 
 // An unexpected diagnostic that's milder than `tolerate_below` doesn't fail the check, and isn't
 // given a marker by a rewrite. Since an error is the most severe, it's never tolerated.
-pub data Options { style: Style = Style {}, tolerate_below: Severity = :hint }
+//
+// With `beside_code`, a rewrite puts a new marker at the end of its diagnostic's line where it can,
+// and not on a line of its own. Checking ignores it.
+pub data Options {
+  style: Style = Style {},
+  tolerate_below: Severity = :hint,
+  beside_code: Bool = false,
+}
 
 // Fails with a Report of what's wrong, unless the diagnostics are the ones that the sample expects.
 pub fn check(sample: Str, diagnostics: [Diagnostic], options: Options = Options {})
@@ -114,7 +121,7 @@ pub fn rewrite(sample: Str, diagnostics: [Diagnostic], options: Options = Option
   found = comparing.compare(parsed.expectations(), diagnostics, options.tolerate_below)
   plan = planning.for_report(found)
   proof if found.passed() { rewriting.found_is_kept(parsed, found, plan) }
-  draft = rewriting.rewrite(parsed, plan, options.style)
+  draft = rewriting.rewrite(parsed, plan, options.style, options.beside_code)
   proof rewriting.only_markers_change(sample, parsed, draft, options.style)
   rewritten = Rewritten { diagnostics: draft.moved(diagnostics), sample: draft.sample }
 
@@ -249,7 +256,8 @@ pub fn rewrite_runs(
   configurations.check_setup(declared, runs)
   parsed = samples.parse(sample, options.style, declared)
   found = configurations.compare(parsed, declared, runs, options.tolerate_below)
-  draft = rewriting.rewrite(parsed, planning.for_comparison(parsed, found), options.style)
+  plan = planning.for_comparison(parsed, found)
+  draft = rewriting.rewrite(parsed, plan, options.style, options.beside_code)
   proof rewriting.only_markers_change(sample, parsed, draft, options.style)
   moved = runs.map(run => Run { name: run.name, diagnostics: draft.moved(run.diagnostics) })
 

@@ -156,6 +156,13 @@ pub fn would_touch(code: Str, style: Style) -> Bool {
   style.close.is_empty() and code.ends_with(style.open.first_chars(1))
 }
 
+// Whether a marker that's written after this text would be read from where it starts. In some
+// styles the two could make an earlier opening text between them, or a near miss.
+pub fn can_follow(before: Str, marker: Str, style: Style) -> Bool {
+  line = before + marker
+  line.cut_text(style.open).0.size == before.size and not has_near_miss(line, before, style)
+}
+
 pub spec fn has_only_advanced(before: Scanner, after: Scanner) -> Bool {
   after.text == before.text
     and after.rest.size <= before.rest.size

@@ -4,7 +4,7 @@ part rewriting_proofs
 
 import ./configurations { Run }
 import ./diagnostic { Diagnostic, Expectation }
-import ./marker { Style, blanks, write_marker }
+import ./marker { Style, blanks, can_follow, write_marker }
 import ./planning { Plan, Version }
 import ./report { Report }
 import ./rows {
@@ -24,14 +24,20 @@ pub data RewrittenRuns { sample: Text, runs: List<Run> }
 pub type Draft { pub readonly sample: Text, new_numbers: List<Size> }
 
 // The plan has to be one for this sample.
-pub fn rewrite(sample: Sample, plan: Plan, style: Style) -> Draft {
+pub fn rewrite(sample: Sample, plan: Plan, style: Style, beside_code: Bool) -> Draft {
   claim if is_readable(sample, style) { is_written_from(sample, result, style) }
   claim if needs_no_change(sample, plan) and are_as_read(sample.lines, style) {
     result.sample.bytes == sample.preamble.bytes + sample.lines.flat_map(line => line.row().text())
       and result.moves_nothing()
   }
 
-  layout = lay_out(sample, plan)
+  additions = if beside_code {
+    put_beside(plan.added, sample, style)
+  } else {
+    Additions { apart: plan.added }
+  }
+
+  layout = lay_out(sample, plan.versions, additions)
   body = layout.write(usual_ending(sample), style)
   proof if is_readable(sample, style) { all_is_kept(sample, layout) }
   Draft { sample: sample.preamble + body, new_numbers: layout.new_numbers }
@@ -57,28 +63,66 @@ pub fn Draft.has_kept(self, before: [Expectation], after: [Expectation]) -> Bool
   })
 }
 
+// The new markers that go beside their code, and those that get a line of their own. Each list is
+// in the plan's order.
+type Additions { beside: List<Version> = [], apart: List<Version> = [] }
+
+fn put_beside(added: [Version], sample: Sample, style: Style) -> Additions {
+  var additions = Additions {}
+  for of_line in added.chunks_by(each => each.expectation.line) {
+    first = of_line[0]
+    if sample.lines.get(first.expectation.line - 1) is some(line) and fits_on(line, first, style) {
+      additions.beside.extend(of_line)
+    } else {
+      additions.apart.extend(of_line)
+    }
+  }
+
+  additions
+}
+
+// Whether the line's code would still be the same with this marker after it. An empty line would
+// become one of markers, a blank at the end would become the marker's, and a backslash would no
+// longer continue its line.
+fn fits_on(line: Line, version: Version, style: Style) -> Bool {
+  if line.code.is_empty() or blanks.has(line.code.bytes[line.code.size - 1]) { return false }
+  if line.markers.is_empty() and is_continued(line) { return false }
+  in_place = Expectation { ..version.expectation, line: version.expectation.marker_line }
+  can_follow(line.code + gap_after_code(line), write_marker(in_place, style, version.names), style)
+}
+
+fn gap_after_code(line: Line) -> Str {
+  if line.markers.first() is some(first) { first.leading_blanks } else { " " }
+}
+
 // `new_numbers` says where each old line went, and then where the line after the last did. A line
 // that was removed has the number of whatever comes next.
 type Layout { lines: List<Line> = [], new_numbers: List<Size> = [] }
 
-fn lay_out(sample: Sample, plan: Plan) -> Layout {
+fn lay_out(sample: Sample, all_versions: [List<Version>], additions: Additions) -> Layout {
+  spec is_unchanged = additions.beside.is_empty()
+    and additions.apart.is_empty()
+    and are_all_kept(sample.lines, all_versions)
+
   claim code_in(result.lines) == code_in(sample.lines)
   claim result.new_numbers.size == sample.lines.size + 1 and result.tracks(sample.lines)
-  claim if needs_no_change(sample, plan) { result.lines == sample.lines and result.moves_nothing() }
+  claim if is_unchanged { result.lines == sample.lines and result.moves_nothing() }
 
   claim every style: Style {
     if are_writable(sample.lines, style) { are_writable(result.lines, style) }
   }
 
   last_gap = find_last_gap(sample.lines)
-  var layout = Layout {}, versions = plan.versions[..], unplaced = plan.added[..]
+  var layout = Layout {}, versions = all_versions
+  var unplaced = additions.apart[..], beside = additions.beside[..]
   for index, line in sample.lines {
     invariant code_in(layout.lines) == code_in(sample.lines[..index])
     invariant layout.new_numbers.size == index and layout.tracks(sample.lines)
-    invariant if needs_no_change(sample, plan) {
+    invariant if is_unchanged {
       layout.lines == sample.lines[..index]
         and layout.moves_nothing()
         and unplaced.is_empty()
+        and beside.is_empty()
         and are_all_kept(sample.lines[index..], versions)
     }
 
@@ -90,12 +134,14 @@ fn lay_out(sample: Sample, plan: Plan) -> Layout {
       0
     }
 
-    proof if needs_no_change(sample, plan) { first_line_is_kept(sample.lines[index..], versions) }
+    proof if is_unchanged { first_line_is_kept(sample.lines[index..], versions) }
 
     layout.add_markers(unplaced[..due], sample)
     unplaced = unplaced[due..]
-    layout.add_line(line, versions[..line.markers.size])
+    here = beside.partition_point(each => each.expectation.line <= index + 1)
+    layout.add_line(line, versions[..line.markers.size], beside[..here])
     versions = versions[line.markers.size..]
+    beside = beside[here..]
   }
 
   layout.add_markers(unplaced, sample)
@@ -122,13 +168,14 @@ fn can_insert_between(above: Line, below: Line) -> Bool {
   not is_continued(above) and not (below.code.is_empty() and points_up)
 }
 
-// Adds an old line with its markers updated, unless that leaves nothing of it.
-fn Layout.add_line(edit self, line: Line, versions: [List<Version>]) {
+// Adds an old line with its markers updated and any new ones after them, unless that leaves nothing
+// of it.
+fn Layout.add_line(edit self, line: Line, versions: [List<Version>], added: [Version]) {
   from line
   claim code_in(@lines) == code_in(old @lines) + code_in([line])
   claim @new_numbers == old @new_numbers + [old @lines.size + 1]
   claim (old @lines).is_prefix_of(@lines)
-  claim if is_kept(line, versions) { @lines == old @lines + [line] }
+  claim if is_kept(line, versions) and added.is_empty() { @lines == old @lines + [line] }
   claim if is_code(line) {
     @lines.size > old @lines.size and is_code(@lines[old @lines.size])
   }
@@ -151,10 +198,15 @@ fn Layout.add_line(edit self, line: Line, versions: [List<Version>]) {
     markers += in_place_of(marker, versions[at], leading_blanks)
   }
 
+  for version in added {
+    markers.push(new_marker(version, if markers.is_empty() { gap_after_code(line) } else { " " }))
+  }
+
   if markers.is_empty() and not line.markers.is_empty() {
     if not line.code.is_empty() { @lines.push(Line { ..line, markers, trailing_blanks: "" }) }
   } else {
-    @lines.push(Line { ..line, markers })
+    trailing_blanks = if added.is_empty() { line.trailing_blanks } else { "" }
+    @lines.push(Line { ..line, markers, trailing_blanks })
   }
 }
 
@@ -174,8 +226,8 @@ fn in_place_of(marker: Marker, versions: [Version], leading_blanks: Str) -> List
   })
 }
 
-// Each new marker gets a line of its own, since one at the end of a line could land in another
-// comment, or make the line too long for the checker.
+// Each of these gets a line of its own. That's the default, since a marker at the end of a line
+// could land in another comment, or make the line too long for the checker.
 fn Layout.add_markers(edit self, added: [Version], sample: Sample) {
   from sample
   claim code_in(@lines) == code_in(old @lines)
@@ -192,15 +244,15 @@ fn Layout.add_markers(edit self, added: [Version], sample: Sample) {
       ""
     }
 
-    marker = Marker {
-      leading_blanks: indentation,
-      source: none,
-      names: version.names,
-      expectation: version.expectation,
-    }
-
+    marker = new_marker(version, indentation)
     @lines.push(Line { code: "", markers: [marker], trailing_blanks: "", ending: "" })
   }
+}
+
+fn new_marker(version: Version, leading_blanks: Str) -> Marker {
+  from leading_blanks
+
+  Marker { leading_blanks, source: none, names: version.names, expectation: version.expectation }
 }
 
 // A number that's no place in the sample, such as 0 for the whole file, doesn't move.
