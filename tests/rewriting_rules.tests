@@ -1,6 +1,6 @@
 // The rules of rewriting, tried on generated samples.
 import expected {
-  Diagnostic, Options, Rewritten, Run, Severity, Style, check, rewrite, rewrite_runs,
+  Diagnostic, Expectation, Options, Rewritten, Run, Severity, Style, check, rewrite, rewrite_runs,
 }
 import ./helpers { both, error, lax, strict, warning }
 import ./worlds { LineNumber, Mark, Said }
@@ -38,6 +38,7 @@ data World {
   has_byte_order_mark: Bool,
   has_final_ending: Bool,
   is_lenient: Bool,
+  beside_code: Bool,
 }
 
 fn World.preamble(self) -> Str {
@@ -68,6 +69,7 @@ fn World.options(self) -> Options {
   Options {
     style: Style { open: @comment.open, close: @comment.close },
     tolerate_below: if @is_lenient { :error } else { :hint },
+    beside_code: @beside_code,
   }
 }
 
@@ -144,9 +146,62 @@ test "a new marker is indented like the line that it's about" (world: World, lin
   if report.unexpected.is_empty() { return }
 
   before = world.sample().trim_prefix(world.preamble()).split('\n').get(line - 1) else ""
-  result = rewrite(world.sample(), [stray], world.options())
+  result = rewrite(world.sample(), [stray], Options { ..world.options(), beside_code: false })
   added = result.sample.trim_prefix(world.preamble()).lines().filter(each => each.contains("new"))
   expect added.map(each => indentation_of(each)) == [indentation_of(before)]
+}
+
+// What the sample's markers say, wherever they are.
+fn World.marker_contents(self, sample: Str) -> List<Text> {
+  expected.expectations(sample, @options().style)
+    .map(each => "{Expectation { ..each, marker_line: 0, line: 0 }}")
+    .sorted()
+}
+
+test "the new sample has the same markers whether or not they go beside their code" (world: World) {
+  expect world.marker_contents(World { ..world, beside_code: true }.rewritten().sample)
+    == world.marker_contents(World { ..world, beside_code: false }.rewritten().sample)
+}
+
+// Whether README.md says that a new marker can go beside this line.
+fn World.has_room(self, line: Str) -> Bool {
+  (code, markers) = line.trim_suffix("\r").cut_text(@comment.open)
+  not code.is_blank()
+    and (markers is not none or not [" ", "\t", "\\"].any(end => code.ends_with(end)))
+}
+
+// The new markers' severities fit no old marker, so they don't change what happens to those.
+test "a line with room gets its new markers after all that it would have had without them" (
+  world: World,
+  line: LineNumber,
+) {
+  options = Options { ..world.options(), beside_code: true, tolerate_below: :hint }
+  strays =
+    [Severity.hint, Severity.note].map(severity => Diagnostic { severity, line, message: "new" })
+
+  // The errors have their markers already, and the warnings lose theirs. Only the strays are new.
+  marked = rewrite(world.sample(), world.diagnostics(), options)
+  diagnostics = marked.diagnostics.filter(each => each.severity == :error)
+  result = rewrite(marked.sample, diagnostics + strays, options)
+  before = marked.sample.trim_prefix(world.preamble()).split('\n').get(line - 1) else ""
+  if not world.has_room(before) {
+    expect result
+      == rewrite(marked.sample, diagnostics + strays, Options { ..options, beside_code: false })
+    return
+  }
+
+  (code, old_markers) = before.trim_suffix("\r").cut_text(world.comment.open)
+  without = rewrite(marked.sample, diagnostics, options).sample
+  var lines = without.trim_prefix(world.preamble()).split('\n').map(each => "{each}")
+  at = result.diagnostics[diagnostics.size].line - 1
+  ending = if lines[at].ends_with("\r") { "\r" } else { "" }
+  is_replacing = old_markers is not none and not lines[at].contains(world.comment.open)
+  start = if is_replacing { "{code}" } else { "{lines[at].trim_end()} " }
+  close = if world.comment.close.is_empty() { "" } else { " {world.comment.close}" }
+  added = ["note", "hint"].map(name => "{world.comment.open} {name} \"new\"{close}")
+
+  lines[at] = start + added.join(" ") + ending
+  expect result.sample == world.preamble() + lines.join("\n")
 }
 
 test "a diagnostic changes only its line, and stays with the code that it was about" (
@@ -200,7 +255,7 @@ test "any sample, diagnostics and style can be rewritten, if its markers can be 
   tolerate_below: Severity,
 ) {
   _ = expected.expectations(sample, style) catch _ { return }
-  options = Options { style, tolerate_below }
+  options = Options { style, tolerate_below, beside_code: each(false, true) }
   result = rewrite(sample, diagnostics, options)
   check(result.sample, result.diagnostics, options)
 }
@@ -213,7 +268,7 @@ test "so can any two runs, with a third configuration that wasn't run" (
 ) {
   _ = expected.expectations(sample, style) catch _ { return }
   declared: List<Text> = ["lax", "strict", "old"]
-  options = Options { style }
+  options = Options { style, beside_code: each(false, true) }
   marked = rewrite_runs(sample, declared, [Run { name: "old", diagnostics: one }], options).sample
   result = rewrite_runs(marked, declared, [lax(one), strict(other)], options)
   expected.check_runs(result.sample, declared, result.runs, options)
@@ -242,12 +297,34 @@ test "every short sample of awkward pieces can be rewritten, if its markers can 
     [error(0, "b"), warning(1, ""), error(3, "a"), error(4, "a")],
   )
 
+  options = Options { beside_code: each(false, true) }
   count = Piece.all.size
   for number in 0..count.pow(4) {
     sample = List.filled_by(4, at => Piece.all[number / count.pow(at) % count].source).join("")
     _ = expected.expectations(sample) catch _ { continue }
-    result = rewrite(sample, diagnostics)
-    expect rewrite(result.sample, result.diagnostics) == result
+    result = rewrite(sample, diagnostics, options)
+    expect rewrite(result.sample, result.diagnostics, options) == result
+  }
+}
+
+test "a marker beside its code can be read and removed again, whatever the code ends with" {
+  open = each("//~", "# #", "- - -", "\"~", "a]", "error \"")
+  options = Options { style: Style { open }, beside_code: true }
+  pieces = [
+    "",
+    "x",
+    " ",
+    "\\",
+    "[",
+    " error",
+    open.first_chars(1),
+    open.char_list().map(char => "{char}").join(" "),
+  ]
+  for number in 0..pieces.size.pow(3) {
+    sample = List.filled_by(3, at => pieces[number / pieces.size.pow(at) % pieces.size]).join("")
+    _ = expected.expectations(sample, options.style) catch _ { continue }
+    marked = rewrite(sample, [error(1, "a")], options).sample
+    expect rewrite(marked, [], options).sample == sample
   }
 }
 
@@ -277,6 +354,19 @@ test "wherever the diagnostics are, no new marker becomes part of a continued li
     sample = lines.join(ending) + ending + last
     for line in 0..=7 {
       expect joined_lines(rewrite(sample, [error(line, "a")]).sample) == joined_lines(sample)
+    }
+  }
+}
+
+test "a new marker beside its code never stops a line from being continued, or cuts it" {
+  kinds = ["x", "", " ", "\\", "x \\", "x \\ \t"]
+  ending = each("\n", "\r\n")
+  for number in 0..kinds.size.pow(3) {
+    sample = List.filled_by(3, at => kinds[number / kinds.size.pow(at) % kinds.size]).join(ending)
+    for line in 0..=4 {
+      after = rewrite(sample, [error(line, "a")], Options { beside_code: true }).sample
+      expect joined_lines(after).map(each => each.replace(` //~ error "a"`, ""))
+        == joined_lines(sample)
     }
   }
 }

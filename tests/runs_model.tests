@@ -54,6 +54,15 @@ fn worlds(seed: u64) -> List<World> {
   List.filled_by(10, _ => some_world(edit rng))
 }
 
+fn World.beside_code(self) -> World {
+  World { ..self, options: Options { ..@options, beside_code: true } }
+}
+
+// Each world, and then the same with new markers going beside their code.
+fn worlds_both_ways(seed: u64) -> List<World> {
+  worlds(seed) + worlds(seed).map(world => world.beside_code())
+}
+
 // `body` is all that follows the list.
 data Marker { names: List<Text>, body: Text }
 
@@ -179,6 +188,25 @@ test "markers are split, joined and added as the model says" (seed: u64) {
   }
 }
 
+// What each marker says and to whom, with how many lines of code are above the line that it names.
+// That line itself may differ, if it takes the place of one that was removed.
+fn World.new_contents(self) -> List<Text> {
+  sample = rewrite_runs(@sample, declared, @runs, @options).sample
+  lines = sample.split('\n').list()
+  versions_in(sample)
+    .map(each => {
+      above = lines[..max(each.wanted.line - 1, 0)]
+      "{each.unplaced()} {above.count(line => not line.trim().starts_with("//~"))}"
+    })
+    .sorted()
+}
+
+test "the markers are the same whether or not new ones go beside their code" (seed: u64) {
+  for world in worlds(seed) {
+    expect world.beside_code().new_contents() == world.new_contents()
+  }
+}
+
 test "a run that needs a later copy of a new marker shares the earlier ones" (seed: u64) {
   for world in worlds(seed) {
     added = versions_in(rewrite_runs("a\nb\nc", declared, world.runs, world.options).sample)
@@ -196,7 +224,7 @@ test "a run that needs a later copy of a new marker shares the earlier ones" (se
 test "each run passes with its own part of the new sample, and another rewrite changes nothing" (
   seed: u64,
 ) {
-  for world in worlds(seed) {
+  for world in worlds_both_ways(seed) {
     result = rewrite_runs(world.sample, declared, world.runs, world.options)
     for run in result.runs {
       check(own_sample(result.sample, [run.name]), run.diagnostics, world.options)
@@ -207,7 +235,7 @@ test "each run passes with its own part of the new sample, and another rewrite c
 }
 
 test "a configuration that wasn't run expects the same, of the same code" (seed: u64) {
-  for world in worlds(seed) {
+  for world in worlds_both_ways(seed) {
     sample = rewrite_runs(world.sample, declared, world.runs, world.options).sample
     for name in declared.filter(each => world.report(each) is none) {
       before = versions_in(world.sample).filter(each => each.names.has(name))
@@ -224,7 +252,7 @@ test "a configuration that wasn't run expects the same, of the same code" (seed:
 }
 
 test "the order of the runs, and of their diagnostics, makes no difference" (seed: u64) {
-  for world in worlds(seed) {
+  for world in worlds_both_ways(seed) {
     reversed =
       world.runs.reversed().map(run => Run { ..run, diagnostics: run.diagnostics.reversed() })
     expect rewrite_runs(world.sample, declared, reversed, world.options).sample
