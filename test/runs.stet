@@ -1,6 +1,6 @@
 // Marks and checks ten runs of 10,000 diagnostics, in each shape that a rewrite can take, and fails
 // if that takes far longer than it should.
-import expected { Diagnostic, Run }
+import expected { Diagnostic, Options, Run }
 import tasks
 
 data TooSlow { shape: Text }
@@ -17,11 +17,16 @@ fn runs_of(diagnostic: fn(Size, Size) -> Diagnostic) -> List<Run> {
   })
 }
 
-// The limit is on CPU time, so a busy machine doesn't count against it.
 fn mark_quickly(shape: Str, sample: Str, runs: [Run], wanted_markers: Size) {
+  mark_with(Options {}, shape, sample, runs, wanted_markers)
+  mark_with(Options { beside_code: true }, "{shape}, beside the code", sample, runs, wanted_markers)
+}
+
+// The limit is on CPU time, so a busy machine doesn't count against it.
+fn mark_with(options: Options, shape: Str, sample: Str, runs: [Run], wanted_markers: Size) {
   started = Clock.monotonic()
   markers = tasks.isolated(limits: tasks.Limits { cpu: :total(30s) }, () => {
-    marked = expected.rewrite_runs(sample, declared, runs)
+    marked = expected.rewrite_runs(sample, declared, runs, options)
     expected.check_runs(marked.sample, declared, marked.runs)
     marked.sample.count("//~")
   }) catch tasks.StopReport(_) {
@@ -48,6 +53,9 @@ fn main() {
   mark_quickly("all alike on ten lines", plain, piled, size)
   crowded_line = `//~ [c0] error "unknown"`.repeat(size / 10) + "\n"
   mark_quickly("all joined on ten lines", crowded_line.repeat(10), piled, size)
+
+  long_lines = ("a / b;".repeat(100_000) + "\n").repeat(10)
+  mark_quickly("all alike on ten long lines", long_lines, piled, size)
 
   mark_quickly("all split", "some code //~ error \"old\"\n".repeat(size), different, 10 * size)
 }
