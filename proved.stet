@@ -1,6 +1,7 @@
 // Rules that compare two of the package's calls.
 import ./expected {
-  Diagnostic, Options, Run, compare, compare_runs, expectations, rewrite, rewrite_runs,
+  Diagnostic, Options, Run, check, check_runs, compare, compare_runs, expectations, rewrite,
+  rewrite_runs,
 }
 import ./src/comparing
 import ./src/configurations
@@ -43,5 +44,28 @@ pub proof fn order_of_runs_is_ignored(
 
   if samples.parse(sample, options.style, declared) returns parsed {
     configurations.order_is_ignored(parsed, declared, a, b, options.tolerate_below)
+  }
+}
+
+// Where new markers go makes no difference to checking.
+pub proof fn checking_ignores_beside_code(
+  sample: Str,
+  diagnostics: [Diagnostic],
+  declared: [Text],
+  runs: [Run],
+  options: Options,
+) {
+  spec other = Options { ..options, beside_code: not options.beside_code }
+
+  claim (check(sample, diagnostics, options) succeeds)
+    == (check(sample, diagnostics, other) succeeds)
+  claim if compare(sample, diagnostics, options) returns one {
+    if compare(sample, diagnostics, other) returns another { one == another }
+  }
+
+  claim (check_runs(sample, declared, runs, options) succeeds)
+    == (check_runs(sample, declared, runs, other) succeeds)
+  claim if compare_runs(sample, declared, runs, options) returns one {
+    if compare_runs(sample, declared, runs, other) returns another { one == another }
   }
 }

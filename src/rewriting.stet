@@ -8,8 +8,9 @@ import ./marker { Style, blanks, can_follow, write_marker }
 import ./planning { Plan, Version }
 import ./report { Report }
 import ./rows {
-  Row, are_alike, are_well_cut, diagnostics_follow, expectations_follow, differ_only_in_markers,
-  has_same_code, have_followed, is_blanks, is_same_place, opens_a_marker, text_of,
+  Row, are_alike, are_well_cut, diagnostics_follow, ends_with_blank, expectations_follow,
+  differ_only_in_markers, has_same_code, have_followed, is_blanks, is_same_place, opens_a_marker,
+  text_of,
 }
 import ./rules { has_each_marker }
 import ./sample { Line, Marker, Sample }
@@ -63,16 +64,19 @@ pub fn Draft.has_kept(self, before: [Expectation], after: [Expectation]) -> Bool
   })
 }
 
-// The new markers that go beside their code, and those that get a line of their own. Each list is
-// in the plan's order.
-type Additions { beside: List<Version> = [], apart: List<Version> = [] }
+// The new markers that go beside their code, by its line's number, and those that get a line of
+// their own. Each list is in the plan's order.
+type Additions { beside: Map<Int, List<Version>> = Map(), apart: List<Version> = [] }
 
 fn put_beside(added: [Version], sample: Sample, style: Style) -> Additions {
+  claim result.suits(sample.lines)
+  claim if added.is_empty() { result.is_empty() }
+
   var additions = Additions {}
   for of_line in added.chunks_by(each => each.expectation.line) {
-    first = of_line[0]
-    if sample.lines.get(first.expectation.line - 1) is some(line) and fits_on(line, first, style) {
-      additions.beside.extend(of_line)
+    number = of_line[0].expectation.line
+    if sample.lines.get(number - 1) is some(line) and fits_on(line, of_line[0], style) {
+      additions.beside[number] = copy of_line
     } else {
       additions.apart.extend(of_line)
     }
@@ -85,6 +89,8 @@ fn put_beside(added: [Version], sample: Sample, style: Style) -> Additions {
 // become one of markers, a blank at the end would become the marker's, and a backslash would no
 // longer continue its line.
 fn fits_on(line: Line, version: Version, style: Style) -> Bool {
+  claim if result { has_room(line) }
+
   if line.code.is_empty() or blanks.has(line.code.bytes[line.code.size - 1]) { return false }
   if line.markers.is_empty() and is_continued(line) { return false }
   in_place = Expectation { ..version.expectation, line: version.expectation.marker_line }
@@ -100,9 +106,8 @@ fn gap_after_code(line: Line) -> Str {
 type Layout { lines: List<Line> = [], new_numbers: List<Size> = [] }
 
 fn lay_out(sample: Sample, all_versions: [List<Version>], additions: Additions) -> Layout {
-  spec is_unchanged = additions.beside.is_empty()
-    and additions.apart.is_empty()
-    and are_all_kept(sample.lines, all_versions)
+  proved require additions.suits(sample.lines)
+  spec is_unchanged = additions.is_empty() and are_all_kept(sample.lines, all_versions)
 
   claim code_in(result.lines) == code_in(sample.lines)
   claim result.new_numbers.size == sample.lines.size + 1 and result.tracks(sample.lines)
@@ -113,8 +118,7 @@ fn lay_out(sample: Sample, all_versions: [List<Version>], additions: Additions) 
   }
 
   last_gap = find_last_gap(sample.lines)
-  var layout = Layout {}, versions = all_versions
-  var unplaced = additions.apart[..], beside = additions.beside[..]
+  var layout = Layout {}, versions = all_versions, unplaced = additions.apart[..]
   for index, line in sample.lines {
     invariant code_in(layout.lines) == code_in(sample.lines[..index])
     invariant layout.new_numbers.size == index and layout.tracks(sample.lines)
@@ -122,7 +126,6 @@ fn lay_out(sample: Sample, all_versions: [List<Version>], additions: Additions) 
       layout.lines == sample.lines[..index]
         and layout.moves_nothing()
         and unplaced.is_empty()
-        and beside.is_empty()
         and are_all_kept(sample.lines[index..], versions)
     }
 
@@ -138,10 +141,8 @@ fn lay_out(sample: Sample, all_versions: [List<Version>], additions: Additions) 
 
     layout.add_markers(unplaced[..due], sample)
     unplaced = unplaced[due..]
-    here = beside.partition_point(each => each.expectation.line <= index + 1)
-    layout.add_line(line, versions[..line.markers.size], beside[..here])
+    layout.add_line(line, versions[..line.markers.size], additions.beside.get(index + 1) else [])
     versions = versions[line.markers.size..]
-    beside = beside[here..]
   }
 
   layout.add_markers(unplaced, sample)
@@ -172,6 +173,7 @@ fn can_insert_between(above: Line, below: Line) -> Bool {
 // of it.
 fn Layout.add_line(edit self, line: Line, versions: [List<Version>], added: [Version]) {
   from line
+  proved require added.is_empty() or has_room(line)
   claim code_in(@lines) == code_in(old @lines) + code_in([line])
   claim @new_numbers == old @new_numbers + [old @lines.size + 1]
   claim (old @lines).is_prefix_of(@lines)

@@ -4,6 +4,17 @@ part of rewriting
 
 spec fn is_code(line: Line) -> Bool { line.markers.is_empty() or not line.code.is_empty() }
 
+// With a marker after it, the line is still code, and the marker's blanks take nothing from it.
+spec fn has_room(line: Line) -> Bool {
+  not line.code.is_empty() and not ends_with_blank(line.code.bytes)
+}
+
+spec fn Additions.suits(self, lines: [Line]) -> Bool {
+  every number, _ in @beside { 1 <= number <= lines.size and has_room(lines[number - 1]) }
+}
+
+spec fn Additions.is_empty(self) -> Bool { @beside.is_empty() and @apart.is_empty() }
+
 // The code and the ending of each line that has more than markers.
 spec fn code_in(lines: [Line]) -> [Row] {
   lines
@@ -19,6 +30,7 @@ spec fn are_writable(lines: [Line], style: Style) -> Bool {
 spec fn is_writable(line: Line, style: Style) -> Bool {
   not line.code.bytes.has('\n')
     and not line.code.bytes.contains(style.open.bytes)
+    and (line.markers.is_empty() or not ends_with_blank(line.code.bytes))
     and line.markers.all(each => can_be_written(each, style))
     and is_blanks(line.trailing_blanks.bytes)
     and (line.trailing_blanks.is_empty() or not line.markers.is_empty())

@@ -34,7 +34,7 @@ pub spec fn are_versions(
 
 pub spec fn text_of(rows: [Row]) -> [u8] { rows.flat_map(row => row.text()) }
 
-// The text is cut at each line ending, and before each line's first marker.
+// The text is cut at each line ending, and before the blanks that lead to a line's first marker.
 pub spec fn are_well_cut(rows: [Row], style: Style) -> Bool {
   every at, row in rows {
     row.is_well_cut(style) and row.ending.is_empty() == (at == rows.size - 1)
@@ -45,7 +45,7 @@ pub spec fn Row.is_well_cut(self, style: Style) -> Bool {
   not @code.has('\n')
     and not @code.contains(style.open.bytes)
     and not @markers.has('\n')
-    and (@markers.is_empty() or opens_a_marker(@markers, style))
+    and (@markers.is_empty() or (opens_a_marker(@markers, style) and not ends_with_blank(@code)))
     and (@ending.is_empty() or @ending == "\n" or @ending == "\r\n")
 }
 
@@ -56,6 +56,10 @@ pub spec fn opens_a_marker(text: [u8], style: Style) -> Bool {
 }
 
 pub spec fn is_blanks(text: [u8]) -> Bool { text.all(byte => blanks.has(byte)) }
+
+pub spec fn ends_with_blank(text: [u8]) -> Bool {
+  text.size > 0 and blanks.has(text[text.size - 1])
+}
 
 // The lines of code are the same, in the same order. So are their endings, except that a text's
 // last line has none.
