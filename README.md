@@ -77,9 +77,27 @@ The last argument is optional. With `Options { tolerate_below: :warning }`, an u
 | misplaced | The severity and the fragment were reported on another line, or in other columns. | Corrects the marker's offset and columns. |
 | reworded | The place and the severity are right, but the message lacks the fragment. | Replaces the fragment with the message's first line. |
 | missing | Nothing explains the marker. | Removes it, and its line if nothing else is there. |
-| unexpected | Nothing explains the diagnostic. | Adds a marker on a new line below. |
+| unexpected | Nothing explains the diagnostic. | Adds a marker on a new line below, or [beside the code](#markers-beside-their-code). |
 
 Of the markers and diagnostics that are left over, as many are called misplaced as any one-to-one pairing could manage, and close pairs are preferred. Rewordings come from what remains. A change of severity is one missing and one unexpected diagnostic.
+
+## Markers beside their code
+
+A marker on a line of its own pushes the code below it down, which matters if your tool's messages quote line numbers. With `Options { beside_code: true }`, `rewrite` and `rewrite_runs` put a new marker at the end of its diagnostic's line instead, with no offset. Checking ignores the option.
+
+```text
+var a = 1 //~ warning 1-3 "use let"
+eval(a) //~ error "eval is unsafe" //~ note "called here"
+```
+
+Each new marker comes one space after the code, or after the last marker that's there, and the line's ending follows at once. If the rewrite removes all of a line's markers, the first new one takes the gap that they had, so a change of severity is an edit in place. The markers say the same either way, and those that are already in the sample never move to another line.
+
+**A longer line may itself draw a complaint from your tool,** so run it again afterward.
+
+A new marker still gets a line of its own if its diagnostic's line:
+- isn't in the sample, or has only markers.
+- has no marker yet, and is empty or ends with a blank or a backslash. A marker there would change your code: the line would become one of markers, its blanks would become the marker's, or it would no longer be continued.
+- would be misread with the marker after it. That takes an unusual style, such as `# #` after code that ends with `#`.
 
 ## Configurations
 
@@ -138,7 +156,7 @@ A rewrite takes these steps:
 
 Run your tool again after a rewrite, and read the diff. Its answer can change if it looks at comments, or if its messages quote line numbers. Also:
 - A match at any distance comes before a rewording in place, since the input can't say which happened. So a rewrite can point a marker far away when its message was only reworded.
-- A new marker may land inside a string or a comment of several lines.
+- A new marker may land inside a string or a comment of several lines. One that's beside its code may also land in a comment that ends the line, or on a line such as `#!/bin/sh` that can't have one.
 - Removing a marker that comes after a backslash, on its line or alone on the next, may join two lines.
 - A list's brackets can't be escaped, so lists don't suit a comment that the first `]` closes.
 - Where a configuration that wasn't run names a line that isn't code, its marker follows the rules for a diagnostic's line. If that's a line of markers that's removed, it now names the line that takes its place, and if it's a number well past the end, it keeps that number, even if the sample grows that far. Either may then be a line of code.
@@ -158,8 +176,9 @@ These hold for every call that returns, and none of them rules out a panic. The 
 - No other pairing of the markers and diagnostics that are left over has more that are misplaced.
 - A misplaced diagnostic has its marker's severity and fragment, and a reworded one has its severity and place.
 - The report is the same whatever order the diagnostics arrive in.
+- `beside_code` makes no difference to whether a check passes, or to its report, with or without configurations.
 
-**Rewriting:**
+**Rewriting,** whether or not new markers go beside their code:
 - A sample is refused only if its markers can't be read.
 - The new sample has the same lines of code, byte for byte and in the same order, and the same byte order mark. Each keeps its line ending, except that the last may gain or lose one as markers come and go below it. Here a line's markers run from the blanks before its first opening text to its end, so it's only tested that a CR LF after a marker keeps its CR.
 - The diagnostics come back in the same order, with only their lines changed. One that was on a line of code is still on that line of code.
@@ -185,6 +204,7 @@ These hold for every call that returns, and none of them rules out a panic. The 
 - That a written marker doesn't close or nest its block comment, in eight languages, and that a new one doesn't cut a line that's continued with a backslash.
 - Which leftovers are chosen as misplaced or reworded, `mismatches()`, and the report's wording.
 - Which markers a rewrite keeps, what the new ones say and where they go, and that it keeps the final newline.
+- That `beside_code` changes only where new markers are written, which lines they go beside, and that one never stops a backslash from continuing its line.
 - How markers are split, joined and shared, which is tried against a slow model, and that one configuration gets the sample that `rewrite` would give.
 
 ## Speed
