@@ -165,12 +165,12 @@ The choice of which markers are satisfied doesn't look ahead to the leftovers. S
 
 ## What's proved
 
-These hold for every call that returns, and none of them rules out a panic. The claims are on the public calls in expected.stet and in proved.stet, and their terms are in src/rules.stet and src/rows.stet.
+These hold for every call that returns, and none of them rules out a panic. Which markers can be read, and what they mean, is only tested. The claims are on the public calls in expected.stet and in proved.stet, and their terms are in src/rules.stet and src/rows.stet.
 
-**Reading.** Every byte of a sample is read as code or as markers, and an opening text is never taken for code. Each marker that's read is returned. Finding where a marker ends, and so whether another follows it on its line, is only tested.
+**Reading.** If a sample is accepted, every byte of it is read as code or as markers, and an opening text is never taken for code. Each marker that's read is returned. Finding where a marker ends, and so whether another follows it on its line, is only tested.
 
 **Comparing,** given the markers that were read:
-- `check` passes exactly when every marker can be given a diagnostic of its own, with its line, severity and fragment and any columns, so that those left over are all ones that you chose to tolerate. Otherwise it fails with `compare`'s report, whose `passed()` follows the same rule.
+- `check` passes exactly when every marker can be given a diagnostic of its own that satisfies it, leaving only diagnostics that you chose to tolerate. Otherwise it fails with `compare`'s report, whose `passed()` follows the same rule.
 - Whatever the options, `check` only passes if there are as many errors as error markers, and an error that's reported twice has two markers that fit it.
 - A report has each marker once, and each diagnostic exactly as often as it was reported. No other pairing satisfies more markers.
 - No other pairing of the markers and diagnostics that are left over has more that are misplaced.
@@ -180,10 +180,13 @@ These hold for every call that returns, and none of them rules out a panic. The 
 
 **Rewriting,** whether or not new markers go beside their code:
 - A sample is refused only if its markers can't be read.
-- The new sample has the same lines of code, byte for byte and in the same order, and the same byte order mark. Each keeps its line ending, except that the last may gain or lose one as markers come and go below it. Here a line's markers run from the blanks before its first opening text to its end, so it's only tested that a CR LF after a marker keeps its CR.
+- The new sample has the same lines of code, byte for byte and in the same order, and keeps any byte order mark.
+- Each line of code keeps its ending, except that the last may gain or lose one as markers come and go below it. That a CR LF stays whole where markers come, go or change is only tested.
 - The diagnostics come back in the same order, with only their lines changed. One that was on a line of code is still on that line of code.
 - A sample that passes is left exactly as it is, and so are its diagnostics.
 - The new sample is the same whatever order the diagnostics arrive in.
+
+Here a line's code is whatever comes before its first marker and the blanks that lead to it. It isn't proved that your language sees the same code, which takes each marker being a comment and no more. See [Limits](#limits).
 
 **With configurations,** given the markers that apply to each:
 - A call fails with a `BadSetup` exactly when the names or the runs are wrong in one of the ways above. Otherwise it fails with a `BadMarker` exactly when the markers can't be read.
@@ -194,14 +197,15 @@ These hold for every call that returns, and none of them rules out a panic. The 
 - The comparison and the new sample are the same whatever order the runs, and their diagnostics, arrive in.
 
 **Checked on every call,** with a panic in place of a wrong answer:
-- Each search's pairing, of satisfied markers or of leftovers, is one to one and as large as possible. The check is proved right, and the proofs about comparing rest on it. That the searches always pass it is tested against trying every pairing.
+- Markers and diagnostics are paired one to one, and no pairing has more pairs. The same goes for the leftovers. This check is proved right, and the proofs about comparing rest on it. That it never has to panic is tested, against trying every pairing.
 - A rewritten sample can be read, and passes against the adjusted diagnostics of every run. It's proved that `rewrite` and `rewrite_runs` return no other. That they never have to panic is tested on generated samples.
-- A configuration that wasn't run expects the same in the new sample, in the same order, and a marker that named a line of code still names that line of code. That's proved and tested in the same way.
+- A configuration that wasn't run expects the same in the new sample, in the same order, and a marker that named a line of code still names that line of code. It's proved that `rewrite_runs` returns no other sample, and tested that it never has to panic.
 
 **Only tested,** with examples and generated input:
 - What a marker's text means, that it reads back as it was written, and that a good one is accepted and a bad one refused. That includes the two slips in the opening text. Every one-character typo in some typical markers, and many spacings of their opening texts, are tried against the grammar above.
 - Which characters a name may have, which lists are refused, and which configurations a marker applies to.
-- That a written marker doesn't close or nest its block comment, in eight languages, and that a new one doesn't cut a line that's continued with a backslash.
+- That a written marker doesn't close or nest its block comment, in eight languages. That's only so if the closing text is the language's own, such as `*/`, or that with a `~` or a word before it. With another, such as `@*/` or `--]]`, a message can end the comment early and break your code.
+- That a new marker doesn't cut a line that's continued with a backslash.
 - Which leftovers are chosen as misplaced or reworded, `mismatches()`, and the report's wording.
 - Which markers a rewrite keeps, what the new ones say and where they go, and that it keeps the final newline.
 - That `beside_code` changes only where new markers are written, which lines they go beside, and that one never stops a backslash from continuing its line.
