@@ -1,0 +1,42 @@
+// What a written marker, or a report, makes of a message that could do harm as it is.
+import expected { Options, Style, check, rewrite, rewrite_runs }
+import ./helpers { both, error, lax, strict }
+
+const tagged = Options { style: Style { open: "/*@", close: "@*/" } }
+
+test "a message can't end its own comment, however its marker comes to be written" {
+  stray = error(1, "stray */ here")
+  expect rewrite("int a;", [stray], tagged).sample
+    == "int a;\n" + `/*@ error@-1 "stray \x{2a}/ here" @*/`
+  expect rewrite("int a;", [stray], Options { ..tagged, beside_code: true }).sample
+    == `int a; /*@ error "stray \x{2a}/ here" @*/`
+
+  stale = `x /*@ error "old" @*/`
+  reworded = `x /*@ error "stray \x{2a}/ here" @*/`
+  expect rewrite(stale, [stray], tagged).sample == reworded
+  expect rewrite_runs(stale, both, [lax([stray]), strict([stray])], tagged).sample == reworded
+}
+
+test "a marker that needs no change keeps its spelling, even if that lacks an escape" {
+  sample = `x /*@ error "stray */" @*/`
+  stray = error(1, "stray */ here")
+  check(sample, [stray], tagged)
+  expect rewrite(sample, [stray], tagged).sample == sample
+  expect rewrite(sample, [stray, error(1, "b")], tagged).sample
+    == sample + "\n" + `/*@ error@-1 "b" @*/`
+}
+
+test "the first of two symbols that are neighbors in the closing text is escaped" {
+  (open, close, message, written) = each(
+    (`--[[~`, `--]]`, `t[k[1]] may be nil`, `t[k[1\x{5d}] may be nil`),
+    (`{#-~`, `-#}`, `a #} b`, `a \x{23}} b`),
+    (`<!--!`, `!-->`, `a -- b`, `a \x{2d}- b`),
+    (`<!--~`, `-->`, `a -> b`, `a \x{2d}> b`),
+    (`{{!@`, `@}}`, `a }} b`, `a \x(7d)} b`),
+    (`/*@`, `@*/`, `a / b * c`, `a / b * c`),
+    (`/*~`, `end */`, `the end /* x`, `the end \x{2f}* x`),
+  )
+
+  expect rewrite("x", [error(1, message)], Options { style: Style { open, close } }).sample
+    == "x\n{open} error@-1 \"{written}\" {close}"
+}
