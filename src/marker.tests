@@ -98,23 +98,49 @@ table Comment | open: Str | close: Str | nests_at: Str {
   jinja       | "\{#"     | "#}"       | "\{#"
   pascal      | "\{"      | "}"        | "\{"
   handlebars  | "\{\{!"   | "}}"       | "\{\{"
+  shen        | "\\*"     | "*\\"      | "\\*"
+}
+
+// Every text of up to three characters that are in `alphabet` or always need an escape.
+fn short_fragments(alphabet: Str) -> List<Text> {
+  pieces = Set.of("{alphabet}\t\"\\".chars.map(char => "{char}") + [""]).keys()
+  pieces.flat_map(a => pieces.flat_map(b => pieces.map(c => a + b + c)))
+}
+
+fn expect_one_comment(comment: Comment, open_tag: Str, close_tag: Str) {
+  style = Style { open: comment.open + open_tag, close: close_tag + comment.close }
+  for fragment in short_fragments(style.open + style.close) {
+    written = write_marker(saying(fragment), style)
+    inside = written[style.open.size..written.size - 1]
+    expect not inside.contains(comment.close)
+    expect not inside.trim_suffix("--").contains(comment.nests_at)
+    expect parsed(written, style) == saying(fragment)
+  }
 }
 
 test "no short fragment ends or nests a real language's comment, and each reads back" {
-  comment = each(Comment.all)
   (open_tag, close_tag) = each(("~", ""), ("~", "~"), ("?", ""), (" x", ""), (" x", "x "))
-  style = Style { open: comment.open + open_tag, close: close_tag + comment.close }
-  pieces = Set.of("{style.open}{style.close}\t\"\\".chars.map(char => "{char}") + [""])
-  for a in pieces {
-    for b in pieces {
-      for c in pieces {
-        written = write_marker(saying(a + b + c), style)
-        inside = written[style.open.size..written.size - 1]
-        expect not inside.contains(comment.close)
-        expect not inside.trim_suffix("--").contains(comment.nests_at)
-        expect parsed(written, style) == saying(a + b + c)
-      }
-    }
+  expect_one_comment(each(Comment.all), open_tag, close_tag)
+}
+
+// A comment that one character ends is among README.md's limits.
+test "nor does one whatever the tag is, if it takes two characters to end the comment" {
+  tag = each("@", "!", "%%", "@ ", "1", "_", "é", "x:")
+  expect_one_comment(each(Comment.all.filter(each => each.close.size > 1)), tag, tag)
+}
+
+test "no two symbols of any closing text are neighbors in what's written between the quotes" {
+  symbols = ["*", "}", ")", "\\", "\"", "※"]
+  close = [each(symbols), each(symbols), each(symbols)]
+  style = Style { open: "<~", close: close.join("") }
+  for fragment in short_fragments(style.close) {
+    written = write_marker(saying(fragment), style)
+    expect parsed(written, style) == saying(fragment)
+
+    // The parenthesis that ends an escape can't be escaped itself, which is another of the limits.
+    var inside = written.cut('"').1.map(rest => rest.cut_last('"').0).map(each => "{each}") else ""
+    for char in fragment.chars { inside = inside.replace("\\x({Int(char).hex(1)})", "\\x") }
+    expect not inside.contains(close[0] + close[1]) and not inside.contains(close[1] + close[2])
   }
 }
 
