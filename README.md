@@ -158,7 +158,8 @@ Run your tool again after a rewrite, and read the diff. Its answer can change if
 - A match at any distance comes before a rewording in place, since the input can't say which happened. So a rewrite can point a marker far away when its message was only reworded.
 - A new marker may land inside a string or a comment of several lines. One that's beside its code may also land in a comment that ends the line, or on a line such as `#!/bin/sh` that can't have one.
 - Removing a marker that comes after a backslash, on its line or alone on the next, may join two lines.
-- A list's brackets can't be escaped, so lists don't suit a comment that the first `]` closes.
+- In a block comment, a fragment is escaped wherever it has two symbols that are neighbors in the closing text, as in `stray \x{2a}/ here`. A symbol is anything but an ASCII letter, a digit or a blank. If what ends your comments has no such pair, it's only escaped if it's the whole closing text, or a symbol with just a `~` or a word before it. So with `@}` where `}` alone ends a comment, or with `~end`, a message can end the comment early and break your code.
+- Only the fragment is escaped, and not a marker's own punctuation: its quotes, a list's brackets or the `)` of an escape. So lists don't suit a comment that the first `]` closes, and no marker suits one that a quote helps to close, such as `"#`.
 - Where a configuration that wasn't run names a line that isn't code, its marker follows the rules for a diagnostic's line. If that's a line of markers that's removed, it now names the line that takes its place, and if it's a number well past the end, it keeps that number, even if the sample grows that far. Either may then be a line of code.
 
 The choice of which markers are satisfied doesn't look ahead to the leftovers. Say `"a"` and `"ab"` both name line 1, and the tool reports "ab" there and "a" on line 2. The first marker is satisfied, so the second is missing and line 2 is unexpected, where the other choice would leave one misplaced marker. The check fails either way.
@@ -204,7 +205,7 @@ Here a line's code is whatever comes before its first marker and the blanks that
 **Only tested,** with examples and generated input:
 - What a marker's text means, that it reads back as it was written, and that a good one is accepted and a bad one refused. That includes the two slips in the opening text. Every one-character typo in some typical markers, and many spacings of their opening texts, are tried against the grammar above.
 - Which characters a name may have, which lists are refused, and which configurations a marker applies to.
-- That a written marker doesn't close or nest its block comment, in eight languages. That's only so if the closing text is the language's own, such as `*/`, or that with a `~` or a word before it. With another, such as `@*/` or `--]]`, a message can end the comment early and break your code.
+- Which characters are escaped, and that a written marker doesn't close or nest its block comment. That's tried in nine languages with many tags, and with closing texts of three symbols. See [Limits](#limits) for what's left.
 - That a new marker doesn't cut a line that's continued with a backslash.
 - Which leftovers are chosen as misplaced or reworded, `mismatches()`, and the report's wording.
 - Which markers a rewrite keeps, what the new ones say and where they go, and that it keeps the final newline.

@@ -7,6 +7,7 @@ pub const blanks = ascii_set(" \t")
 const digits = ascii_set("0123456789")
 const letters = ascii_set_where(c => c is 'a'..='z' | 'A'..='Z')
 const name_chars = ascii_set_where(c => c is 'a'..='z' | 'A'..='Z' | '0'..='9' | '_' | '.')
+const non_symbols = ascii_set_where(c => c is 'a'..='z' | 'A'..='Z' | '0'..='9' | ' ' | '\t')
 const tag_chars = ascii_set_where(c => c is '~' | ' ' | 'a'..='z' | 'A'..='Z')
 
 // A line number and an offset that are each a Size can't add up to more.
@@ -267,7 +268,20 @@ pub fn write_columns(columns: Columns) -> Text {
 fn avoided_in(style: Style) -> List<Str> {
   if style.close.is_empty() { return [] }
   close = without_tag(style.close).first_chars(2)
-  [style.open.first_chars(close.char_count()), close]
+  var avoided: List<Str> = [style.open.first_chars(close.char_count()), close]
+
+  // A tag may have symbols too, so any two that are neighbors could be what ends the comment.
+  var at = 0
+  for char in style.close.chars {
+    pair = style.close[at..].first_chars(2)
+    if pair.size > char.utf8_size() and pair.bytes.find_in(non_symbols) is none {
+      avoided.push_unique(pair)
+    }
+
+    at += char.utf8_size()
+  }
+
+  avoided
 }
 
 // The language's own part of a closing text, such as the `*/` of `~*/`. That may be all of it, even
@@ -283,11 +297,13 @@ pub fn quote(text: Str, avoided: [Str] = []) -> Text {
 
   // An escape's own brace could close a comment in Pascal or Handlebars.
   (open, close) = if avoided.any(each => each.starts_with("}")) { ("(", ")") } else { ("\{", "}") }
-  var quoted = "\"", at = 0
+  var quoted = "\"", at = 0, breaks = find_breaks(text, avoided)
   for char in text.chars {
     invariant not quoted.bytes.has('\n')
 
-    if char.is_unsafe_to_print() or avoided.any(each => text.bytes[at..].starts_with(each)) {
+    is_break = breaks.last() == at
+    if is_break { _ = breaks.pop() }
+    if is_break or char.is_unsafe_to_print() {
       quoted.add("\\x{open}{Int(char).hex(1)}{close}")
     } else {
       if char is '"' | '\\' { quoted.push('\\') }
@@ -299,3 +315,28 @@ pub fn quote(text: Str, avoided: [Str] = []) -> Text {
 
   quoted + "\""
 }
+
+// Where each character starts that would make one of the `avoided` texts, from the last to the
+// first. It works backward since an escape begins with a backslash, which may complete another.
+fn find_breaks(text: Str, avoided: [Str]) -> List<Size> {
+  if avoided.is_empty() { return [] }
+  var can_begin = [false; 256], breaks = List<Size>()
+  for each in avoided { can_begin[each.bytes[0]] = true }
+  for at, byte in reverse text.bytes {
+    if not can_begin[byte] and byte != '"' { continue }
+    char = text[at..].first_chars(1)
+    next = at + char.size
+    is_before_escape = breaks.last() == next
+      or (text[next..].chars.first() is some(after) and is_always_escaped(after))
+
+    if avoided.any(each => text[at..].starts_with(each))
+        or (byte is '"' | '\\' and avoided.has("\\{char}"))
+        or (is_before_escape and avoided.has("{char}\\")) {
+      breaks.push(at)
+    }
+  }
+
+  breaks
+}
+
+fn is_always_escaped(char: Char) -> Bool { char is '"' | '\\' or char.is_unsafe_to_print() }

@@ -125,7 +125,7 @@ test "no short fragment ends or nests a real language's comment, and each reads 
 
 // A comment that one character ends is among README.md's limits.
 test "nor does one whatever the tag is, if it takes two characters to end the comment" {
-  tag = each("@", "!", "%%", "@ ", "1", "_", "é", "x:")
+  tag = each("@", "!", "%%", "@ @", "1", "_", "é", "x:")
   expect_one_comment(each(Comment.all.filter(each => each.close.size > 1)), tag, tag)
 }
 
@@ -138,7 +138,7 @@ test "no two symbols of any closing text are neighbors in what's written between
     expect parsed(written, style) == saying(fragment)
 
     // The parenthesis that ends an escape can't be escaped itself, which is another of the limits.
-    var inside = written.cut('"').1.map(rest => rest.cut_last('"').0).map(each => "{each}") else ""
+    var inside = "{written.trim_prefix("<~ error \"").trim_suffix("\" {style.close}")}"
     for char in fragment.chars { inside = inside.replace("\\x({Int(char).hex(1)})", "\\x") }
     expect not inside.contains(close[0] + close[1]) and not inside.contains(close[1] + close[2])
   }

@@ -26,6 +26,12 @@ test "a marker that needs no change keeps its spelling, even if that lacks an es
     == sample + "\n" + `/*@ error@-1 "b" @*/`
 }
 
+// The fragment of a new marker for this message, as it's written.
+fn written_for(message: Str, open: Str, close: Str) -> Text {
+  sample = rewrite("x", [error(1, message)], Options { style: Style { open, close } }).sample
+  sample.trim_prefix("x\n{open} error@-1 \"").trim_suffix("\" {close}")
+}
+
 test "the first of two symbols that are neighbors in the closing text is escaped" {
   (open, close, message, written) = each(
     (`--[[~`, `--]]`, `t[k[1]] may be nil`, `t[k[1\x{5d}] may be nil`),
@@ -37,6 +43,17 @@ test "the first of two symbols that are neighbors in the closing text is escaped
     (`/*~`, `end */`, `the end /* x`, `the end \x{2f}* x`),
   )
 
-  expect rewrite("x", [error(1, message)], Options { style: Style { open, close } }).sample
-    == "x\n{open} error@-1 \"{written}\" {close}"
+  expect written_for(message, open, close) == written
+}
+
+test "any character is a symbol, but for an ASCII letter, a digit or a blank" {
+  expect written_for("_é é_ é※", "/*~", "~*/_é※") == `\x{5f}é é_ \x{e9}※`
+  other = each("a", "Z", "7", " ")
+  expect written_for("@{other}!", "/*~", "*/@{other}!") == "@{other}!"
+}
+
+test "a symbol is escaped where the backslash of an escape would end the comment, and only there" {
+  expect written_for(`a**"b`, `\*~`, `*\`) == `a\x{2a}\x{2a}\"b`
+  expect written_for("a*\tb", `\*~`, `*\`) == `a\x{2a}\x{9}b`
+  expect written_for(`a ** "b"*`, `\*~`, `*\`) == `a ** \"b\"*`
 }
