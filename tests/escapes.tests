@@ -1,6 +1,6 @@
 // What a written marker, or a report, makes of a message that could do harm as it is.
-import expected { Options, Style, check, rewrite, rewrite_runs }
-import ./helpers { both, error, lax, strict }
+import expected { Options, Style, check, compare, rewrite, rewrite_runs }
+import ./helpers { both, error, lax, strict, warning }
 
 const tagged = Options { style: Style { open: "/*@", close: "@*/" } }
 
@@ -56,4 +56,21 @@ test "a symbol is escaped where the backslash of an escape would end the comment
   expect written_for(`a**"b`, `\*~`, `*\`) == `a\x{2a}\x{2a}\"b`
   expect written_for("a*\tb", `\*~`, `*\`) == `a\x{2a}\x{9}b`
   expect written_for(`a ** "b"*`, `\*~`, `*\`) == `a ** \"b\"*`
+}
+
+test "a byte order mark in a message is escaped, and the sample keeps its own" {
+  sample = "\u{feff}package a"
+  diagnostics = [warning(1, "é starts with \u{feff}")]
+  expect "{compare(sample, diagnostics)}".lines()[1]
+    == `  line 1: unexpected warning "é starts with \x{feff}"`
+
+  result = rewrite(sample, diagnostics)
+  expect result.sample == sample + "\n" + `//~ warning@-1 "é starts with \x{feff}"`
+  check(result.sample, result.diagnostics)
+}
+
+test "so are the two characters that a markup parser refuses" {
+  expect written_for("\u{fffe}\u{ffff}", "<!--~", "-->") == `\x{fffe}\x{ffff}`
+  expect "{compare("x", [error(1, "\u{fffe}\u{ffff}")]).mismatches()[0]}"
+    == `line 1: unexpected error "\x{fffe}\x{ffff}"`
 }
