@@ -32,6 +32,7 @@
 - A diagnostic on a line that a rewrite removes moves to the line that takes its place.
 - A rewrite keeps the sample's line endings, its byte order mark, and its final newline or the lack of one. New lines end as the first line does, but code that ends with a CR of its own gets CR LF, so that its CR isn't read as part of the ending.
 - A sample's last line has no ending. So if a rewrite removes that line, and the one above is empty, the sample now ends with a newline.
+- Control characters, line and paragraph separators, direction marks, U+FEFF, U+FFFE and U+FFFF are written as escapes, in markers, in reports and in the names that a `BadSetup` quotes.
 - In a block comment, wherever two symbols that are neighbors in the closing text would be neighbors in a written fragment, the first is escaped, even if the second is the backslash of an escape. A symbol is anything but an ASCII letter, a digit or a blank.
 - The start of either delimiter is broken up in the same way. That's the first two characters of the closing text, after any `~` or word that it starts with, or the one if that's all there is, and as many of the opening text. If any of these, or a pair of symbols, starts with `}`, escapes have parentheses.
 - A style's opening text can't be empty. Neither delimiter can have blanks at its ends, hold a newline or start with a byte order mark. Building such a `Style` is the caller's bug, and panics.

@@ -303,7 +303,7 @@ pub fn quote(text: Str, avoided: [Str] = []) -> Text {
 
     is_break = breaks.last() == at
     if is_break { _ = breaks.pop() }
-    if is_break or char.is_unsafe_to_print() {
+    if is_break or is_unsafe(char) {
       quoted.add("\\x{open}{Int(char).hex(1)}{close}")
     } else {
       if char is '"' | '\\' { quoted.push('\\') }
@@ -327,7 +327,7 @@ fn find_breaks(text: Str, avoided: [Str]) -> List<Size> {
     char = text[at..].first_chars(1)
     next = at + char.size
     is_before_escape = breaks.last() == next
-      or (text[next..].chars.first() is some(after) and is_always_escaped(after))
+      or (text[next..].chars.first() is some(after) and (after is '"' | '\\' or is_unsafe(after)))
 
     if avoided.any(each => text[at..].starts_with(each))
         or (byte is '"' | '\\' and avoided.has("\\{char}"))
@@ -339,4 +339,7 @@ fn find_breaks(text: Str, avoided: [Str]) -> List<Size> {
   breaks
 }
 
-fn is_always_escaped(char: Char) -> Bool { char is '"' | '\\' or char.is_unsafe_to_print() }
+// A compiler may refuse a byte order mark after a file's start, and a markup parser the other two.
+fn is_unsafe(char: Char) -> Bool {
+  char.is_unsafe_to_print() or char is '\u{feff}' | '\u{fffe}' | '\u{ffff}'
+}
