@@ -139,3 +139,20 @@ test "a marker that would be misread together with its code gets its own line" {
   expect rewritten("{code}\ny", [error(1, "a"), error(2, "b")], options)
     == "{code}\n{open} error@-1 \"a\"\ny {open} error \"b\""
 }
+
+const script = Options { ..beside, style: Style { open: "#~" } }
+
+test "a marker doesn't go beside the line that names a script's interpreter" {
+  start = each("", "\u{feff}")
+  result = rewrite("{start}#!/bin/sh\necho hi", [warning(1, "use bash"), note(2, "n")], script)
+  expect result.sample == "{start}#!/bin/sh\n#~ warning@-1 \"use bash\"\necho hi #~ note \"n\""
+  expect result.diagnostics.map(each => each.line) == [1, 3]
+}
+
+test "it does go beside a #! that doesn't start the sample, or that already has a marker" {
+  expect rewritten("a\n#!b", [note(2, "n")], script) == "a\n#!b #~ note \"n\""
+  expect rewritten(" #!b", [note(1, "n")], script) == ` #!b #~ note "n"`
+  expect rewritten(`#!b #~ error "e"`, [error(1, "e"), note(1, "n")], script)
+    == `#!b #~ error "e" #~ note "n"`
+  expect rewritten(`#!b #~ error "e"`, [note(1, "n")], script) == `#!b #~ note "n"`
+}
