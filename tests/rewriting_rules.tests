@@ -14,6 +14,7 @@ table Code  | source: Str {
   continued | "g \\"
   slash     | "a /"
   carriage  | "a\rb"
+  script    | "#!/bin/sh"
 }
 
 table Gap | source: Str {
@@ -164,10 +165,12 @@ test "the new sample has the same markers whether or not they go beside their co
 }
 
 // Whether README.md says that a new marker can go beside this line.
-fn World.has_room(self, line: Str) -> Bool {
+fn World.has_room(self, line: Str, number: Int) -> Bool {
   (code, markers) = line.trim_suffix("\r").cut_text(@comment.open)
-  not code.is_blank()
-    and (markers is not none or not [" ", "\t", "\\"].any(end => code.ends_with(end)))
+  if code.is_blank() { return false }
+  if markers is not none { return true }
+  not [" ", "\t", "\\"].any(end => code.ends_with(end))
+    and not (number == 1 and code.starts_with("#!"))
 }
 
 // The new markers' severities fit no old marker, so they don't change what happens to those.
@@ -184,7 +187,7 @@ test "a line with room gets its new markers after all that it would have had wit
   diagnostics = marked.diagnostics.filter(each => each.severity == :error)
   result = rewrite(marked.sample, diagnostics + strays, options)
   before = marked.sample.trim_prefix(world.preamble()).split('\n').get(line - 1) else ""
-  if not world.has_room(before) {
+  if not world.has_room(before, line) {
     expect result
       == rewrite(marked.sample, diagnostics + strays, Options { ..options, beside_code: false })
     return
@@ -202,6 +205,20 @@ test "a line with room gets its new markers after all that it would have had wit
 
   lines[at] = start + added.join(" ") + ending
   expect result.sample == world.preamble() + lines.join("\n")
+}
+
+// Unlike `lines`, this keeps a byte order mark.
+fn first_line(sample: Str) -> Str { sample.cut('\n').0.trim_suffix("\r") }
+
+// The system reads all of this line, so a comment on it or above it would stop the script.
+test "a script's first line is still its first line, exactly" (world: World, later: List<Said>) {
+  first = "{world.preamble()}#!{each("/bin/sh", " /usr/bin/env python3 -u", "")}"
+  rest = world.sample().trim_prefix(world.preamble())
+  sample = if rest.is_empty() { first } else { "{first}{each("\n", "\r\n")}{rest}" }
+  expect first_line(rewrite(sample, world.diagnostics(), world.options()).sample) == first
+
+  runs = [lax(world.diagnostics()), strict(later.map(each => each.diagnostic()))]
+  expect first_line(rewrite_runs(sample, both, runs, world.options()).sample) == first
 }
 
 test "a diagnostic changes only its line, and stays with the code that it was about" (
