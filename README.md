@@ -97,6 +97,7 @@ Each new marker comes one space after the code, or after the last marker that's 
 A new marker still gets a line of its own if its diagnostic's line:
 - isn't in the sample, or has only markers.
 - has no marker yet, and is empty or ends with a blank or a backslash. A marker there would change your code: the line would become one of markers, its blanks would become the marker's, or it would no longer be continued.
+- has no marker yet, is the sample's first, and starts with `#!` after any byte order mark. A marker there would stop your script from running.
 - would be misread with the marker after it. That takes an unusual style, such as `# #` after code that ends with `#`.
 
 ## Configurations
@@ -156,7 +157,7 @@ A rewrite takes these steps:
 
 Run your tool again after a rewrite, and read the diff. Its answer can change if it looks at comments, or if its messages quote line numbers. Also:
 - A match at any distance comes before a rewording in place, since the input can't say which happened. So a rewrite can point a marker far away when its message was only reworded.
-- A new marker may land inside a string or a comment of several lines. One that's beside its code may also land in a comment that ends the line, or on a line such as `#!/bin/sh` that can't have one.
+- A new marker may land inside a string or a comment of several lines. One that's beside its code may also land in a comment that ends the line, or on a line that can't have one.
 - Removing a marker that comes after a backslash, on its line or alone on the next, may join two lines.
 - In a block comment, a fragment is escaped wherever it has two symbols that are neighbors in the closing text, as in `stray \x{2a}/ here`. A symbol is anything but an ASCII letter, a digit or a blank. If what ends your comments has no such pair, it's only escaped if it's the whole closing text, or a symbol with just a `~` or a word before it. So with `@}` where `}` alone ends a comment, or with `~end`, a message can end the comment early and break your code.
 - Only the fragment is escaped, and not a marker's own punctuation: its quotes, a list's brackets or the `)` of an escape. So lists don't suit a comment that the first `]` closes, and no marker suits one that a quote helps to close, such as `"#`.
@@ -209,7 +210,7 @@ Here a line's code is whatever comes before its first marker and the blanks that
 - That a new marker doesn't cut a line that's continued with a backslash.
 - Which leftovers are chosen as misplaced or reworded, `mismatches()`, and the report's wording.
 - Which markers a rewrite keeps, what the new ones say and where they go, and that it keeps the final newline.
-- That `beside_code` changes only where new markers are written, which lines they go beside, and that one never stops a backslash from continuing its line.
+- That `beside_code` changes only where new markers are written, which lines they go beside, that one never stops a backslash from continuing its line, and that a script's `#!` line is left alone.
 - How markers are split, joined and shared, which is tried against a slow model, and that one configuration gets the sample that `rewrite` would give.
 
 ## Speed

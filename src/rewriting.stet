@@ -86,13 +86,14 @@ fn put_beside(added: [Version], sample: Sample, style: Style) -> Additions {
 }
 
 // Whether the line's code would still be the same with this marker after it. An empty line would
-// become one of markers, a blank at the end would become the marker's, and a backslash would no
-// longer continue its line.
+// become one of markers, a blank at the end would become the marker's, a backslash would no longer
+// continue its line, and a script's interpreter would be given the marker as an argument.
 fn fits_on(line: Line, version: Version, style: Style) -> Bool {
   claim if result { has_room(line) }
 
   if line.code.is_empty() or blanks.has(line.code.bytes[line.code.size - 1]) { return false }
-  if line.markers.is_empty() and is_continued(line) { return false }
+  names_interpreter = version.expectation.line == 1 and line.code.starts_with("#!")
+  if line.markers.is_empty() and (is_continued(line) or names_interpreter) { return false }
   in_place = Expectation { ..version.expectation, line: version.expectation.marker_line }
   can_follow(line.code + gap_after_code(line), write_marker(in_place, style, version.names), style)
 }
