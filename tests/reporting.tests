@@ -80,3 +80,13 @@ test "check fails with the report, or with the bad marker" {
   expect check(`x //~ error "a"`, [error(1, "a"), error(1, "a")]) fails Report { .. }
   expect check("x //~ error", []) fails BadMarker { line: 1, mistake: :no_fragment }
 }
+
+test "both of a report's counts have commas, and line numbers have none" {
+  many = "x //~ error \"e\"\n".repeat(1_500)
+  errors = List.filled_by(1_500, at => error(at + 1, "e"))
+  expect "{compare(many, errors)}" == "passed: 1,500 of 1,500 markers satisfied"
+  expect "{compare(many, errors[..1_499])}" == """
+    failed: 1,499 of 1,500 markers satisfied
+      line 1500: missing error "e"
+    """
+}
