@@ -23,6 +23,7 @@
 - To choose what's misplaced, the closest marker and diagnostic go together first. Equal columns settle a tie, and then the earlier marker and the earlier diagnostic.
 - Markers that are left out then take turns to make room, starting with the one that's closest to a diagnostic with its severity and fragment. Each moves as few other markers as it can, and only if they all get another diagnostic. Where that leaves a choice, it takes the closest diagnostic, and so in turn does each marker that gives way.
 - A diagnostic that could be tolerated is still used to explain a marker that isn't satisfied.
+- A report's counts have commas between the thousands, and its line numbers have none.
 - A diagnostic or an offset may name a line that isn't in the sample, such as 0. A rewrite moves the line after the last along with the end of the sample, and leaves any other such number alone.
 - Columns are only compared, so a range may end before it starts, as one that spans lines does.
 - A rewrite never moves a marker that it keeps. One that needs no change keeps its exact spelling, even if it would now be written with more escapes, and a misplaced one that had no columns gets none.

@@ -92,7 +92,9 @@ Report is Shown {
   fn text(self) -> Text {
     satisfied = @findings.count(finding => finding.outcome is :satisfied(_))
     var text = if @passed() { "passed" } else { "failed" }
-    text.add(": {satisfied} of {@findings.size.with_noun("marker", "markers")} satisfied")
+    text.add(
+      ": {satisfied.with_commas()} of {@findings.size.with_noun("marker", "markers")} satisfied"
+    )
     if not @tolerated.is_empty() {
       text.add(", {@tolerated.size.with_noun("diagnostic", "diagnostics")} tolerated")
     }
