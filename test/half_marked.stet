@@ -42,4 +42,14 @@ fn undefined(run: Size, variable: Size) -> Diagnostic {
   error("variable 'v{variable}' is not defined in configuration c{run}")
 }
 
-fn main() { update_quickly("all different", 5_000, undefined) }
+// Each run's new diagnostics meet the markers of nine other runs, and satisfy none of them.
+fn main() {
+  update_quickly("all different", 5_000, undefined)
+  update_quickly("nearly all marked", 9_900, undefined)
+  update_quickly("all alike", 5_000, (run, _) => undefined(run, 0))
+  update_quickly("a hundred kinds", 5_000, (run, at) => undefined(run, at % 100))
+  update_quickly("only numbers", 5_000, (run, at) => error("<{run * size + at}>"))
+  update_quickly("250 bytes each", 5_000, (run, at) => {
+    error(undefined(run, at).message.pad_start(250, '.'))
+  })
+}
