@@ -37,11 +37,11 @@ pub fn pair(expectations: [Expectation], diagnostics: [Diagnostic], fit: Fit) ->
     }
   }
 
-  by_line = index_by_line(diagnostics)
+  groups = group_by_demand(expectations, diagnostics, fit)
   var search = Search.new(expectations.size, diagnostics.size)
-  var groups = group_by_demand(expectations, diagnostics, by_line, fit)
-  for start in 0..expectations.size { search.place(start, edit groups) }
-  if not search.is_best(expectations, diagnostics, by_line, fit) { panic("the pairing is wrong") }
+  var tried_for: List<Size?> = List.filled(groups.candidates.size, none)
+  for start in 0..expectations.size { search.place(start, groups, edit tried_for) }
+  if not search.is_best(expectations, diagnostics, groups, fit) { panic("the pairing is wrong") }
   prove every other: List<Size?> {
     if is_pairing(expectations, diagnostics, fit, other) {
       paired(other).size <= paired(search.partners).size
@@ -66,28 +66,30 @@ fn index_by_line(diagnostics: [Diagnostic]) -> Map<Int, List<Size>> {
   by_line
 }
 
-// Expectations that demand the same are one group, so that a search needs to try their candidates
-// only once, however many of them it reaches. `of` has each expectation's group.
-type Groups { all: List<Group> = [], of: List<Size> = [] }
+// Expectations that demand the same are one group, so that their candidates are found only once,
+// and a search tries them only once, however many of them it reaches. `of` has each expectation's
+// group.
+type Groups { candidates: List<List<Size>> = [], of: List<Size> = [] }
 
-// `tried_for` is where the last search that tried these candidates started.
-type Group { candidates: List<Size>, tried_for: Size? = none }
+fn group_by_demand(expectations: [Expectation], diagnostics: [Diagnostic], fit: Fit) -> Groups {
+  proved require fit != :misplaced
+  claim result.are_for(expectations, diagnostics, fit)
 
-fn group_by_demand(
-  expectations: [Expectation],
-  diagnostics: [Diagnostic],
-  by_line: Map<Int, List<Size>>,
-  fit: Fit,
-) -> Groups {
+  by_line = index_by_line(diagnostics)
   var groups = Groups {}, by_demand = Map<Demand, Size>()
-  for expectation in expectations {
-    at = by_demand.get_or_insert(fit.demand_of(expectation), groups.all.size)
+  for index, expectation in expectations {
+    invariant groups.are_for(expectations[..index], diagnostics, fit)
+    invariant every demand, at in by_demand {
+      at < groups.candidates.size and has_all_that_meet(groups.candidates[at], demand, diagnostics)
+    }
+
+    at = by_demand.get_or_insert(fit.demand_of(expectation), groups.candidates.size)
     groups.of.push(at)
-    if at < groups.all.size { continue }
+    if at < groups.candidates.size { continue }
     candidates = by_line.get(expectation.line)
       .map(on_line => on_line.filter(each => fit.accepts(expectation, diagnostics[each])))
 
-    groups.all.push(Group { candidates: candidates else [] })
+    groups.candidates.push(candidates else [])
   }
 
   groups
@@ -107,13 +109,14 @@ pub fn Search.new(expectation_count: Size, diagnostic_count: Size) -> Search {
 // Finds a diagnostic for the expectation at `start`, moving others to different ones if that makes
 // room. This is a breadth-first search for an augmenting path. If there's none, the diagnostics
 // that it reached can never be freed, so they stay marked and later searches skip them.
-fn Search.place(edit self, start: Size, edit groups: Groups) {
+// `tried_for` has, for each group, where the last search that tried its candidates started.
+fn Search.place(edit self, start: Size, groups: Groups, edit tried_for: [Size?]) {
   var steps: List<Step> = [Step { expectation: start, previous: none }], at = 0
   while at < steps.size {
-    edit group = groups.all[groups.of[steps[at].expectation]]
-    if group.tried_for != start {
-      group.tried_for = start
-      for candidate in group.candidates {
+    group = groups.of[steps[at].expectation]
+    if tried_for[group] != start {
+      tried_for[group] = start
+      for candidate in groups.candidates[group] {
         if @reached.has(candidate) { continue }
         owner = @owners[candidate] else return @shift_along(steps, at, candidate)
         @reached.add(candidate)
@@ -149,22 +152,17 @@ fn Search.is_best(
   self,
   expectations: [Expectation],
   diagnostics: [Diagnostic],
-  by_line: Map<Int, List<Size>>,
+  groups: Groups,
   fit: Fit,
 ) -> Bool {
-  proved require is_index(by_line, diagnostics), fit != :misplaced
+  proved require groups.are_for(expectations, diagnostics, fit)
   claim if result { is_pairing(expectations, diagnostics, fit, @partners) }
   claim if result { @is_cover(expectations, diagnostics, fit) }
 
   if not @is_consistent(expectations, diagnostics, fit) { return false }
-  for at, expectation in expectations {
-    if @partners[at] is some(taken) and not @reached.has(taken) { continue }
-    candidates = by_line.get(expectation.line) else continue
-    if candidates.any(
-      each => not @reached.has(each) and fit.accepts(expectation, diagnostics[each])
-    ) {
-      return false
-    }
+  for at, partner in @partners {
+    if partner is some(taken) and not @reached.has(taken) { continue }
+    if not groups.candidates[groups.of[at]].all(each => @reached.has(each)) { return false }
   }
 
   true
@@ -235,6 +233,31 @@ pub spec fn paired(partners: [Size?]) -> [Int] {
 spec fn is_index(by_line: Map<Int, List<Size>>, diagnostics: [Diagnostic]) -> Bool {
   every at in 0..diagnostics.size {
     by_line.get(diagnostics[at].line) is some(same) and same.has(at)
+  }
+}
+
+// No diagnostic that an expectation may be paired with is left out of its group's candidates.
+spec fn Groups.are_for(
+  self,
+  expectations: [Expectation],
+  diagnostics: [Diagnostic],
+  fit: Fit,
+) -> Bool {
+  @of.size == expectations.size and every at, expectation in expectations {
+    @of[at] < @candidates.size and every each, got in diagnostics {
+      if fit.accepts(expectation, got) { @candidates[@of[at]].has(each) }
+    }
+  }
+}
+
+spec fn has_all_that_meet(candidates: [Size], demand: Demand, diagnostics: [Diagnostic]) -> Bool {
+  every each, got in diagnostics {
+    if got.line == demand.line
+        and got.severity == demand.severity
+        and (demand.columns is none or got.columns == demand.columns)
+        and got.message.contains(demand.fragment) {
+      candidates.has(each)
+    }
   }
 }
 
