@@ -2,6 +2,7 @@
 // that fits isn't enough, since a vague marker could take the only one that a precise marker fits.
 import bitset { BitSet }
 import ./diagnostic { Columns, Diagnostic, Expectation, Severity }
+import ./sieve { Sieve, are_sieves_for, has_fragment, sieves_for }
 
 // Which diagnostics an expectation may be paired with.
 pub type Fit = satisfied | misplaced | reworded
@@ -76,6 +77,12 @@ fn group_by_demand(expectations: [Expectation], diagnostics: [Diagnostic], fit: 
   claim result.are_for(expectations, diagnostics, fit)
 
   by_line = index_by_line(diagnostics)
+  sieves = if fit == :satisfied {
+    sieves_for(expectations, diagnostics, by_line)
+  } else {
+    Map<Int, Sieve>()
+  }
+
   var groups = Groups {}, by_demand = Map<Demand, Size>()
   for index, expectation in expectations {
     invariant groups.are_for(expectations[..index], diagnostics, fit)
@@ -86,13 +93,42 @@ fn group_by_demand(expectations: [Expectation], diagnostics: [Diagnostic], fit: 
     at = by_demand.get_or_insert(fit.demand_of(expectation), groups.candidates.size)
     groups.of.push(at)
     if at < groups.candidates.size { continue }
-    candidates = by_line.get(expectation.line)
-      .map(on_line => on_line.filter(each => fit.accepts(expectation, diagnostics[each])))
-
-    groups.candidates.push(candidates else [])
+    groups.candidates.push(find_candidates(expectation, diagnostics, by_line, sieves, fit))
   }
 
   groups
+}
+
+// The indexes of the diagnostics that the expectation may be paired with, in ascending order.
+fn find_candidates(
+  expectation: Expectation,
+  diagnostics: [Diagnostic],
+  by_line: Map<Int, List<Size>>,
+  sieves: Map<Int, Sieve>,
+  fit: Fit,
+) -> List<Size> {
+  proved require is_index(by_line, diagnostics), fit != :misplaced
+  proved require fit == :satisfied or sieves.is_empty(),
+    are_sieves_for(sieves, diagnostics, by_line)
+  claim every at, got in diagnostics {
+    if fit.accepts(expectation, got) { result.has(at) }
+  }
+
+  on_line = by_line.get(expectation.line) else return []
+  if sieves.get(expectation.line) is some(sieve)
+      and sieve.sift(expectation.fragment) is some(left) {
+    prove every at, got in diagnostics {
+      if fit.accepts(expectation, got) { left.has(at) }
+    } by {
+      if fit.accepts(expectation, got) {
+        has_fragment(sieve, at, got.message, expectation.fragment)
+      }
+    }
+
+    return left.filter(at => fit.accepts(expectation, diagnostics[at]))
+  }
+
+  on_line.filter(at => fit.accepts(expectation, diagnostics[at]))
 }
 
 // `partners` has each expectation's diagnostic, and `owners` has each diagnostic's expectation.

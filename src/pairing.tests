@@ -77,3 +77,21 @@ test "every way that four diagnostics can fit four markers is paired as well as 
     }
   }
 }
+
+test "a line that's crowded enough for a sieve is paired as any other is" {
+  var expectations: List<Expectation> = [wanted(""), wanted("<0>")]
+  var diagnostics: List<Diagnostic> = [reported("<0>"), reported("b")]
+  var partners: List<Size?> = [1, 0]
+  for at in 0..400 {
+    expectations += [wanted("<{at}>", line: 2), wanted("<{at}> unused", line: 2)]
+    diagnostics += [reported("<{at}> unused", line: 2), reported("<{at}> unknown", line: 2)]
+    partners += [some(2 * at + 3), some(2 * at + 2)]
+  }
+
+  expect sieves_for(expectations, diagnostics, index_by_line(diagnostics)).keys() == [2]
+  expect pair(expectations, diagnostics, :satisfied) == partners
+
+  // A rewording needn't have its fragment, so it mustn't be sifted out.
+  stale = expectations.map(each => wanted("old {each.fragment}", line: each.line))
+  for at, partner in pair(stale, diagnostics, :reworded) { expect partner == at }
+}
