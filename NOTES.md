@@ -1,7 +1,7 @@
 # Notes
 
 ## Open questions about the spec
-- **Is it right that `beside_code` leaves some lines of code without a marker beside them?** The ticket only excepts lines that aren't in the sample or have only markers. But on a few others a marker would break rule 6 or 9, so there it gets a line of its own, and still pushes the code below it down. They're lines without markers that are empty (the line would become one of markers), end with a blank (the marker would take the blank over) or end with a backslash (the line would no longer be continued), and those where the code and the marker together would be misread.
+None.
 
 ## Rules that must always hold
 1. One diagnostic never satisfies two markers, and one marker never excuses two diagnostics.
@@ -28,7 +28,7 @@
 - Columns are only compared, so a range may end before it starts, as one that spans lines does.
 - A rewrite never moves a marker that it keeps. One that needs no change keeps its exact spelling, even if it would now be written with more escapes, and a misplaced one that had no columns gets none.
 - The blanks around a marker belong to it, and are removed with it.
-- A new marker has the diagnostic's columns if it has any. If it gets a line of its own, it has the indentation of the line that it's about. It goes below the markers already under that line, and below the rest of a line that's continued with a backslash, even if blanks follow the backslash. If the sample ends before such a line does, the marker goes above it.
+- A new marker has the diagnostic's columns if it has any. If it gets a line of its own, it has the indentation of the line that it's about. It goes below the lines of markers under its line, as far as the first with no marker that pointed up before the rewrite. It also goes below the rest of a line that's continued with a backslash, even if blanks follow the backslash. If the sample ends before such a line does, the marker goes above it.
 - With `beside_code`, a line's new markers all go beside it, or none do. Blanks after the last marker that stays there are dropped. A backslash that already has a marker after it continues nothing, so new markers do go beside it.
 - A diagnostic on a line that a rewrite removes moves to the line that takes its place.
 - A rewrite keeps the sample's line endings, its byte order mark, and its final newline or the lack of one. New lines end as the first line does, but code that ends with a CR of its own gets CR LF, so that its CR isn't read as part of the ending.

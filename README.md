@@ -157,7 +157,10 @@ A rewrite takes these steps:
 
 Run your tool again after a rewrite, and read the diff. Its answer can change if it looks at comments, or if its messages quote line numbers. Also:
 - A match at any distance comes before a rewording in place, since the input can't say which happened. So a rewrite can point a marker far away when its message was only reworded.
-- A new marker may land inside a string or a comment of several lines. One that's beside its code may also land in a comment that ends the line, or on a line that can't have one.
+- A new marker may land inside a string, a comment or a tag of several lines. One that's beside its code may also land in a comment that ends the line, or on a line that can't have one.
+- A marker beside its code adds a blank, which counts in some languages. In a Makefile, it becomes part of a variable's value.
+- A rewrite may change or remove text in a string that reads as a marker.
+- A line comment's fragment isn't escaped for `?>`, which ends such a comment in PHP.
 - Removing a marker that comes after a backslash, on its line or alone on the next, may join two lines.
 - In a block comment, a fragment is escaped wherever it has two symbols that are neighbors in the closing text, as in `stray \x{2a}/ here`. A symbol is anything but an ASCII letter, a digit or a blank. If what ends your comments has no such pair, it's only escaped if it's the whole closing text, or a symbol with just a `~` or a word before it. So with `@}` where `}` alone ends a comment, or with `~end`, a message can end the comment early and break your code.
 - Only the fragment is escaped, and not a marker's own punctuation: its quotes, a list's brackets or the `)` of an escape. So lists don't suit a comment that the first `]` closes, and no marker suits one that a quote helps to close, such as `"#`.

@@ -164,7 +164,7 @@ fn find_last_gap(lines: [Line]) -> Size {
 // backslash.
 fn is_continued(line: Line) -> Bool { line.code.trim_end_chars(blanks).ends_with("\\") }
 
-// New markers go below any that are already under a line, so that those keep their offsets.
+// New markers go below the lines of markers that point up, so that those keep their offsets.
 fn can_insert_between(above: Line, below: Line) -> Bool {
   points_up = below.markers.any(each => each.expectation.offset() < 0)
   not is_continued(above) and not (below.code.is_empty() and points_up)

@@ -170,3 +170,11 @@ test "a new marker goes below a last line that has only markers or blanks" {
     == "x\n//~ error@-1 \"a\"\n//~ warning@-2 \"b\""
   expect rewritten("x\n ", [warning(2, "b")]) == "x\n \n //~ warning@-1 \"b\""
 }
+
+test "a new marker goes above the first line that had no marker that pointed up" {
+  sample = "a\n//~ error@+2 \"x\"\n//~ error@-2 \"y\"\nb"
+  expect rewritten(sample, [error(1, "y"), error(1, "new"), error(4, "x")])
+    == "a\n//~ error@-1 \"new\"\n//~ error@+2 \"x\"\n//~ error@-3 \"y\"\nb"
+  expect rewritten("a\n//~ error \"y\"\nb", [error(1, "y"), error(1, "new")])
+    == "a\n//~ error@-1 \"new\"\n//~ error@-2 \"y\"\nb"
+}
