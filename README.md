@@ -218,8 +218,8 @@ Here a line's code is whatever comes before its first marker and the blanks that
 
 ## Speed
 
-There's no limit on size. These times are for messages of about 50 bytes. With 250 bytes each, they're up to three times as long.
+There's no limit on size. These times are for messages of about 50 bytes. With 250 bytes each, they're up to about three times as long.
 
-Marking and checking a sample with 10,000 diagnostics takes about 20 ms. The time grows with the square of the number of markers that aren't satisfied, and with the square of the number that name the same line, unless each message there fits many different markers. If all 10,000 name one line, checking them takes about 20 ms if their messages differ, or under half a second if they're alike or have columns. It takes two or three seconds if they differ but have the same pieces of four bytes, as long strings of two letters do. If all are stale, explaining them takes a few seconds, even if thousands have to give way to others. That needs up to a bit for each pair of a stale marker and a leftover diagnostic, or 13 MB at that size.
+Marking and checking a sample with 10,000 diagnostics takes about 20 ms. The time grows with the square of the number of markers that aren't satisfied, and at worst with the square of the number that name the same line, unless each message there fits many different markers. If all 10,000 name one line, checking them takes about 20 ms if their messages differ, or under half a second if they're alike or have columns. It takes two or three seconds if they differ but have the same pieces of four bytes, as long strings of two letters do. If all are stale, explaining them takes a few seconds, even if thousands have to give way to others. That needs up to a bit for each pair of a stale marker and a leftover diagnostic, or 13 MB at that size.
 
 Ten runs of 10,000 diagnostics are marked and checked in under a second, or about two if every marker splits ten ways. Each run is compared by itself, so the slow cases above cost that much for each: ten runs take up to about half a minute if all of their markers are stale and different, or name one line. Updating a line that already has half of their markers takes about a second if the messages differ, 5 s if they're alike and 15 s if they have columns, but 40 s for those strings of two letters.

@@ -77,6 +77,8 @@ fn group_by_demand(expectations: [Expectation], diagnostics: [Diagnostic], fit: 
   claim result.are_for(expectations, diagnostics, fit)
 
   by_line = index_by_line(diagnostics)
+
+  // A rewording needn't have its fragment, so it can't be sifted for.
   sieves = if fit == :satisfied {
     sieves_for(expectations, diagnostics, by_line)
   } else {
