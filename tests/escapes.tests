@@ -74,3 +74,15 @@ test "so are the two characters that a markup parser refuses" {
   expect "{compare("x", [error(1, "\u{fffe}\u{ffff}")]).mismatches()[0]}"
     == `line 1: unexpected error "\x{fffe}\x{ffff}"`
 }
+
+test "delimiters that are words are broken up too" {
+  options = Options { style: Style { open: "begin~", close: "end" } }
+  expect rewrite("x", [error(1, "the end of the beginning")], options).sample
+    == "x\n" + `begin~ error@-1 "the \x{65}nd of the \x{62}eginning" end`
+}
+
+test "a marker whose offset changes is written afresh, with the escapes that it lacked" {
+  sample = [`/*@ error@+2 "stray */" @*/`, "a", "b"].join("\n")
+  expect rewrite(sample, [warning(2, "w"), error(3, "stray */ here")], tagged).sample
+    == [`/*@ error@+3 "stray \x{2a}/" @*/`, "a", `/*@ warning@-1 "w" @*/`, "b"].join("\n")
+}

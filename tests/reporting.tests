@@ -90,3 +90,8 @@ test "both of a report's counts have commas, and line numbers have none" {
       line 1500: missing error "e"
     """
 }
+
+test "a line above the sample, and columns that run backward, are shown as they are" {
+  expect "{compare(`a //~ error@-3 9-2 "x"`, [])}".lines()[1]
+    == `  line -2:9-2: missing error "x" (marker on line 1)`
+}

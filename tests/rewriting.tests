@@ -178,3 +178,11 @@ test "a new marker goes above the first line that had no marker that pointed up"
   expect rewritten("a\n//~ error \"y\"\nb", [error(1, "y"), error(1, "new")])
     == "a\n//~ error@-1 \"new\"\n//~ error@-2 \"y\"\nb"
 }
+
+test "a new marker can have columns that run backward, and an empty fragment" {
+  expect rewritten("a", [error(1, " \n ", span(9, 2))]) == "a\n//~ error@-1 9-2 \"\""
+}
+
+test "removing a last line that's below an empty one leaves a final newline" {
+  expect rewritten("a\n\n//~ error \"x\"", []) == "a\n"
+}

@@ -165,3 +165,17 @@ test "a marker's versions are in order before anything joins them" {
   expect rewritten(`a //~ [strict,old] error "x"`, three, runs)
     == `a //~ [strict] error "x" //~ [lax,old] error "y"`
 }
+
+test "a marker splits between runs that each have tolerated diagnostics" {
+  sample = `a //~ error "x"`
+  options = Options { tolerate_below: :warning }
+  note = Diagnostic { severity: :note, line: 1, message: "n" }
+  hint = Diagnostic { severity: :hint, line: 1, message: "h" }
+  runs = [lax([error(1, "x"), note]), strict([error(1, "y"), note, hint])]
+  expect rewritten(sample, both, runs, options) == `a //~ [lax] error "x" //~ [strict] error "y"`
+  expect "{expected.compare_runs(sample, both, runs, options)}" == """
+    lax: passed: 1 of 1 marker satisfied, 1 diagnostic tolerated
+    strict: failed: 0 of 1 marker satisfied, 2 diagnostics tolerated
+      line 1: reworded error "x": it now says "y"
+    """
+}

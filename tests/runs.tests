@@ -106,3 +106,33 @@ test "the same mistake is named whatever order the runs come in" {
   runs = [strict([]), strict([]), run_of("old"), run_of("Lax")]
   expect_bad_setup(both, each(runs.reversed(), runs[..]), :undeclared_run("Lax"), "a run")
 }
+
+test "a name that a mistake quotes is escaped" {
+  expect check_runs("a", ["\u{feff}lax"], [lax([])]) fails BadSetup(bad)
+    and "{bad}"
+      == `"\x{feff}lax" can't name a configuration: use one or more ASCII letters, digits, underscores or dots`
+  expect check_runs("a", both, [run_of("a\"\nb")]) fails BadSetup(bad)
+    and "{bad}" == `a run was given for "a\"\x{a}b", which isn't declared`
+}
+
+test "a list with both an undeclared name and a repeated one is refused for the undeclared one" {
+  line = each(`a //~ [old,old] error "x"`, `a //~ [lax,lax,old] error "x"`)
+  expect check_runs(line, both, [lax([])]) fails BadMarker(bad)
+    and "{bad}" == "line 1: bad marker: the list names a configuration that wasn't declared"
+}
+
+test "a marker for only some configurations can name any line up to 2^57" {
+  check_runs(`a //~ [lax] error@+144115188075855871 "x"`, both, [strict([])])
+  expect check_runs(`a //~ [lax] error@+144115188075855872 "x"`, both, [
+    strict([]),
+  ]) fails BadMarker { line: 1, mistake: :bad_offset }
+}
+
+test "a marker for all of them can have an offset of up to 2^56, whether or not it lists them" {
+  list = each("[lax,strict] ", "")
+  comparison = compare_runs("a //~ {list}error@+72057594037927936 \"x\"", both, [strict([])])
+  expect comparison.report("strict").map(report => report.findings[0].outcome) == :missing
+  expect check_runs("a //~ {list}error@+72057594037927937 \"x\"", both, [
+    strict([]),
+  ]) fails BadMarker { line: 1, mistake: :bad_offset }
+}
