@@ -82,7 +82,7 @@ fn read_names(edit scanner: Scanner) -> List<Text> fails Mistake {
 
 // The list that's written for a marker of just these configurations. It's in declared order, and
 // empty if they're all there, so two markers apply to the same ones if their lists are equal.
-pub fn as_listed(names: [Text], declared: [Text]) -> List<Text> {
+fn as_listed(names: [Text], declared: [Text]) -> List<Text> {
   if names.size == declared.size { [] } else { declared.filter(name => names.has(name)) }
 }
 

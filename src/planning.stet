@@ -1,9 +1,9 @@
 // Decides which markers a rewritten sample has. Lines have the numbers that they had before the
 // rewrite, and rewriting.stet works out where everything goes.
+import bitset { BitSet }
 import ./comparing { unpaired }
 import ./configurations { Comparison, Configuration }
 import ./diagnostic { Diagnostic, Expectation }
-import ./marker { as_listed }
 import ./pairing { pair }
 import ./report { Finding, Report }
 import ./rewriting { needs_no_change }
@@ -39,23 +39,17 @@ pub fn for_comparison(sample: Sample, comparison: Comparison) -> Plan {
   markers = sample.lines.flat_map(line => line.markers)
   if comparison.passed() { return keeping(markers) }
 
-  // Until the end, a version names all of its configurations, in any order.
-  var versions = List.filled(markers.size, List<Version>()), needs = List<Need>()
-  for configuration in comparison.configurations {
-    add_wishes(edit versions, markers, configuration)
-  }
-
-  for configuration in comparison.configurations {
+  var wishes = split_markers(sample, comparison.configurations), needs = List<Need>()
+  for number, configuration in comparison.configurations {
     report = configuration.report else continue
-    for diagnostic in join(edit versions, configuration.name, report.unexpected) {
-      needs.push(Need { name: configuration.name, diagnostic })
+    for diagnostic in join(edit wishes, number, report.unexpected) {
+      needs.push(Need { configuration: number, diagnostic })
     }
   }
 
-  var plan = Plan { versions, added: new_markers(needs) }
   declared = comparison.configurations.map(each => each.name)
-  for edit of_marker in plan.versions { tidy_lists(edit of_marker, declared) }
-  tidy_lists(edit plan.added, declared)
+  var plan = Plan { versions: [], added: as_versions(new_markers(needs), declared) }
+  for of_marker in take wishes { plan.versions.push(as_versions(of_marker, declared)) }
   plan
 }
 
@@ -65,71 +59,99 @@ fn keeping(markers: [Marker]) -> Plan {
   }
 }
 
-// Gives the configuration the version that it wants of each of its markers, and shares that with
-// any earlier configuration that wants the same.
-fn add_wishes(edit versions: [List<Version>], markers: [Marker], configuration: Configuration) {
-  var seen = 0
-  for at, marker in markers {
+// A version while it's being planned, and the configurations that want it so far. Those are
+// numbered in declared order.
+type Wish { expectation: Expectation, wanted_by: BitSet }
+
+fn as_versions(take wishes: List<Wish>, declared: [Text]) -> List<Version> {
+  var versions = List<Version>()
+  for wish in take wishes {
+    is_for_all = wish.wanted_by.count() == declared.size
+    names: List<Text> = if is_for_all { [] } else { wish.wanted_by.iter().map(at => declared[at]) }
+    versions.push(Version { names, expectation: take wish.expectation })
+  }
+
+  versions
+}
+
+// Returns what the configurations want in place of each of the sample's markers.
+fn split_markers(sample: Sample, configurations: [Configuration]) -> List<List<Wish>> {
+  var wishes = List<List<Wish>>(), seen = List<Size>.filled(configurations.size, 0)
+  for line in sample.lines {
+    for marker in line.markers { wishes.push(split(marker, configurations, edit seen)) }
+  }
+
+  wishes
+}
+
+// Configurations that want the same share a wish. A report has findings for just the markers that
+// apply to its configuration, so `seen` counts those for each.
+fn split(marker: Marker, configurations: [Configuration], edit seen: [Size]) -> List<Wish> {
+  var wishes = List<Wish>()
+  for number, configuration in configurations {
     if not marker.applies_to(configuration.name) { continue }
-    seen += 1
+    seen[number] += 1
     expectation = if configuration.report is some(report) {
-      updated(report.findings[seen - 1]) else continue
+      updated(report.findings[seen[number] - 1]) else continue
     } else {
       marker.expectation
     }
 
-    if versions[at].find_where(each => each.expectation == expectation) is some(same) {
-      versions[at][same].names.push(configuration.name)
+    if wishes.find_where(each => each.expectation == expectation) is some(same) {
+      wishes[same].wanted_by.add(number)
     } else {
-      versions[at].push(Version { names: [configuration.name], expectation })
+      wishes.push(Wish { expectation, wanted_by: BitSet.of([number]) })
     }
   }
+
+  wishes
 }
 
 // Adds the configuration to as many markers of others as its unexpected diagnostics can satisfy,
 // one to one, and returns the diagnostics that are left.
-fn join(edit versions: [List<Version>], name: Str, unexpected: [Diagnostic]) -> List<Diagnostic> {
+fn join(
+  edit wishes: [List<Wish>],
+  configuration: Size,
+  unexpected: [Diagnostic],
+) -> List<Diagnostic> {
   if unexpected.is_empty() { return [] }
   var places = List<(Size, Size)>()
-  for at, of_marker in versions {
-    for index, version in of_marker {
-      if not version.names.has(name) { places.push((at, index)) }
+  for at, of_marker in wishes {
+    for index, wish in of_marker {
+      if not wish.wanted_by.has(configuration) { places.push((at, index)) }
     }
   }
 
+  if places.is_empty() { return unexpected }
   partners =
-    pair(places.map(((at, index)) => versions[at][index].expectation), unexpected, :satisfied)
+    pair(places.map(((at, index)) => wishes[at][index].expectation), unexpected, :satisfied)
   for place, (at, index) in places {
-    if partners[place] is not none { versions[at][index].names.push(name) }
+    if partners[place] is not none { wishes[at][index].wanted_by.add(configuration) }
   }
 
   unpaired(unexpected, partners)
 }
 
 // A configuration needs a new marker for this diagnostic.
-type Need { name: Str, diagnostic: Diagnostic }
+type Need { configuration: Size, diagnostic: Diagnostic }
 
 // Runs that need the same marker share it, first copy with first and second with second.
-fn new_markers(take needs: List<Need>) -> List<Version> {
+fn new_markers(take needs: List<Need>) -> List<Wish> {
   needs.sort_by(need => need.diagnostic.sort_key())
-  var added = List<Version>(), copies_of = Map<Expectation, List<Size>>()
+  var added = List<Wish>(), copies_of = Map<Expectation, List<Size>>()
   for need in needs {
     expectation = marker_for(need.diagnostic)
     edit copies = copies_of.get_or_insert(expectation, [])
-    next = copies.partition_point(at => added[at].names.has(need.name))
+    next = copies.partition_point(at => added[at].wanted_by.has(need.configuration))
     if next == copies.size {
       copies.push(added.size)
-      added.push(Version { expectation })
+      added.push(Wish { expectation, wanted_by: BitSet.new() })
     }
 
-    added[copies[next]].names.push(need.name)
+    added[copies[next]].wanted_by.add(need.configuration)
   }
 
   added
-}
-
-fn tidy_lists(edit versions: [Version], declared: [Text]) {
-  for edit version in versions { version.names = as_listed(version.names, declared) }
 }
 
 // What the marker should say, or none if it should go. Only the parts that were wrong change.
