@@ -7,7 +7,6 @@ import ./src/comparing
 import ./src/configurations
 import ./src/diagnostic
 import ./src/marker
-import ./src/planning
 import ./src/report
 import ./src/rewriting
 import ./src/rows
@@ -118,11 +117,9 @@ pub fn rewrite(sample: Str, diagnostics: [Diagnostic], options: Options = Option
   }
 
   parsed = samples.parse(sample, options.style)
-  found = comparing.compare(parsed.expectations(), diagnostics, options.tolerate_below)
-  plan = planning.for_report(found)
-  proof if found.passed() { rewriting.found_is_kept(parsed, found, plan) }
-  draft = rewriting.rewrite(parsed, plan, options.style, options.beside_code)
-  proof rewriting.only_markers_change(sample, parsed, draft, options.style)
+  report = comparing.compare(parsed.expectations(), diagnostics, options.tolerate_below)
+  found = configurations.as_comparison(report)
+  draft = rewriting.rewrite(sample, parsed, found, options.style, options.beside_code)
   rewritten = Rewritten { diagnostics: draft.moved(diagnostics), sample: draft.sample }
 
   // The caller will save this over their file, so it's read back first, as their next run would.
@@ -256,9 +253,7 @@ pub fn rewrite_runs(
   configurations.check_setup(declared, runs)
   parsed = samples.parse(sample, options.style, declared)
   found = configurations.compare(parsed, declared, runs, options.tolerate_below)
-  plan = planning.for_comparison(parsed, found)
-  draft = rewriting.rewrite(parsed, plan, options.style, options.beside_code)
-  proof rewriting.only_markers_change(sample, parsed, draft, options.style)
+  draft = rewriting.rewrite(sample, parsed, found, options.style, options.beside_code)
   moved = runs.map(run => Run { name: run.name, diagnostics: draft.moved(run.diagnostics) })
 
   // As in `rewrite`, it's read back first. That matters most for the configurations that weren't

@@ -55,6 +55,13 @@ pub data Configuration { name: Text, report: Report? }
 // It has every declared configuration, in order.
 pub data Comparison { configurations: List<Configuration> }
 
+// A sample that has no configurations is rewritten as if it had just one, which needs no name.
+pub fn as_comparison(take report: Report) -> Comparison {
+  claim result.passed() == (old report).passed()
+
+  Comparison { configurations: [Configuration { name: "", report }] }
+}
+
 pub fn Comparison.passed(self) -> Bool {
   @configurations.all(each => each.report is not some(report) or report.passed())
 }

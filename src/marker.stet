@@ -54,7 +54,6 @@ pub fn is_name(text: Str) -> Bool {
 // calls that have no configurations declare none.
 pub fn read_list(edit scanner: Scanner, declared: [Text]) -> List<Text> fails Mistake {
   claim has_only_advanced(old scanner, scanner)
-  claim if succeeds and declared.is_empty() { result.is_empty() }
 
   if not scanner.eat_token("[") { return [] }
   if declared.is_empty() { fail Mistake.needs_configurations }

@@ -5,8 +5,7 @@ import ./comparing { unpaired }
 import ./configurations { Comparison, Configuration }
 import ./diagnostic { Diagnostic, Expectation }
 import ./pairing { pair }
-import ./report { Finding, Report }
-import ./rewriting { needs_no_change }
+import ./report { Finding }
 import ./sample { Marker, Sample }
 
 // What a marker of the new sample says. `names` is as in a Marker.
@@ -16,29 +15,8 @@ pub data Version { names: List<Text> = [], expectation: Expectation }
 // removed. The `added` markers are in order of the line that they name.
 pub data Plan { versions: List<List<Version>>, added: List<Version> = [] }
 
-// The plan for a sample that has no configurations.
-pub fn for_report(report: Report) -> Plan {
-  claim if report.passed() { result.is_as_found(report) }
-
-  Plan {
-    versions: report.findings.map(finding => {
-      if updated(finding) is some(expectation) {
-        [Version { expectation }]
-      } else {
-        List<Version>()
-      }
-    }),
-    added: report.unexpected.map(each => Version { expectation: marker_for(each) }),
-  }
-}
-
 // The comparison has to be one of this sample.
-pub fn for_comparison(sample: Sample, comparison: Comparison) -> Plan {
-  claim if comparison.passed() { needs_no_change(sample, result) }
-
-  markers = sample.lines.flat_map(line => line.markers)
-  if comparison.passed() { return keeping(markers) }
-
+pub fn plan_for(sample: Sample, comparison: Comparison) -> Plan {
   var wishes = split_markers(sample, comparison.configurations), needs = List<Need>()
   for number, configuration in comparison.configurations {
     report = configuration.report else continue
@@ -51,12 +29,6 @@ pub fn for_comparison(sample: Sample, comparison: Comparison) -> Plan {
   var plan = Plan { versions: [], added: as_versions(new_markers(needs), declared) }
   for of_marker in take wishes { plan.versions.push(as_versions(of_marker, declared)) }
   plan
-}
-
-fn keeping(markers: [Marker]) -> Plan {
-  Plan {
-    versions: markers.map(each => [Version { names: each.names, expectation: each.expectation }]),
-  }
 }
 
 // A version while it's being planned, and the configurations that want it so far. Those are
@@ -182,14 +154,3 @@ fn marker_for(diagnostic: Diagnostic) -> Expectation {
 
 // The rest of a long message tends to be advice or an excerpt, which would swamp the sample.
 fn headline(message: Str) -> Text { message.trim_start().cut('\n').0.trim_end() }
-
-// Each of the report's markers is kept as it is, with no list, and none is added.
-pub spec fn Plan.is_as_found(self, report: Report) -> Bool {
-  @added.is_empty()
-    and @versions.size == report.findings.size
-    and every at, finding in report.findings {
-      @versions[at].size == 1
-        and @versions[at][0].names.is_empty()
-        and @versions[at][0].expectation == finding.expectation
-    }
-}

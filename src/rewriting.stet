@@ -2,17 +2,15 @@
 // has, while markers still name the old line numbers, and then works out their offsets.
 part rewriting_proofs
 
-import ./configurations { Run }
+import ./configurations { Comparison, Run }
 import ./diagnostic { Diagnostic, Expectation }
 import ./marker { Style, blanks, can_follow, write_marker }
-import ./planning { Plan, Version }
-import ./report { Report }
+import ./planning { Plan, Version, plan_for }
 import ./rows {
   Row, are_alike, are_well_cut, diagnostics_follow, ends_with_blank, expectations_follow,
   differ_only_in_markers, has_same_code, have_followed, is_blanks, is_same_place, opens_a_marker,
   text_of,
 }
-import ./rules { has_each_marker }
 import ./sample { Line, Marker, Sample }
 
 // The diagnostics are the caller's, in the same order, with the lines that they have in `sample`.
@@ -24,13 +22,32 @@ pub data RewrittenRuns { sample: Text, runs: List<Run> }
 // The new sample, and where the old one's lines are in it, as in a Layout.
 pub type Draft { pub readonly sample: Text, new_numbers: List<Size> }
 
-// The plan has to be one for this sample.
-pub fn rewrite(sample: Sample, plan: Plan, style: Style, beside_code: Bool) -> Draft {
-  claim if is_readable(sample, style) { is_written_from(sample, result, style) }
-  claim if needs_no_change(sample, plan) and are_as_read(sample.lines, style) {
-    result.sample.bytes == sample.preamble.bytes + sample.lines.flat_map(line => line.row().text())
-      and result.moves_nothing()
+// The sample has to be a reading of the text, and the comparison one of that sample.
+pub fn rewrite(
+  text: Str,
+  sample: Sample,
+  comparison: Comparison,
+  style: Style,
+  beside_code: Bool,
+) -> Draft {
+  proved require sample.is_reading_of(text, style)
+  claim changes_only_markers(text, result, style)
+  claim if comparison.passed() { result.sample == text and result.moves_nothing() }
+
+  proof all_are_read_as_cut(text, sample, style)
+  draft = if comparison.passed() {
+    Draft { sample: text, new_numbers: List.filled_by(sample.lines.size + 1, at => at + 1) }
+  } else {
+    carry_out(plan_for(sample, comparison), sample, style, beside_code)
   }
+
+  proof only_markers_change(text, sample, draft, style)
+  draft
+}
+
+fn carry_out(plan: Plan, sample: Sample, style: Style, beside_code: Bool) -> Draft {
+  proved require is_readable(sample, style)
+  claim is_written_from(sample, result, style)
 
   additions = if beside_code {
     put_beside(plan.added, sample, style)
@@ -40,7 +57,7 @@ pub fn rewrite(sample: Sample, plan: Plan, style: Style, beside_code: Bool) -> D
 
   layout = lay_out(sample, plan.versions, additions)
   body = layout.write(usual_ending(sample), style)
-  proof if is_readable(sample, style) { all_is_kept(sample, layout) }
+  proof all_is_kept(sample, layout)
   Draft { sample: sample.preamble + body, new_numbers: layout.new_numbers }
 }
 
@@ -70,7 +87,6 @@ type Additions { beside: Map<Int, List<Version>> = Map(), apart: List<Version> =
 
 fn put_beside(added: [Version], sample: Sample, style: Style) -> Additions {
   claim result.suits(sample.lines)
-  claim if added.is_empty() { result.is_empty() }
 
   var additions = Additions {}
   for of_line in added.chunks_by(each => each.expectation.line) {
@@ -108,12 +124,8 @@ type Layout { lines: List<Line> = [], new_numbers: List<Size> = [] }
 
 fn lay_out(sample: Sample, all_versions: [List<Version>], additions: Additions) -> Layout {
   proved require additions.suits(sample.lines)
-  spec is_unchanged = additions.is_empty() and are_all_kept(sample.lines, all_versions)
-
   claim code_in(result.lines) == code_in(sample.lines)
   claim result.new_numbers.size == sample.lines.size + 1 and result.tracks(sample.lines)
-  claim if is_unchanged { result.lines == sample.lines and result.moves_nothing() }
-
   claim every style: Style {
     if are_writable(sample.lines, style) { are_writable(result.lines, style) }
   }
@@ -123,12 +135,6 @@ fn lay_out(sample: Sample, all_versions: [List<Version>], additions: Additions) 
   for index, line in sample.lines {
     invariant code_in(layout.lines) == code_in(sample.lines[..index])
     invariant layout.new_numbers.size == index and layout.tracks(sample.lines)
-    invariant if is_unchanged {
-      layout.lines == sample.lines[..index]
-        and layout.moves_nothing()
-        and unplaced.is_empty()
-        and are_all_kept(sample.lines[index..], versions)
-    }
 
     due = if index == last_gap {
       unplaced.size
@@ -137,8 +143,6 @@ fn lay_out(sample: Sample, all_versions: [List<Version>], additions: Additions) 
     } else {
       0
     }
-
-    proof if is_unchanged { first_line_is_kept(sample.lines[index..], versions) }
 
     layout.add_markers(unplaced[..due], sample)
     unplaced = unplaced[due..]
@@ -271,10 +275,6 @@ fn Layout.write(self, usual_ending: Str, style: Style) -> Text {
     }
   }
 
-  claim if @moves_nothing() and are_as_read(@lines, style) {
-    result.bytes == @lines.flat_map(line => line.row().text())
-  }
-
   var text = ""
   spec var written: List<Row> = []
   for index, line in @lines {
@@ -309,7 +309,8 @@ fn Layout.write_markers(self, line: Line, number: Size, style: Style) -> Text {
       }
   }
 
-  claim if @moves_nothing() and line.is_well_read(number, style) {
+  // Markers that say the same and keep their offsets are written exactly as they were.
+  claim if line.markers.all(each => @keeps_spelling(each, number)) {
     result.bytes == line.row().markers
   }
 

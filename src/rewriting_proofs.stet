@@ -13,8 +13,6 @@ spec fn Additions.suits(self, lines: [Line]) -> Bool {
   every number, _ in @beside { 1 <= number <= lines.size and has_room(lines[number - 1]) }
 }
 
-spec fn Additions.is_empty(self) -> Bool { @beside.is_empty() and @apart.is_empty() }
-
 // The code and the ending of each line that has more than markers.
 spec fn code_in(lines: [Line]) -> [Row] {
   lines
@@ -56,7 +54,7 @@ spec fn is_row_of(line: Line, row: Row) -> Bool {
 
 spec fn rows_in(sample: Sample) -> [Row] { sample.lines.map(line => line.row()) }
 
-pub spec fn is_written_from(sample: Sample, draft: Draft, style: Style) -> Bool {
+spec fn is_written_from(sample: Sample, draft: Draft, style: Style) -> Bool {
   any rows: List<Row> {
     draft.sample.bytes == sample.preamble.bytes + text_of(rows)
       and are_well_cut(rows, style)
@@ -210,91 +208,48 @@ proof fn all_are_read_as_cut(text: Str, sample: Sample, style: Style) {
 }
 
 // This holds of every sample that `parse` returns.
-pub spec fn is_readable(sample: Sample, style: Style) -> Bool {
+spec fn is_readable(sample: Sample, style: Style) -> Bool {
   are_writable(sample.lines, style) and are_rows_of(sample.lines, rows_in(sample))
 }
 
-pub proof fn only_markers_change(text: Str, sample: Sample, draft: Draft, style: Style) {
-  require sample.is_reading_of(text, style)
-  require if is_readable(sample, style) { is_written_from(sample, draft, style) }
-  claim differ_only_in_markers(text, draft.sample, style)
-  claim every diagnostics: List<Diagnostic>, moved: List<Diagnostic> {
-    if draft.has_moved(diagnostics, moved) {
-      diagnostics_follow(text, diagnostics, draft.sample, moved, style)
+// The draft has the text's code, and whatever it moves stays with that code.
+pub spec fn changes_only_markers(text: Str, draft: Draft, style: Style) -> Bool {
+  differ_only_in_markers(text, draft.sample, style)
+    and (every diagnostics: List<Diagnostic>, moved: List<Diagnostic> {
+      if draft.has_moved(diagnostics, moved) {
+        diagnostics_follow(text, diagnostics, draft.sample, moved, style)
+      }
+    })
+    and every expectations: List<Expectation>, moved: List<Expectation> {
+      if draft.has_moved_markers(expectations, moved) {
+        expectations_follow(text, expectations, draft.sample, moved, style)
+      }
     }
-  }
+}
 
-  claim every expectations: List<Expectation>, moved: List<Expectation> {
-    if draft.has_moved_markers(expectations, moved) {
-      expectations_follow(text, expectations, draft.sample, moved, style)
-    }
-  }
+proof fn only_markers_change(text: Str, sample: Sample, draft: Draft, style: Style) {
+  require sample.is_reading_of(text, style), is_written_from(sample, draft, style)
+  claim changes_only_markers(text, draft, style)
 
   all_are_read_as_cut(text, sample, style)
-}
-
-pub spec fn needs_no_change(sample: Sample, plan: Plan) -> Bool {
-  plan.added.is_empty() and are_all_kept(sample.lines, plan.versions)
-}
-
-// The versions are those of the lines' markers, in order, and each is just its marker.
-spec fn are_all_kept(lines: [Line], versions: [List<Version>]) -> Bool {
-  keeps_each(lines.flat_map(line => line.markers), versions)
-}
-
-spec fn is_kept(line: Line, versions: [List<Version>]) -> Bool {
-  keeps_each(line.markers, versions)
-}
-
-spec fn keeps_each(markers: [Marker], versions: [List<Version>]) -> Bool {
-  versions.size == markers.size and every at, marker in markers {
-    versions[at].size == 1
-      and versions[at][0].names == marker.names
-      and versions[at][0].expectation == marker.expectation
-  }
-}
-
-pub proof fn found_is_kept(sample: Sample, report: Report, plan: Plan) {
-  require sample.lines.all(line => line.has_no_list()), plan.is_as_found(report)
-  require has_each_marker(
-    report,
-    sample.lines.flat_map(line => line.markers.map(each => each.expectation)),
-  )
-  claim needs_no_change(sample, plan)
-
-  markers_are_in_order(sample.lines)
-}
-
-proof fn markers_are_in_order(lines: [Line]) {
-  decreases lines.size
-  claim lines.flat_map(line => line.markers.map(each => each.expectation))
-    == lines.flat_map(line => line.markers).map(each => each.expectation)
-  claim if lines.all(line => line.has_no_list()) {
-    lines.flat_map(line => line.markers).all(each => each.names.is_empty())
-  }
-
-  if lines.size > 0 { markers_are_in_order(lines[..lines.size - 1]) }
-}
-
-pub spec fn are_as_read(lines: [Line], style: Style) -> Bool {
-  every at, line in lines {
-    line.is_well_read(at + 1, style) and line.ending.is_empty() == (at == lines.size - 1)
-  }
-}
-
-spec fn Layout.moves_nothing(self) -> Bool {
-  every at, number in @new_numbers { number == at + 1 }
 }
 
 pub spec fn Draft.moves_nothing(self) -> Bool {
   every at, number in @new_numbers { number == at + 1 }
 }
 
-proof fn first_line_is_kept(lines: [Line], versions: [List<Version>]) {
-  require lines.size > 0, are_all_kept(lines, versions)
-  claim lines[0].markers.size <= versions.size
-  claim is_kept(lines[0], versions[..lines[0].markers.size])
-  claim are_all_kept(lines[1..], versions[lines[0].markers.size..])
+// Each of the line's markers has just one version, which says what it does.
+spec fn is_kept(line: Line, versions: [List<Version>]) -> Bool {
+  versions.size == line.markers.size and every at, marker in line.markers {
+    versions[at].size == 1
+      and versions[at][0].names == marker.names
+      and versions[at][0].expectation == marker.expectation
+  }
+}
 
-  prove lines == [lines[0]] + lines[1..]
+// The marker is one of the sample's own, and has the same offset on the line with this number.
+spec fn Layout.keeps_spelling(self, marker: Marker, number: Int) -> Bool {
+  wanted = marker.expectation
+  line = @new_numbers.get(wanted.line - 1) else wanted.line
+  marker.source is not none and line - number == wanted.line - wanted.marker_line
 }

@@ -26,7 +26,6 @@ pub data Marker {
 
 pub fn parse(text: Str, style: Style, declared: [Text] = []) -> Sample fails BadMarker {
   claim if succeeds { result.is_reading_of(text, style) }
-  claim if succeeds and declared.is_empty() { result.lines.all(line => line.has_no_list()) }
 
   (preamble, body) = if text.strip_prefix(byte_order_mark) is some(rest) {
     (byte_order_mark, rest)
@@ -38,9 +37,6 @@ pub fn parse(text: Str, style: Style, declared: [Text] = []) -> Sample fails Bad
   var lines = List<Line>()
   for index, piece in pieces {
     invariant lines.size == index
-
-    // Without configurations, any list has been refused.
-    invariant if declared.is_empty() { lines.all(line => line.has_no_list()) }
 
     // Each line so far has every byte of its piece. Without this, the proof takes a long search.
     invariant every at, line in lines {
@@ -90,7 +86,6 @@ fn parse_line(text: Str, number: Size, style: Style, declared: [Text]) -> Line f
   proved require is_one_line(text)
   claim if succeeds { result.row().text() == text.bytes }
   claim if succeeds { result.is_well_read(number, style) }
-  claim if succeeds and declared.is_empty() { result.has_no_list() }
   claim if succeeds { result.ending.is_empty() == not text.ends_with("\n") }
 
   ending = if text.ends_with("\r\n") { "\r\n" } else if text.ends_with("\n") { "\n" } else { "" }
@@ -115,7 +110,6 @@ fn parse_line(text: Str, number: Size, style: Style, declared: [Text]) -> Line f
     decreases scanner.remaining()
     invariant scanner.text.bytes == markers.flat_map(each => each.text()) + scanner.rest.bytes
     invariant markers.all(each => each.is_well_read(number, style))
-    invariant if declared.is_empty() { markers.all(each => each.names.is_empty()) }
 
     leading_blanks = scanner.eat_while(blanks)
     prove is_blanks(leading_blanks.bytes)
@@ -186,8 +180,6 @@ pub spec fn Line.is_well_read(self, number: Int, style: Style) -> Bool {
       @code.is_empty() or not blanks.has(@code.bytes[@code.size - 1])
     }
 }
-
-pub spec fn Line.has_no_list(self) -> Bool { @markers.all(each => each.names.is_empty()) }
 
 pub spec fn Marker.is_well_read(self, number: Int, style: Style) -> Bool {
   is_blanks(@leading_blanks.bytes)

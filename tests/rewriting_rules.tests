@@ -244,6 +244,15 @@ test "a second rewrite changes nothing" (world: World) {
   expect rewrite(once.sample, once.diagnostics, world.options()) == once
 }
 
+// A sample that passes is returned at once, so this one has to go through every step of a rewrite.
+test "removing one stale marker leaves every other byte as it was" (world: World) {
+  once = world.rewritten()
+  stale = "{world.comment.open} hint \"stale\"{world.comment.close}"
+  passing = "{once.sample}\nend"
+  expect rewrite("{passing} {stale}", once.diagnostics, world.options())
+    == Rewritten { sample: passing, diagnostics: once.diagnostics }
+}
+
 test "the diagnostics' order makes no difference to the new sample" (world: World) {
   expect World { ..world, said: world.said.reversed() }.rewritten().sample
     == world.rewritten().sample
