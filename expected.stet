@@ -6,21 +6,22 @@ pub module
 import ./src/comparing
 import ./src/configurations
 import ./src/diagnostic
-import ./src/marker
+import ./src/mistake
 import ./src/report
 import ./src/rewriting
 import ./src/rows
 import ./src/rules
 import ./src/sample as samples
+import ./src/style as styles
 
 pub type Severity = diagnostic.Severity
 pub type Columns = diagnostic.Columns
 pub type Diagnostic = diagnostic.Diagnostic
 pub type Expectation = diagnostic.Expectation
 
-pub type Style = marker.Style
-pub type Mistake = marker.Mistake
-pub type BadMarker = marker.BadMarker
+pub type Style = styles.Style
+pub type Mistake = mistake.Mistake
+pub type BadMarker = mistake.BadMarker
 
 pub type Report = report.Report
 pub type Finding = report.Finding

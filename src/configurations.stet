@@ -3,7 +3,8 @@ part configurations_proofs
 
 import ./comparing
 import ./diagnostic { Diagnostic, Severity }
-import ./marker { is_name, quote }
+import ./escaping { quote }
+import ./names { is_name }
 import ./report { Report }
 import ./rules { has_each_configuration, has_each_run, is_good_setup, is_right_report, should_pass }
 import ./sample { Sample }

@@ -6,6 +6,11 @@ pub type Severity = hint | note | info | warning | error
 // The package only compares these numbers, so they're counted in whatever way the checker counts.
 pub data Columns { start: Size, end: Size }
 
+// As a marker or a report shows them.
+pub fn write_columns(columns: Columns) -> Text {
+  if columns.start == columns.end { "{columns.start}" } else { "{columns.start}-{columns.end}" }
+}
+
 // Lines are counted from 1. The line needn't be in the sample: some checkers use 0 for a complaint
 // about the whole file, or the line after the last for one about its end.
 pub data Diagnostic { severity: Severity, line: Size, columns: Columns? = none, message: Text }

@@ -1,6 +1,6 @@
 // The result of comparing a sample's markers with a checker's diagnostics.
-import ./diagnostic { Columns, Diagnostic, Expectation }
-import ./marker { quote, write_columns }
+import ./diagnostic { Columns, Diagnostic, Expectation, write_columns }
+import ./escaping { quote }
 
 // What became of one marker. A misplaced diagnostic says the right thing on another line or in
 // other columns, and a reworded one has the right place and severity but not the fragment.

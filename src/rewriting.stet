@@ -4,7 +4,6 @@ part rewriting_proofs
 
 import ./configurations { Comparison, Run }
 import ./diagnostic { Diagnostic, Expectation }
-import ./marker { Style, blanks, can_follow, write_marker }
 import ./planning { Plan, Version, plan_for }
 import ./rows {
   Row, are_alike, are_well_cut, diagnostics_follow, ends_with_blank, expectations_follow,
@@ -12,6 +11,9 @@ import ./rows {
   text_of,
 }
 import ./sample { Line, Marker, Sample }
+import ./slips { can_follow }
+import ./style { Style, blanks }
+import ./writing { write_marker }
 
 // The diagnostics are the caller's, in the same order, with the lines that they have in `sample`.
 pub data Rewritten { sample: Text, diagnostics: List<Diagnostic> }

@@ -1,6 +1,6 @@
 // The terms in which claims speak of a sample's text. They say nothing of how it's read or written.
 import ./diagnostic { Diagnostic, Expectation }
-import ./marker { Style, blanks, byte_order_mark }
+import ./style { Style, blanks, byte_order_mark }
 
 // One line as it's written. The blanks around its markers count as part of them.
 pub spec data Row { code: [u8], markers: [u8], ending: [u8] }

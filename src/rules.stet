@@ -3,7 +3,7 @@
 import ./comparing { is_tolerated }
 import ./configurations { Comparison, Run }
 import ./diagnostic { Diagnostic, Expectation, Severity }
-import ./marker { is_name }
+import ./names { is_name }
 import ./report { Finding, Report }
 
 // There's a finding for each marker, in order, and its diagnostic agrees with it as far as it says.

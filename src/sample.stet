@@ -1,11 +1,11 @@
 // Takes a sample apart into lines, and each line into its code and its markers.
 import scan
 import ./diagnostic { Expectation }
-import ./marker {
-  BadMarker, Mistake, Style, blanks, byte_order_mark, has_near_miss, read_list, read_marker,
-  would_touch,
-}
+import ./mistake { BadMarker, Mistake }
+import ./reading { read_list, read_marker }
 import ./rows { Row, is_blanks }
+import ./slips { has_near_miss, would_touch }
+import ./style { Style, blanks, byte_order_mark }
 
 // There's one more line than there are line endings, so a sample that ends with one has an empty
 // last line. That's where checkers report the end of the file.

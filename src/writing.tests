@@ -1,59 +1,5 @@
-import scan
-
-const block = Style { open: "/*~", close: "*/" }
-
-// Reads a whole marker, as if it were on line 10.
-fn parsed(text: Str, style: Style = Style {}) -> Expectation {
-  var scanner = scan.new(text)
-  expect scanner.eat(style.open)
-  expectation = read_marker(edit scanner, 10, style)
-  expect scanner.is_at_end()
-  expectation
-}
-
-fn saying(fragment: Str) -> Expectation {
-  Expectation { marker_line: 10, line: 10, severity: :error, fragment }
-}
-
-test "a marker needs only a severity and a fragment" {
-  expect parsed(`//~ error "unknown name"`) == saying("unknown name")
-  expect parsed(`//~error""`) == saying("")
-  expect parsed(`/*~ error "unknown name" */`, block) == saying("unknown name")
-}
-
-test "an offset counts from the marker's own line" {
-  expect parsed(`//~ note@+2 "a"`).line == 12
-  expect parsed(`//~ note@-1 "a"`).line == 9
-}
-
-test "columns are one number or a range" {
-  expect parsed(`//~ hint 5 "a"`).columns == Columns { start: 5, end: 5 }
-  expect parsed(`//~ hint@-1 0-9 "a"`).columns == Columns { start: 0, end: 9 }
-}
-
-expect parsed(`//~ error "\"a\\b\"\x{a}\x{E9} //~"`).fragment == "\"a\\b\"\né //~"
-
-test "each mistake is named" {
-  expect parsed(each(`//~`, `//~ eror "a"`, `//~ ERROR "a"`, `//~ "a"`)) fails :bad_severity
-  expect parsed(each(`//~ error@1 "a"`, `//~ error@+ "a"`)) fails :bad_offset
-  expect parsed(`//~ error@+99999999999999999999 "a"`) fails :bad_offset
-  expect parsed(each(`//~ error 5- "a"`, `//~ error 99999999999999999 "a"`)) fails :bad_columns
-  expect parsed(each(`//~ error`, `//~ error: a`, `//~ error 5..9 "a"`)) fails :no_fragment
-  expect parsed(`//~ error "a\"`) fails :unclosed_quote
-  expect parsed(`/*~ error "a"`, block) fails :unclosed_marker
-}
-
-test "an escape that stands for no character is refused" {
-  escape = each(`\d`, `\x41`, `\x{}`, `\x{41`, `\x{d800}`, `\x{110000}`, `\x{100000041}`)
-  expect parsed("//~ error \"{escape}\"") fails :bad_escape
-}
-
-test "an escape has to be closed by the bracket that opened it" {
-  expect parsed(`//~ error "\x(41)\x{42}"`).fragment == "AB"
-  expect parsed(each(`//~ error "\x{41`, `//~ error "\x(41`)) fails :bad_escape
-  escape = each(`\x(41}`, `\x{41)`, `\x()`)
-  expect parsed("//~ error \"{escape}\"") fails :bad_escape
-}
+import ./diagnostic { Columns, Severity }
+import ./helpers { block, parsed, saying }
 
 test "a marker is written with only the parts that it has" {
   expect write_marker(saying("a"), Style {}) == `//~ error "a"`
@@ -144,11 +90,6 @@ test "no two symbols of any closing text are neighbors in what's written between
   }
 }
 
-test "a style that couldn't be read back is refused" {
-  expect not is_delimiter(each(" #", "# ", "#\n#", "\u{feff}"))
-  expect is_delimiter(each("#", "# expect:", "※"))
-}
-
 test "whatever is written reads back the same" (
   line: Size,
   severity: Severity,
@@ -160,17 +101,4 @@ test "whatever is written reads back the same" (
   written = write_marker(expectation, style)
   expect not written.has('\n')
   expect parsed(written, style) == expectation
-}
-
-// These are XML's rule for what a document may hold, and Go's for what follows a file's start.
-fn is_allowed_in_source(code: Int) -> Bool {
-  code is 0x9 | 0xa | 0xd | 0x20..=0xd7ff | 0xe000..=0xfffd | 0x10000..=0x10ffff and code != 0xfeff
-}
-
-test "a character gets its code just if a source file can't hold it, or a terminal can't show it" {
-  for code in 0..=0x10ffff {
-    char = Char.of(u32(code)) else continue
-    is_harmful = not is_allowed_in_source(code) or char.is_unsafe_to_print()
-    expect quote("{char}").starts_with("\"\\x") == is_harmful
-  }
 }
