@@ -9,7 +9,7 @@ pub const block = Style { open: "/*~", close: "*/" }
 pub fn parsed(text: Str, style: Style = Style {}) -> Expectation {
   var scanner = scan.new(text)
   expect scanner.eat(style.open)
-  expectation = read_marker(edit scanner, 10, style)
+  (_, expectation) = read_marker(edit scanner, 10, style)
   expect scanner.is_at_end()
   expectation
 }

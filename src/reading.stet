@@ -8,12 +8,31 @@ import ./style { Style }
 const digits = ascii_set("0123456789")
 const letters = ascii_set_where(c => c is 'a'..='z' | 'A'..='Z')
 
-// A line number and an offset that are each a Size can't add up to more.
-const farthest_line = 1 << 57
+// Any Size can be an offset. A line number and an offset can't add up to more than twice that.
+const longest_offset = 1 << 56
+const farthest_line = 2 * longest_offset
 
-// Reads the list that may follow a marker's opening text, and returns it as `as_listed` does. The
-// calls that have no configurations declare none.
-pub fn read_list(edit scanner: Scanner, declared: [Text]) -> List<Text> fails Mistake {
+// Reads a marker that's on the given line, starting just after its opening text. Returns the
+// configurations that it applies to, as a Marker has them, and what it expects. The calls that have
+// no configurations declare none.
+pub fn read_marker(
+  edit scanner: Scanner,
+  marker_line: Size,
+  style: Style,
+  declared: [Text] = [],
+) -> (List<Text>, Expectation) fails Mistake {
+  claim has_only_advanced(old scanner, scanner)
+
+  names = read_list(edit scanner, declared)
+  head = read_head(edit scanner, marker_line, is_for_all: names.is_empty())
+  fragment = read_fragment(edit scanner)
+  if not style.close.is_empty() { read_token(edit scanner, style.close, :unclosed_marker) }
+  (names, Expectation { ..head, fragment })
+}
+
+// The names are in declared order, and a list that has them all is as good as none. So two markers
+// apply to the same configurations if their lists are equal.
+fn read_list(edit scanner: Scanner, declared: [Text]) -> List<Text> fails Mistake {
   claim has_only_advanced(old scanner, scanner)
 
   if not scanner.eat_token("[") { return [] }
@@ -21,7 +40,7 @@ pub fn read_list(edit scanner: Scanner, declared: [Text]) -> List<Text> fails Mi
   names = read_names(edit scanner)
   if not names.all(name => declared.has(name)) { fail Mistake.undeclared_name }
   if Set.of(names).size < names.size { fail Mistake.repeated_name }
-  as_listed(names, declared)
+  if names.size == declared.size { [] } else { declared.filter(name => names.has(name)) }
 }
 
 // Starts just after the opening bracket.
@@ -40,45 +59,28 @@ pub fn read_names(edit scanner: Scanner) -> List<Text> fails Mistake {
   }
 }
 
-// The list that's written for a marker of just these configurations. It's in declared order, and
-// empty if they're all there, so two markers apply to the same ones if their lists are equal.
-fn as_listed(names: [Text], declared: [Text]) -> List<Text> {
-  if names.size == declared.size { [] } else { declared.filter(name => names.has(name)) }
-}
-
-// Reads a marker that's on the given line, starting just after its opening text and any list.
-pub fn read_marker(
-  edit scanner: Scanner,
-  marker_line: Size,
-  style: Style,
-  has_list: Bool = false,
-) -> Expectation fails Mistake {
-  claim has_only_advanced(old scanner, scanner)
-
-  head = read_head(edit scanner, marker_line, has_list)
-  fragment = read_fragment(edit scanner)
-  if not style.close.is_empty() { read_token(edit scanner, style.close, :unclosed_marker) }
-  Expectation { ..head, fragment }
-}
-
-// Reads as far as the fragment's opening quote, and leaves the fragment empty.
-pub fn read_head(edit scanner: Scanner, marker_line: Size, has_list: Bool = false) -> Expectation
+// Reads from the severity to the fragment's opening quote, and leaves the fragment empty.
+pub fn read_head(edit scanner: Scanner, marker_line: Size, is_for_all: Bool) -> Expectation
     fails Mistake {
   claim has_only_advanced(old scanner, scanner)
 
   word = scanner.eat_word(letters)
   prove has_only_advanced(old scanner, scanner)
   severity = Severity.from_name(word) else fail Mistake.bad_severity
-  offset = if scanner.eat_token("@") { read_offset(edit scanner, marker_line, has_list) } else { 0 }
+  offset = read_offset(edit scanner)
+
+  // A rewrite may move a marker of a configuration that wasn't run, even if no diagnostic could be
+  // on its line. To stay readable, it's limited by that line, and not by how far away that is.
+  is_in_range = if is_for_all {
+    -longest_offset <= offset <= longest_offset
+  } else {
+    -farthest_line - marker_line <= offset <= farthest_line - marker_line
+  }
+
+  if not is_in_range { fail Mistake.bad_offset }
   columns = read_columns(edit scanner)
   read_token(edit scanner, "\"", :no_fragment)
   Expectation { marker_line, line: marker_line + offset, severity, columns, fragment: "" }
-}
-
-pub spec fn has_only_advanced(before: Scanner, after: Scanner) -> Bool {
-  after.text == before.text
-    and after.rest.size <= before.rest.size
-    and after.rest.bytes == before.rest.bytes[before.rest.size - after.rest.size..]
 }
 
 fn read_token(edit scanner: Scanner, token: Str, if_absent: Mistake) fails Mistake {
@@ -88,24 +90,14 @@ fn read_token(edit scanner: Scanner, token: Str, if_absent: Mistake) fails Mista
 }
 
 // The sign is required, since `@3` could be taken to mean the third line of the sample.
-fn read_offset(edit scanner: Scanner, marker_line: Size, has_list: Bool) -> Int fails Mistake {
+fn read_offset(edit scanner: Scanner) -> Int fails Mistake {
   claim has_only_advanced(old scanner, scanner)
 
+  if not scanner.eat_token("@") { return 0 }
   is_below = scanner.eat("+")
   if not is_below and not scanner.eat("-") { fail Mistake.bad_offset }
   distance = scanner.eat_while(digits).to_int() else fail Mistake.bad_offset
-  offset = if is_below { distance } else { -distance }
-
-  // A rewrite may move a marker with a list even if no diagnostic could be on its line. To stay
-  // readable, it's limited by that line, and not by how far away that is.
-  is_in_range = if has_list {
-    -farthest_line - marker_line <= offset <= farthest_line - marker_line
-  } else {
-    Size.of(distance) is not none
-  }
-
-  if not is_in_range { fail Mistake.bad_offset }
-  offset
+  if is_below { distance } else { -distance }
 }
 
 fn read_columns(edit scanner: Scanner) -> Columns? fails Mistake {
@@ -152,4 +144,10 @@ fn read_escape(edit scanner: Scanner) -> Char? {
   code = try scanner.eat_until_text(close).parse_digits(16)
   if not scanner.eat(close) { return none }
   Char.of(try u32.of(code))
+}
+
+spec fn has_only_advanced(before: Scanner, after: Scanner) -> Bool {
+  after.text == before.text
+    and after.rest.size <= before.rest.size
+    and after.rest.bytes == before.rest.bytes[before.rest.size - after.rest.size..]
 }

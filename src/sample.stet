@@ -2,7 +2,7 @@
 import scan
 import ./diagnostic { Expectation }
 import ./mistake { BadMarker, Mistake }
-import ./reading { read_list, read_marker }
+import ./reading { read_marker }
 import ./rows { Row, is_blanks }
 import ./slips { has_near_miss, would_touch }
 import ./style { Style, blanks, byte_order_mark }
@@ -122,8 +122,7 @@ fn parse_line(text: Str, number: Size, style: Style, declared: [Text]) -> Line f
 
     from_start = scanner.rest
     if not scanner.eat(style.open) { fail Mistake.trailing_text }
-    names = read_list(edit scanner, declared)
-    expectation = read_marker(edit scanner, number, style, has_list: not names.is_empty())
+    (names, expectation) = read_marker(edit scanner, number, style, declared)
     source = from_start[..from_start.size - scanner.remaining()]
     markers.push(Marker { leading_blanks, source, names, expectation })
   }

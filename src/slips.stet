@@ -19,7 +19,8 @@ pub fn has_near_miss(line: Str, code: Str, style: Style) -> Bool {
       _ = read_names(edit scanner) catch _ { continue }
     }
 
-    _ = read_head(edit scanner, 0) catch _ { continue }
+    // A near miss's list isn't looked up, so its offset has the usual limit.
+    _ = read_head(edit scanner, marker_line: 0, is_for_all: true) catch _ { continue }
     return true
   }
 
