@@ -2,8 +2,9 @@
 part comparing_proofs
 
 import ./diagnostic { Diagnostic, Expectation, Severity }
+import ./fit { Fit }
 import ./nearest { pair_nearest }
-import ./pairing { Fit, is_one_to_one, is_pairing, pair, paired }
+import ./pairing { is_one_to_one, is_pairing, pair, paired }
 import ./report { Finding, Report }
 import ./rules {
   could_be_misplaced, has_a_marker_per_error, has_each_diagnostic, has_each_marker, is_borne_out,

@@ -1,6 +1,7 @@
 // Pairs expectations with diagnostics that say the right thing in the wrong place.
 import bitset { BitSet }
-import ./diagnostic { Diagnostic, Expectation, Severity }
+import ./candidates { Candidates, find_candidates }
+import ./diagnostic { Diagnostic, Expectation }
 import ./pairing { Search, Step, is_pairing, none_is_larger, paired }
 
 // Returns the index of each expectation's diagnostic, if it has one. The closest are paired first,
@@ -13,13 +14,16 @@ pub fn pair_nearest(expectations: [Expectation], diagnostics: [Diagnostic]) -> L
     }
   }
 
-  candidates = find_candidates(expectations, diagnostics)
+  candidates = find_candidates(expectations, diagnostics, :misplaced)
   var search = pair_closest_first(expectations, diagnostics, candidates)
   for start in left_out(search, expectations, diagnostics, candidates) {
     make_room(edit search, start, expectations, diagnostics, candidates)
   }
 
-  if not is_best(search, expectations, diagnostics, candidates) { panic("the pairing is wrong") }
+  if not search.is_best(expectations, diagnostics, candidates, :misplaced) {
+    panic("the pairing is wrong")
+  }
+
   prove every other: List<Size?> {
     if is_pairing(expectations, diagnostics, :misplaced, other) {
       paired(other).size <= paired(search.partners).size
@@ -31,43 +35,9 @@ pub fn pair_nearest(expectations: [Expectation], diagnostics: [Diagnostic]) -> L
   search.partners
 }
 
-// The diagnostics that each expectation describes. Thousands of expectations can each describe
-// thousands, so they're kept as bits, and expectations that say the same share a set.
-type Candidates { sets: List<BitSet> = [], set_of: List<Size> = [] }
-
-fn Candidates.of(self, expectation: Size) -> read BitSet { @sets[@set_of[expectation]] }
-
-fn find_candidates(expectations: [Expectation], diagnostics: [Diagnostic]) -> Candidates {
-  claim result.are_for(expectations, diagnostics)
-
-  var candidates = Candidates {}, by_words = Map<(Severity, Text), Size>()
-  for index, expectation in expectations {
-    invariant candidates.are_for(expectations[..index], diagnostics)
-    invariant every words, at in by_words {
-      at < candidates.sets.size and every each, got in diagnostics {
-        if got.severity == words.0 and got.message.contains(words.1) {
-          candidates.sets[at].has(each)
-        }
-      }
-    }
-
-    at = by_words.get_or_insert((expectation.severity, expectation.fragment), candidates.sets.size)
-    if at == candidates.sets.size { candidates.sets.push(described_by(expectation, diagnostics)) }
-    candidates.set_of.push(at)
-  }
-
-  candidates
-}
-
-fn described_by(expectation: Expectation, diagnostics: [Diagnostic]) -> BitSet {
-  claim has_all_described(result, expectation, diagnostics)
-
-  var described = BitSet.new()
-  for at, diagnostic in diagnostics {
-    if expectation.describes(diagnostic) { described.add(at) }
-  }
-
-  described
+fn described_by(candidates: Candidates, expectation: Size) -> read BitSet {
+  :anywhere(bits) = candidates.of(expectation) else panic("the fit names no line")
+  bits
 }
 
 // Pairs the two that are closest together, then the closest of the rest, and so on.
@@ -84,7 +54,7 @@ fn pair_closest_first(
     var chain: List<Size> = [start]
     while chain.pop() is some(at) {
       if search.partners[at] is not none { continue }
-      described = candidates.of(at)
+      described = described_by(candidates, at)
       candidate = nearest(diagnostics.size, each => {
         if described.has(each) and search.owners[each] is none {
           distance(expectations[at], diagnostics[each])
@@ -94,7 +64,7 @@ fn pair_closest_first(
       }) else continue
 
       rival = nearest(expectations.size, each => {
-        if search.partners[each] is none and candidates.of(each).has(candidate) {
+        if search.partners[each] is none and described_by(candidates, each).has(candidate) {
           distance(expectations[each], diagnostics[candidate])
         } else {
           none
@@ -124,7 +94,8 @@ fn left_out(
   var waiting = List<(Distance, Size)>()
   for at, expectation in expectations {
     if search.partners[at] is not none { continue }
-    distances = candidates.of(at).iter().map(each => distance(expectation, diagnostics[each]))
+    distances =
+      described_by(candidates, at).iter().map(each => distance(expectation, diagnostics[each]))
     waiting.push((distances.min() else continue, at))
   }
 
@@ -144,7 +115,7 @@ fn make_room(
   var steps: List<Step> = [Step { expectation: start, previous: none }], at = 0
   while at < steps.size {
     moving = steps[at].expectation
-    var untried = copy candidates.of(moving)
+    var untried = copy described_by(candidates, moving)
     untried.remove_all(search.reached)
     for candidate in untried.list()
         .sorted_by(each => distance(expectations[moving], diagnostics[each])) {
@@ -154,46 +125,6 @@ fn make_room(
     }
 
     at += 1
-  }
-}
-
-// Checks the search's answer, so that the claims of `pair_nearest` don't depend on how it was
-// found.
-fn is_best(
-  search: Search,
-  expectations: [Expectation],
-  diagnostics: [Diagnostic],
-  candidates: Candidates,
-) -> Bool {
-  proved require candidates.are_for(expectations, diagnostics)
-  claim if result {
-    is_pairing(expectations, diagnostics, :misplaced, search.partners)
-  }
-
-  claim if result { search.is_cover(expectations, diagnostics, :misplaced) }
-
-  if not search.is_consistent(expectations, diagnostics, :misplaced) { return false }
-  for at, partner in search.partners {
-    if partner is some(taken) and not search.reached.has(taken) { continue }
-    if not search.reached.has_all(candidates.of(at)) { return false }
-  }
-
-  true
-}
-
-spec fn Candidates.are_for(self, expectations: [Expectation], diagnostics: [Diagnostic]) -> Bool {
-  @set_of.size == expectations.size and every at, expectation in expectations {
-    @set_of[at] < @sets.size and has_all_described(@sets[@set_of[at]], expectation, diagnostics)
-  }
-}
-
-spec fn has_all_described(
-  set: BitSet,
-  expectation: Expectation,
-  diagnostics: [Diagnostic],
-) -> Bool {
-  every at, diagnostic in diagnostics {
-    if expectation.describes(diagnostic) { set.has(at) }
   }
 }
 

@@ -1,4 +1,6 @@
+import ./candidates { index_by_line }
 import ./diagnostic { Columns }
+import ./sieve { sieves_for }
 
 fn wanted(fragment: Str, columns: Columns? = none, line: Int = 1) -> Expectation {
   Expectation { marker_line: 1, line, severity: :error, columns, fragment }
@@ -88,7 +90,8 @@ test "a line that's crowded enough for a sieve is paired as any other is" {
     partners += [some(2 * at + 3), some(2 * at + 2)]
   }
 
-  expect sieves_for(expectations, diagnostics, index_by_line(diagnostics)).keys() == [2]
+  demands = expectations.map(each => Fit.satisfied.demand_of(each))
+  expect sieves_for(demands, diagnostics, index_by_line(diagnostics)).keys() == [2]
   expect pair(expectations, diagnostics, :satisfied) == partners
 
   // A rewording needn't have its fragment, so it mustn't be sifted out.

@@ -1,7 +1,8 @@
 // Narrows down which of a crowded line's messages could contain a fragment, without reading them
 // all again for each one. A message can only contain it if it has all of its pieces of four bytes.
 import bitset { BitSet }
-import ./diagnostic { Diagnostic, Expectation }
+import ./diagnostic { Diagnostic }
+import ./fit { Demand }
 
 const piece_size = 4
 
@@ -73,10 +74,10 @@ fn piece_at(text: Str, start: Size) -> u32 {
 fn set_of(piece: u32) -> Size { Size((piece *% 0x9e3779b1) >> (32 - set_bits)) }
 
 // Returns a sieve for each line where one saves more time than it takes to make, which is about
-// that of searching the line once for each byte of a message. A marker's columns rule out most
+// that of searching the line once for each byte of a message. A demand's columns rule out most
 // diagnostics before their messages are read, so only those without any count.
 pub fn sieves_for(
-  expectations: [Expectation],
+  demands: [Demand],
   diagnostics: [Diagnostic],
   by_line: Map<Int, List<Size>>,
 ) -> Map<Int, Sieve> {
@@ -87,9 +88,10 @@ pub fn sieves_for(
     if on_line.size >= crowd { sought[line] = Set() }
   }
 
-  for each in expectations {
-    if each.columns is not none { continue }
-    if edit sought.get(each.line) is some(fragments) { fragments.add(each.fragment) }
+  for demand in demands {
+    if demand.line is some(line) and demand.columns is none {
+      if edit sought.get(line) is some(fragments) { fragments.add(demand.fragment) }
+    }
   }
 
   for line, fragments in sought {
