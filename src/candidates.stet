@@ -4,34 +4,34 @@ import ./diagnostic { Diagnostic, Expectation }
 import ./fit { Demand, Fit }
 import ./sieve { Sieve, are_sieves_for, has_fragment, sieves_for }
 
-// Expectations that demand the same are one group, so that their choices are found and kept only
+// Expectations that demand the same are one group, so that their candidates are found and kept only
 // once. `group_of` has each expectation's index into `groups`.
-pub data Candidates { groups: List<Choices>, group_of: List<Size> }
+pub data Candidates { groups: Groups, group_of: List<Size> }
 
-// The indexes of the diagnostics that meet a demand. They have two shapes to save memory. Those on
-// one line are usually few, so they're listed, in ascending order. But thousands of demands that
-// name no line can each be met by thousands, so those take a bit for each diagnostic.
-pub type Choices = on_line(List<Size>) | anywhere(BitSet)
+// The indexes of each group's diagnostics, which have two shapes to save memory. Those on one line
+// are usually few, so they're listed, in ascending order. But thousands of groups can each have
+// thousands from anywhere, so those take a bit for each diagnostic.
+pub type Groups = on_line(List<List<Size>>) | anywhere(List<BitSet>)
 
-pub fn Candidates.of(self, expectation: Size) -> read Choices { @groups[@group_of[expectation]] }
-
-pub fn Choices.has(self, at: Size) -> Bool {
+pub fn Groups.count(self) -> Size {
   match self {
-    :on_line(listed) => listed.has(at)
-    :anywhere(bits) => bits.has(at)
+    :on_line(lists) => lists.size
+    :anywhere(sets) => sets.size
   }
 }
 
-pub fn Choices.are_all_in(self, set: BitSet) -> Bool {
+// Whether the set has all of the expectation's candidates.
+pub fn Candidates.are_all_in(self, set: BitSet, expectation: Size) -> Bool {
   claim if result {
     every at: Size {
-      if @has(at) { set.has(at) }
+      if @has(expectation, at) { set.has(at) }
     }
   }
 
-  match self {
-    :on_line(listed) => listed.all(at => set.has(at))
-    :anywhere(bits) => set.has_all(bits)
+  group = @group_of[expectation]
+  match @groups {
+    :on_line(lists) => lists[group].all(at => set.has(at))
+    :anywhere(sets) => set.has_all(sets[group])
   }
 }
 
@@ -43,14 +43,11 @@ pub fn find_candidates(
   claim result.are_for(expectations, diagnostics, fit)
 
   (demands, group_of) = group_by_demand(expectations, fit)
-  needs_index = demands.any(demand => demand.line is not none)
-  by_line = if needs_index { index_by_line(diagnostics) } else { Map<Int, List<Size>>() }
-  sieves = sieves_for(demands, diagnostics, by_line)
-  groups = demands.map(demand => if demand.line is some(line) {
-    Choices.on_line(find_on_line(demand, diagnostics, by_line.get(line) else [], sieves.get(line)))
+  groups: Groups = if fit == :misplaced {
+    :anywhere(demands.map(demand => find_anywhere(demand, diagnostics)))
   } else {
-    Choices.anywhere(find_anywhere(demand, diagnostics))
-  })
+    :on_line(find_on_lines(demands, diagnostics))
+  }
 
   Candidates { groups, group_of }
 }
@@ -73,6 +70,16 @@ fn group_by_demand(expectations: [Expectation], fit: Fit) -> (List<Demand>, List
   (demands, group_of)
 }
 
+fn find_on_lines(demands: [Demand], diagnostics: [Diagnostic]) -> List<List<Size>> {
+  claim result.size == demands.size
+    and every group, demand in demands { has_all_that_meet(result[group], demand, diagnostics) }
+
+  if demands.is_empty() { return [] }
+  by_line = index_by_line(diagnostics)
+  sieves = sieves_for(demands, diagnostics, by_line)
+  demands.map(demand => find_on_line(demand, diagnostics, by_line, sieves))
+}
+
 pub fn index_by_line(diagnostics: [Diagnostic]) -> Map<Int, List<Size>> {
   claim is_index(result, diagnostics)
 
@@ -86,25 +93,21 @@ pub fn index_by_line(diagnostics: [Diagnostic]) -> Map<Int, List<Size>> {
   by_line
 }
 
-// `on_line` has the indexes of the line's diagnostics, and a crowded line has a sieve too.
 fn find_on_line(
   demand: Demand,
   diagnostics: [Diagnostic],
-  on_line: [Size],
-  line_sieve: read Sieve?,
+  by_line: Map<Int, List<Size>>,
+  sieves: Map<Int, Sieve>,
 ) -> List<Size> {
-  proved require if line_sieve is some(sieve) { sieve.is_for(diagnostics, on_line) }
-  claim every at, got in diagnostics {
-    if on_line.has(at) and demand.is_met_by(got) { result.has(at) }
-  }
+  proved require is_index(by_line, diagnostics), are_sieves_for(sieves, diagnostics, by_line)
+  claim has_all_that_meet(result, demand, diagnostics)
 
-  if line_sieve is some(sieve) and sieve.sift(demand.fragment) is some(left) {
+  on_line = by_line.get(demand.line) else return []
+  if sieves.get(demand.line) is some(sieve) and sieve.sift(demand.fragment) is some(left) {
     prove every at, got in diagnostics {
-      if on_line.has(at) and demand.is_met_by(got) { left.has(at) }
+      if demand.is_met_by(got) { left.has(at) }
     } by {
-      if on_line.has(at) and demand.is_met_by(got) {
-        has_fragment(sieve, at, got.message, demand.fragment)
-      }
+      if demand.is_met_by(got) { has_fragment(sieve, at, got.message, demand.fragment) }
     }
 
     return left.filter(at => demand.is_met_by(diagnostics[at]))
@@ -115,18 +118,18 @@ fn find_on_line(
 
 fn find_anywhere(demand: Demand, diagnostics: [Diagnostic]) -> BitSet {
   claim every at, got in diagnostics {
-    if demand.is_met_by(got) { result.has(at) }
+    if demand.describes(got) { result.has(at) }
   }
 
   var found = BitSet.new()
   for at, diagnostic in diagnostics {
-    if demand.is_met_by(diagnostic) { found.add(at) }
+    if demand.describes(diagnostic) { found.add(at) }
   }
 
   found
 }
 
-// No diagnostic that an expectation may be paired with is left out of its choices.
+// No diagnostic that an expectation may be paired with is left out of its candidates.
 pub spec fn Candidates.are_for(
   self,
   expectations: [Expectation],
@@ -134,9 +137,23 @@ pub spec fn Candidates.are_for(
   fit: Fit,
 ) -> Bool {
   @group_of.size == expectations.size and every at, expectation in expectations {
-    @group_of[at] < @groups.size and every each, got in diagnostics {
-      if fit.accepts(expectation, got) { @groups[@group_of[at]].has(each) }
+    every each, got in diagnostics {
+      if fit.accepts(expectation, got) { @has(at, each) }
     }
+  }
+}
+
+pub spec fn Candidates.has(self, expectation: Int, at: Int) -> Bool {
+  group = @group_of.get(expectation) else return false
+  match @groups {
+    :on_line(lists) => lists.get(group) is some(listed) and listed.has(at)
+    :anywhere(sets) => sets.get(group) is some(set) and set.has(at)
+  }
+}
+
+spec fn has_all_that_meet(listed: [Size], demand: Demand, diagnostics: [Diagnostic]) -> Bool {
+  every at, got in diagnostics {
+    if demand.is_met_by(got) { listed.has(at) }
   }
 }
 

@@ -3,7 +3,6 @@ part comparing_proofs
 
 import ./diagnostic { Diagnostic, Expectation, Severity }
 import ./fit { Fit }
-import ./nearest { pair_nearest }
 import ./pairing { is_one_to_one, is_pairing, pair, paired }
 import ./report { Finding, Report }
 import ./rules {
@@ -120,7 +119,7 @@ fn explain(edit report: Report, explanation: Explanation) {
 
   expectations = missing.map(at => report.findings[at].expectation)
   partners = match explanation {
-    :misplaced => pair_nearest(expectations, report.unexpected)
+    :misplaced => pair(expectations, report.unexpected, :misplaced)
     :reworded => pair(expectations, report.unexpected, :reworded)
   }
 

@@ -11,11 +11,15 @@ pub fn Fit.accepts(self, expectation: Expectation, diagnostic: Diagnostic) -> Bo
   }
 }
 
-// All that `accepts` looks at in an expectation. With no line or no columns, any will do.
-pub data Demand { line: Int?, columns: Columns?, severity: Severity, fragment: Str }
+// All that `accepts` looks at in an expectation. The parts that a fit ignores are blanked out, so
+// that expectations which differ only in those have the same demand.
+pub data Demand { line: Int, columns: Columns?, severity: Severity, fragment: Str }
 
 pub fn Fit.demand_of(self, expectation: Expectation) -> Demand {
-  claim every got: Diagnostic { result.is_met_by(got) == @accepts(expectation, got) }
+  claim every got: Diagnostic {
+    @accepts(expectation, got)
+      == if self == :misplaced { result.describes(got) } else { result.is_met_by(got) }
+  }
 
   whole = Demand {
     line: expectation.line,
@@ -26,14 +30,17 @@ pub fn Fit.demand_of(self, expectation: Expectation) -> Demand {
 
   match self {
     :satisfied => whole
-    :misplaced => Demand { ..whole, line: none, columns: none }
+    :misplaced => Demand { ..whole, line: 0, columns: none }
     :reworded => Demand { ..whole, fragment: "" }
   }
 }
 
 pub fn Demand.is_met_by(self, diagnostic: Diagnostic) -> Bool {
-  (@line is not some(line) or line == diagnostic.line)
+  @line == diagnostic.line
     and (@columns is none or @columns == diagnostic.columns)
-    and @severity == diagnostic.severity
-    and diagnostic.message.contains(@fragment)
+    and @describes(diagnostic)
+}
+
+pub fn Demand.describes(self, diagnostic: Diagnostic) -> Bool {
+  @severity == diagnostic.severity and diagnostic.message.contains(@fragment)
 }

@@ -1,5 +1,6 @@
 import random
 import ./diagnostic { Columns }
+import ./pairing { pair }
 
 type Few = Int where 0 <= it <= 6
 type Word = a | b | ab
@@ -69,7 +70,7 @@ test "it gives the same pairs as going through them all by the rule" (
 ) {
   expectations = wants.map(spot => wanted(spot.line, spot.word.name, spot.columns()))
   diagnostics = gots.map(spot => reported(spot.line, spot.word.name, spot.columns()))
-  expect pair_nearest(expectations, diagnostics) == by_the_rule(expectations, diagnostics)
+  expect pair(expectations, diagnostics, :misplaced) == by_the_rule(expectations, diagnostics)
 }
 
 // Each message has a few of many words, so making room can take a long chain of moves.
@@ -80,16 +81,16 @@ test "it follows the rule in a crowd" {
     reported(rng.below(50), List.filled_by(3, _ => "<{rng.below(60)}>").join(""))
   })
 
-  expect pair_nearest(expectations, diagnostics) == by_the_rule(expectations, diagnostics)
+  expect pair(expectations, diagnostics, :misplaced) == by_the_rule(expectations, diagnostics)
 }
 
 test "a marker that gives way takes the nearest diagnostic that's free" {
   diagnostics = [reported(1, "a"), reported(12, "ab"), reported(14, "a")]
-  expect pair_nearest([wanted(10, "b"), wanted(11, "a")], diagnostics) == [some(1), some(2)]
+  expect pair([wanted(10, "b"), wanted(11, "a")], diagnostics, :misplaced) == [some(1), some(2)]
 }
 
 test "if there's room for only one more marker, the closer gets it" {
   expectations = [wanted(1, "b"), wanted(10, "b"), wanted(11, "a")]
-  expect pair_nearest(expectations, [reported(12, "ab"), reported(14, "a")])
+  expect pair(expectations, [reported(12, "ab"), reported(14, "a")], :misplaced)
     == [none, some(0), some(1)]
 }

@@ -1,14 +1,15 @@
 // Pairs as many expectations with diagnostics as possible, one to one. Taking the first diagnostic
 // that fits isn't enough, since a vague marker could take the only one that a precise marker fits.
+part pairing_proofs
+
 import bitset { BitSet }
 import ./candidates { Candidates, find_candidates }
 import ./diagnostic { Diagnostic, Expectation }
 import ./fit { Fit }
+import ./nearest { Leftovers, nearest_first }
 
-// Returns the index of each expectation's diagnostic, if it has one. It only looks on the line that
-// the expectation names, so nearest.stet pairs those that are misplaced.
+// Returns the index of each expectation's diagnostic, if it has one.
 pub fn pair(expectations: [Expectation], diagnostics: [Diagnostic], fit: Fit) -> List<Size?> {
-  proved require fit != :misplaced
   claim is_pairing(expectations, diagnostics, fit, result)
   claim every other: List<Size?> {
     if is_pairing(expectations, diagnostics, fit, other) {
@@ -17,9 +18,22 @@ pub fn pair(expectations: [Expectation], diagnostics: [Diagnostic], fit: Fit) ->
   }
 
   candidates = find_candidates(expectations, diagnostics, fit)
-  var search = Search.new(expectations.size, diagnostics.size)
-  var tried_for: List<Size?> = List.filled(candidates.groups.size, none)
-  for start in 0..expectations.size { search.place(start, candidates, edit tried_for) }
+  var search = Search.new(candidates, diagnostics.size)
+
+  // Pairs from anywhere can be near or far. The closest are made first, and one is only changed if
+  // that makes room for another. On one line, expectations just take turns in order.
+  if candidates.groups is :anywhere(sets) {
+    leftovers = Leftovers { expectations, diagnostics, sets, group_of: candidates.group_of }
+    leftovers.pair_closest_first(edit search.partners, edit search.owners)
+    for start in leftovers.left_out(search.partners) {
+      search.make_room(start, expectations, diagnostics, candidates)
+    }
+  } else {
+    for start in 0..expectations.size {
+      search.make_room(start, expectations, diagnostics, candidates)
+    }
+  }
+
   if not search.is_best(expectations, diagnostics, candidates, fit) {
     panic("the pairing is wrong")
   }
@@ -36,45 +50,68 @@ pub fn pair(expectations: [Expectation], diagnostics: [Diagnostic], fit: Fit) ->
 }
 
 // `partners` has each expectation's diagnostic, and `owners` has each diagnostic's expectation.
-pub data Search { partners: List<Size?>, owners: List<Size?>, reached: BitSet }
+// `tried_for` has, for each group of expectations, where the last search that tried its choices
+// started. A search then tries them only once, however many of the group it reaches.
+type Search { partners: List<Size?>, owners: List<Size?>, reached: BitSet, tried_for: List<Size?> }
 
-pub fn Search.new(expectation_count: Size, diagnostic_count: Size) -> Search {
+fn Search.new(candidates: Candidates, diagnostic_count: Size) -> Search {
   Search {
-    partners: List.filled(expectation_count, none),
+    partners: List.filled(candidates.group_of.size, none),
     owners: List.filled(diagnostic_count, none),
     reached: BitSet.new(),
+    tried_for: List.filled(candidates.groups.count(), none),
   }
 }
 
-// Finds a diagnostic for the expectation at `start`, moving others to different ones if that makes
-// room. This is a breadth-first search for an augmenting path. If there's none, the diagnostics
+// Finds a diagnostic for the expectation at `start`, moving as few others as it can to different
+// ones. This is a breadth-first search for an augmenting path. If there's none, the diagnostics
 // that it reached can never be freed, so they stay marked and later searches skip them.
-// `tried_for` has, for each group, where the last search that tried its candidates started.
-fn Search.place(edit self, start: Size, candidates: Candidates, edit tried_for: [Size?]) {
+fn Search.make_room(
+  edit self,
+  start: Size,
+  expectations: [Expectation],
+  diagnostics: [Diagnostic],
+  candidates: Candidates,
+) {
   var steps: List<Step> = [Step { expectation: start, previous: none }], at = 0
   while at < steps.size {
-    group = candidates.group_of[steps[at].expectation]
-    if tried_for[group] != start {
-      tried_for[group] = start
-      :on_line(listed) = candidates.groups[group] else panic("the fit names a line")
-      for candidate in listed {
-        if @reached.has(candidate) { continue }
-        owner = @owners[candidate] else return @shift_along(steps, at, candidate)
-        @reached.add(candidate)
-        steps.push(Step { expectation: owner, previous: at })
+    moving = steps[at].expectation
+    group = candidates.group_of[moving]
+    if replace(edit @tried_for[group], start) != start {
+      found = match candidates.groups {
+        :on_line(lists) => @find_free(lists[group], edit steps, at)
+        :anywhere(sets) => {
+          untried = nearest_first(expectations[moving], diagnostics, sets[group], except: @reached)
+          @find_free(untried, edit steps, at)
+        }
       }
+
+      if found is some(free) { return @shift_along(steps, at, free) }
     }
 
     at += 1
   }
 }
 
+// Returns the first of these diagnostics that has no owner. The owners of those before it become
+// later steps, since they might give way to the step at `asking`.
+fn Search.find_free(edit self, choices: [Size], edit steps: List<Step>, asking: Size) -> Size? {
+  for choice in choices {
+    if @reached.has(choice) { continue }
+    owner = @owners[choice] else return choice
+    @reached.add(choice)
+    steps.push(Step { expectation: owner, previous: asking })
+  }
+
+  none
+}
+
 // An expectation that the search reached, and the earlier step that could use its diagnostic.
-pub data Step { expectation: Size, previous: Size? }
+type Step { expectation: Size, previous: Size? }
 
 // Gives the free diagnostic to the step at `last`, that step's old one to the step before it, and
 // so on back to the start.
-pub fn Search.shift_along(edit self, steps: [Step], last: Size, free: Size) {
+fn Search.shift_along(edit self, steps: [Step], last: Size, free: Size) {
   for step in steps {
     if @partners[step.expectation] is some(taken) { @reached.remove(taken) }
   }
@@ -89,7 +126,7 @@ pub fn Search.shift_along(edit self, steps: [Step], last: Size, free: Size) {
 }
 
 // Checks the search's answer, so that the claims of `pair` don't depend on how it was found.
-pub fn Search.is_best(
+fn Search.is_best(
   self,
   expectations: [Expectation],
   diagnostics: [Diagnostic],
@@ -103,7 +140,7 @@ pub fn Search.is_best(
   if not @is_consistent(expectations, diagnostics, fit) { return false }
   for at, partner in @partners {
     if partner is some(taken) and not @reached.has(taken) { continue }
-    if not candidates.of(at).are_all_in(@reached) { return false }
+    if not candidates.are_all_in(@reached, at) { return false }
   }
 
   true
@@ -136,95 +173,4 @@ fn Search.is_consistent(
   }
 
   true
-}
-
-// Each expectation has at most one diagnostic, which fits it and which no other has.
-pub spec fn is_pairing(
-  expectations: [Expectation],
-  diagnostics: [Diagnostic],
-  fit: Fit,
-  partners: [Size?],
-) -> Bool {
-  partners.size == expectations.size and every at in 0..partners.size {
-    if partners[at] is some(taken) {
-      taken < diagnostics.size
-        and fit.accepts(expectations[at], diagnostics[taken])
-        and every earlier in 0..at { partners[earlier] != some(taken) }
-    }
-  }
-}
-
-// The partners are indexes below `count`, and no two are the same.
-pub spec fn is_one_to_one(partners: [Size?], count: Int) -> Bool {
-  every at in 0..partners.size {
-    if partners[at] is some(taken) {
-      taken < count and every earlier in 0..at { partners[earlier] != some(taken) }
-    }
-  }
-}
-
-// The indexes of the expectations that have a diagnostic.
-pub spec fn paired(partners: [Size?]) -> [Int] {
-  claim result.all_distinct(at => at)
-  claim every at: Int { result.has(at) == (partners.get(at) is some(some(_))) }
-
-  range_list(0, partners.size).filter(at => partners.get(at) is some(some(_)))
-}
-
-// Every diagnostic that was reached is paired, and an expectation that fits one that wasn't reached
-// is paired with one that wasn't.
-pub spec fn Search.is_cover(
-  self,
-  expectations: [Expectation],
-  diagnostics: [Diagnostic],
-  fit: Fit,
-) -> Bool {
-  @partners.size == expectations.size
-    and @owners.size == diagnostics.size
-    and @has_paired_all_reached()
-    and every at in 0..expectations.size {
-      every each in 0..diagnostics.size {
-        if not @reached.has(each) and fit.accepts(expectations[at], diagnostics[each]) {
-          @partners[at] is some(taken) and taken < diagnostics.size and not @reached.has(taken)
-        }
-      }
-    }
-}
-
-spec fn Search.has_paired_all_reached(self) -> Bool {
-  every at in 0..@owners.size {
-    if @reached.has(at) {
-      @owners[at] is some(owner)
-        and owner < @partners.size
-        and @partners[owner] is some(taken)
-        and taken == at
-    }
-  }
-}
-
-// This is the easy half of König's theorem. Each of the other pairing's pairs stands for a
-// different one of ours: the one that has its diagnostic if that was reached, and otherwise its
-// expectation.
-pub proof fn none_is_larger(
-  expectations: [Expectation],
-  diagnostics: [Diagnostic],
-  fit: Fit,
-  search: Search,
-  other: [Size?],
-) {
-  require search.is_cover(expectations, diagnostics, fit)
-  require is_pairing(expectations, diagnostics, fit, other)
-  claim paired(other).size <= paired(search.partners).size
-
-  pigeonhole(paired(other), at => search.stand_in(other, at), paired(search.partners))
-}
-
-spec fn Search.stand_in(self, other: [Size?], at: Int) -> Int {
-  if other.get(at) is some(some(taken))
-      and @reached.has(taken)
-      and @owners.get(taken) is some(some(owner)) {
-    owner
-  } else {
-    at
-  }
 }

@@ -89,9 +89,8 @@ pub fn sieves_for(
   }
 
   for demand in demands {
-    if demand.line is some(line) and demand.columns is none {
-      if edit sought.get(line) is some(fragments) { fragments.add(demand.fragment) }
-    }
+    if demand.columns is not none { continue }
+    if edit sought.get(demand.line) is some(fragments) { fragments.add(demand.fragment) }
   }
 
   for line, fragments in sought {
