@@ -88,11 +88,9 @@ fn match_up(expectations: [Expectation], diagnostics: [Diagnostic]) -> Report {
   Report { findings, unexpected: unpaired(diagnostics, partners) }
 }
 
-type Explanation = misplaced | reworded
-
 // Pairs markers that are still missing with diagnostics that are still unexpected.
-fn explain(edit report: Report, explanation: Explanation) {
-  claim keeps_pairs(old report.findings, report.findings)
+fn explain(edit report: Report, fit: Fit) {
+  claim only_explains(old report.findings, report.findings, fit)
   claim if (old report.findings).all(finding => finding.outcome is :satisfied(_)) {
     report.unexpected == old report.unexpected
   }
@@ -103,10 +101,9 @@ fn explain(edit report: Report, explanation: Explanation) {
 
   claim report.tolerated == old report.tolerated
   claim every got: Diagnostic { times_listed(report, got) == times_listed(old report, got) }
-  claim count_misplaced(report.findings) >= count_misplaced(old report.findings)
-  claim if explanation == :misplaced {
-    explains_at_most(old report, count_misplaced(report.findings))
-  }
+  claim count_paired_by(:misplaced, report.findings)
+    >= count_paired_by(:misplaced, old report.findings)
+  claim explains_at_most(old report, fit, count_paired_by(fit, report.findings))
 
   var missing = List<Size>()
   for at, finding in report.findings {
@@ -118,21 +115,13 @@ fn explain(edit report: Report, explanation: Explanation) {
   if missing.is_empty() { return }
 
   expectations = missing.map(at => report.findings[at].expectation)
-  partners = match explanation {
-    :misplaced => pair(expectations, report.unexpected, :misplaced)
-    :reworded => pair(expectations, report.unexpected, :reworded)
-  }
-
-  proof if explanation == :misplaced { none_explains_more(report, missing, expectations, partners) }
+  partners = pair(expectations, report.unexpected, fit)
+  proof none_explains_more(report, fit, missing, expectations, partners)
 
   for index, at in missing {
-    invariant count_misplaced(report.findings)
-      == count_misplaced(old report.findings)
-        + if explanation == :misplaced {
-          partners[..index].count(partner => partner is not none)
-        } else {
-          0
-        }
+    invariant count_paired_by(fit, report.findings)
+      == count_paired_by(fit, old report.findings)
+        + partners[..index].count(partner => partner is not none)
 
     invariant if (old report.findings).all(finding => is_borne_out(finding)) {
       report.findings.all(finding => is_borne_out(finding))
@@ -148,10 +137,7 @@ fn explain(edit report: Report, explanation: Explanation) {
     }
 
     taken = partners[index] else continue
-    report.findings[at].outcome = match explanation {
-      :misplaced => :misplaced(report.unexpected[taken])
-      :reworded => :reworded(report.unexpected[taken])
-    }
+    report.findings[at].outcome = fit.outcome(report.unexpected[taken])
   }
 
   report.unexpected = unpaired(report.unexpected, partners)
@@ -223,6 +209,15 @@ spec fn shows_pairs(
           findings[at].outcome is not :satisfied(_)
         }
     }
+}
+
+// Only missing markers have changed, and only by being paired in this way.
+spec fn only_explains(before: [Finding], after: [Finding], fit: Fit) -> Bool {
+  after.size == before.size and every at in 0..before.size {
+    after[at].expectation == before[at].expectation
+      and (after[at].outcome == before[at].outcome
+        or (before[at].outcome is :missing and is_paired_by(fit, after[at])))
+  }
 }
 
 // Only the outcomes of markers that aren't satisfied have changed, and they still aren't.

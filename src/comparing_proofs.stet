@@ -133,16 +133,24 @@ proof fn none_satisfies_more(
   }
 }
 
-spec fn count_misplaced(findings: [Finding]) -> Int {
-  findings.count(finding => finding.outcome is :misplaced(_))
+spec fn is_paired_by(fit: Fit, finding: Finding) -> Bool {
+  match fit {
+    :satisfied => finding.outcome is :satisfied(_)
+    :misplaced => finding.outcome is :misplaced(_)
+    :reworded => finding.outcome is :reworded(_)
+  }
 }
 
-// `chosen` gives some of the missing markers an unexpected diagnostic that they describe.
-spec fn can_explain(chosen: [Diagnostic?], report: Report) -> Bool {
+spec fn count_paired_by(fit: Fit, findings: [Finding]) -> Int {
+  findings.count(finding => is_paired_by(fit, finding))
+}
+
+// `chosen` gives some of the missing markers an unexpected diagnostic that fits them.
+spec fn can_explain(chosen: [Diagnostic?], report: Report, fit: Fit) -> Bool {
   chosen.size == report.findings.size
     and (every at, finding in report.findings {
       if chosen[at] is some(got) {
-        finding.outcome is :missing and finding.expectation.describes(got)
+        finding.outcome is :missing and fit.accepts(finding.expectation, got)
       }
     })
     and every got: Diagnostic {
@@ -150,9 +158,9 @@ spec fn can_explain(chosen: [Diagnostic?], report: Report) -> Bool {
     }
 }
 
-spec fn explains_at_most(report: Report, most: Int) -> Bool {
+spec fn explains_at_most(report: Report, fit: Fit, most: Int) -> Bool {
   every chosen: List<Diagnostic?> {
-    if can_explain(chosen, report) { chosen.count(choice => choice is not none) <= most }
+    if can_explain(chosen, report, fit) { chosen.count(choice => choice is not none) <= most }
   }
 }
 
@@ -190,6 +198,7 @@ proof fn keeps_choices(chosen: [Diagnostic?], places: [Size]) {
 
 proof fn none_explains_more(
   report: Report,
+  fit: Fit,
   missing: [Size],
   expectations: [Expectation],
   partners: [Size?],
@@ -206,20 +215,20 @@ proof fn none_explains_more(
   require expectations.size == missing.size
   require every index, at in missing { expectations[index] == report.findings[at].expectation }
   require every other: List<Size?> {
-    if is_pairing(expectations, report.unexpected, :misplaced, other) {
+    if is_pairing(expectations, report.unexpected, fit, other) {
       paired(other).size <= paired(partners).size
     }
   }
 
-  claim explains_at_most(report, partners.count(partner => partner is not none))
+  claim explains_at_most(report, fit, partners.count(partner => partner is not none))
 
   prove every chosen: List<Diagnostic?> {
-    if can_explain(chosen, report) {
+    if can_explain(chosen, report, fit) {
       chosen.count(choice => choice is not none) <= paired(partners).size
     }
   } by {
     keeps_choices(chosen, missing)
-    is_a_pairing_too(choices_at(chosen, missing), expectations, report.unexpected, :misplaced)
+    is_a_pairing_too(choices_at(chosen, missing), expectations, report.unexpected, fit)
   }
 }
 
@@ -228,7 +237,7 @@ proof fn none_misplaces_more(matched: Report, report: Report, diagnostics: [Diag
   require matched.findings.all(finding => finding.outcome is :satisfied(_) | :missing)
   require matched.tolerated.is_empty(), has_each_diagnostic(matched, diagnostics)
   require keeps_pairs(matched.findings, report.findings)
-  require explains_at_most(matched, count_misplaced(report.findings))
+  require explains_at_most(matched, :misplaced, count_paired_by(:misplaced, report.findings))
   claim misplaces_most(report, diagnostics)
 
   prove every got: Diagnostic {

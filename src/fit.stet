@@ -1,5 +1,6 @@
 // The ways in which an expectation may be paired with a diagnostic.
 import ./diagnostic { Columns, Diagnostic, Expectation, Severity }
+import ./report { Outcome }
 
 pub type Fit = satisfied | misplaced | reworded
 
@@ -8,6 +9,15 @@ pub fn Fit.accepts(self, expectation: Expectation, diagnostic: Diagnostic) -> Bo
     :satisfied => expectation.is_satisfied_by(diagnostic)
     :misplaced => expectation.describes(diagnostic)
     :reworded => expectation.is_at(diagnostic) and expectation.severity == diagnostic.severity
+  }
+}
+
+// What a report says of a marker that's paired with the diagnostic in this way.
+pub fn Fit.outcome(self, take diagnostic: Diagnostic) -> Outcome {
+  match self {
+    :satisfied => :satisfied(diagnostic)
+    :misplaced => :misplaced(diagnostic)
+    :reworded => :reworded(diagnostic)
   }
 }
 
