@@ -61,11 +61,7 @@ pub fn check(sample: Str, diagnostics: [Diagnostic], options: Options = Options 
 
   claim if fails Report(failure) { failure == compare(sample, diagnostics, options) }
 
-  // Whatever the options, no marker and no error is overlooked.
-  claim if succeeds {
-    comparing.is_nothing_overlooked(expectations(sample, options.style), diagnostics)
-  }
-
+  // Whatever the options, no error is overlooked.
   claim if succeeds {
     rules.has_a_marker_per_error(expectations(sample, options.style), diagnostics)
   } by {

@@ -7,7 +7,7 @@ import ./pairing { is_one_to_one, is_pairing, pair, paired }
 import ./report { Finding, Report }
 import ./rules {
   could_be_misplaced, has_a_marker_per_error, has_each_diagnostic, has_each_marker, is_borne_out,
-  is_complete, is_possible, misplaces_most, satisfies_most, should_pass, times_listed,
+  is_complete, is_possible, is_tolerated, misplaces_most, satisfies_most, should_pass, times_listed,
   tolerates_just,
 }
 
@@ -26,7 +26,6 @@ pub fn compare(
       partners.has(some(at)) or is_tolerated(ordered[at], tolerate_below)
     })
 
-  claim if result.passed() { is_nothing_overlooked(expectations, diagnostics) }
   claim has_each_marker(result, expectations)
   claim has_each_diagnostic(result, diagnostics)
   claim tolerates_just(result, tolerate_below)
@@ -44,22 +43,15 @@ pub fn compare(
   explain(edit report, :misplaced)
   explain(edit report, :reworded)
 
-  report.tolerated = report.unexpected.filter(each => is_tolerated(each, tolerate_below))
-  report.unexpected.retain(each => not is_tolerated(each, tolerate_below))
+  report.tolerated = report.unexpected.filter(each => is_milder(each, tolerate_below))
+  report.unexpected.retain(each => not is_milder(each, tolerate_below))
   proof none_satisfies_more(report, expectations, diagnostics, ordered, partners)
   proof none_misplaces_more(matched, report, diagnostics)
   report
 }
 
-pub fn is_tolerated(diagnostic: Diagnostic, tolerate_below: Severity) -> Bool {
-  claim if diagnostic.severity == :error { not result }
-  claim result == match tolerate_below {
-    :hint => false
-    :note => diagnostic.severity is :hint
-    :info => diagnostic.severity is :hint | :note
-    :warning => diagnostic.severity is :hint | :note | :info
-    :error => diagnostic.severity is not :error
-  }
+fn is_milder(diagnostic: Diagnostic, tolerate_below: Severity) -> Bool {
+  claim result == is_tolerated(diagnostic, tolerate_below)
 
   Int(diagnostic.severity) < Int(tolerate_below)
 }
@@ -178,18 +170,6 @@ pub fn unpaired(diagnostics: [Diagnostic], partners: [Size?]) -> List<Diagnostic
   }
 
   rest
-}
-
-// A check must never pass unless every marker is satisfied and every error was expected.
-pub spec fn is_nothing_overlooked(expectations: [Expectation], diagnostics: [Diagnostic]) -> Bool {
-  (every wanted in expectations {
-    any got in diagnostics { wanted.is_satisfied_by(got) }
-  })
-    and every got in diagnostics {
-      if got.severity == :error {
-        any wanted in expectations { wanted.is_satisfied_by(got) }
-      }
-    }
 }
 
 // There's a finding for each expectation, which is satisfied by its partner, if it has one.

@@ -1,6 +1,5 @@
 // The terms in which a comparison's claims are stated. They're about the caller's own diagnostics,
 // in any order, and say nothing of how a report is worked out.
-import ./comparing { is_tolerated }
 import ./configurations { Comparison, Run }
 import ./diagnostic { Diagnostic, Expectation, Severity }
 import ./names { is_name }
@@ -34,6 +33,18 @@ pub spec fn times_listed(report: Report, got: Diagnostic) -> Int {
   report.findings.count(finding => finding.outcome.diagnostic() == some(got))
     + report.unexpected.count_of(got)
     + report.tolerated.count_of(got)
+}
+
+pub spec fn is_tolerated(diagnostic: Diagnostic, tolerate_below: Severity) -> Bool {
+  claim if diagnostic.severity == :error { not result }
+
+  match tolerate_below {
+    :hint => false
+    :note => diagnostic.severity is :hint
+    :info => diagnostic.severity is :hint | :note
+    :warning => diagnostic.severity is :hint | :note | :info
+    :error => diagnostic.severity is not :error
+  }
 }
 
 // Of the diagnostics that no marker has, just those that the caller chose are tolerated.
