@@ -141,10 +141,11 @@ fn updated(finding: Finding) -> Expectation? {
   }
 }
 
-// A new marker isn't on any line yet.
+// A new marker is planned on its diagnostic's line, with no offset. It gets one if it's then given
+// a line of its own.
 fn marker_for(diagnostic: Diagnostic) -> Expectation {
   Expectation {
-    marker_line: 0,
+    marker_line: diagnostic.line,
     line: diagnostic.line,
     severity: diagnostic.severity,
     columns: diagnostic.columns,

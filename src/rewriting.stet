@@ -2,6 +2,7 @@
 // has, while markers still name the old line numbers, and then works out their offsets.
 part rewriting_proofs
 
+import ./beside { Additions, has_room, put_beside }
 import ./configurations { Comparison, Run }
 import ./diagnostic { Diagnostic, Expectation }
 import ./planning { Plan, Version, plan_for }
@@ -11,8 +12,7 @@ import ./rows {
   text_of,
 }
 import ./sample { Line, Marker, Sample }
-import ./slips { can_follow }
-import ./style { Style, blanks }
+import ./style { Style }
 import ./writing { write_marker }
 
 // The diagnostics are the caller's, in the same order, with the lines that they have in `sample`.
@@ -52,7 +52,7 @@ fn carry_out(plan: Plan, sample: Sample, style: Style, beside_code: Bool) -> Dra
   claim is_written_from(sample, result, style)
 
   additions = if beside_code {
-    put_beside(plan.added, sample, style)
+    put_beside(plan.added, sample.lines, style)
   } else {
     Additions { apart: plan.added }
   }
@@ -81,43 +81,6 @@ pub fn Draft.has_kept(self, before: [Expectation], after: [Expectation]) -> Bool
     marker_line: new_number(@new_numbers, each.marker_line),
     line: new_number(@new_numbers, each.line),
   })
-}
-
-// The new markers that go beside their code, by its line's number, and those that get a line of
-// their own. Each list is in the plan's order.
-type Additions { beside: Map<Int, List<Version>> = Map(), apart: List<Version> = [] }
-
-fn put_beside(added: [Version], sample: Sample, style: Style) -> Additions {
-  claim result.suits(sample.lines)
-
-  var additions = Additions {}
-  for of_line in added.chunks_by(each => each.expectation.line) {
-    number = of_line[0].expectation.line
-    if sample.lines.get(number - 1) is some(line) and fits_on(line, of_line[0], style) {
-      additions.beside[number] = copy of_line
-    } else {
-      additions.apart.extend(of_line)
-    }
-  }
-
-  additions
-}
-
-// Whether the line's code would still be the same with this marker after it. An empty line would
-// become one of markers, a blank at the end would become the marker's, a backslash would no longer
-// continue its line, and a script's interpreter would be given the marker as an argument.
-fn fits_on(line: Line, version: Version, style: Style) -> Bool {
-  claim if result { has_room(line) }
-
-  if line.code.is_empty() or blanks.has(line.code.bytes[line.code.size - 1]) { return false }
-  names_interpreter = version.expectation.line == 1 and line.code.starts_with("#!")
-  if line.markers.is_empty() and (is_continued(line) or names_interpreter) { return false }
-  in_place = Expectation { ..version.expectation, line: version.expectation.marker_line }
-  can_follow(line.code + gap_after_code(line), write_marker(in_place, style, version.names), style)
-}
-
-fn gap_after_code(line: Line) -> Str {
-  if line.markers.first() is some(first) { first.leading_blanks } else { " " }
 }
 
 // `new_numbers` says where each old line went, and then where the line after the last did. A line
@@ -162,18 +125,14 @@ fn lay_out(sample: Sample, all_versions: [List<Version>], additions: Additions) 
 fn find_last_gap(lines: [Line]) -> Size {
   has_final_ending = lines.last() is some(last) and last.code.is_empty() and last.markers.is_empty()
   above = if has_final_ending { lines[..lines.size - 1] } else { lines }
-  complete = above.find_last_where(line => not is_continued(line)) else return 0
+  complete = above.find_last_where(line => not line.is_continued()) else return 0
   complete + 1
 }
-
-// A comment below such a line would become part of it. C compilers allow blanks after the
-// backslash.
-fn is_continued(line: Line) -> Bool { line.code.trim_end_chars(blanks).ends_with("\\") }
 
 // New markers go below the lines of markers that point up, so that those keep their offsets.
 fn can_insert_between(above: Line, below: Line) -> Bool {
   points_up = below.markers.any(each => each.expectation.offset() < 0)
-  not is_continued(above) and not (below.code.is_empty() and points_up)
+  not above.is_continued() and not (below.code.is_empty() and points_up)
 }
 
 // Adds an old line with its markers updated and any new ones after them, unless that leaves nothing
@@ -208,7 +167,7 @@ fn Layout.add_line(edit self, line: Line, versions: [List<Version>], added: [Ver
   }
 
   for version in added {
-    markers.push(new_marker(version, if markers.is_empty() { gap_after_code(line) } else { " " }))
+    markers.push(new_marker(version, if markers.is_empty() { line.gap_after_code() } else { " " }))
   }
 
   if markers.is_empty() and not line.markers.is_empty() {

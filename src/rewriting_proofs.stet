@@ -4,15 +4,6 @@ part of rewriting
 
 spec fn is_code(line: Line) -> Bool { line.markers.is_empty() or not line.code.is_empty() }
 
-// With a marker after it, the line is still code, and the marker's blanks take nothing from it.
-spec fn has_room(line: Line) -> Bool {
-  not line.code.is_empty() and not ends_with_blank(line.code.bytes)
-}
-
-spec fn Additions.suits(self, lines: [Line]) -> Bool {
-  every number, _ in @beside { 1 <= number <= lines.size and has_room(lines[number - 1]) }
-}
-
 // The code and the ending of each line that has more than markers.
 spec fn code_in(lines: [Line]) -> [Row] {
   lines

@@ -141,6 +141,15 @@ pub fn Line.indentation(self) -> Str {
   start[..start.bytes.skip(0, blanks)]
 }
 
+// The blanks between the code and its first marker, or those that a first marker would get.
+pub fn Line.gap_after_code(self) -> Str {
+  if @markers.first() is some(first) { first.leading_blanks } else { " " }
+}
+
+// A comment below such a line would become part of it. C compilers allow blanks after the
+// backslash.
+pub fn Line.is_continued(self) -> Bool { @code.trim_end_chars(blanks).ends_with("\\") }
+
 // They're in the order in which their markers are written.
 pub fn Sample.expectations(self) -> List<Expectation> {
   @lines.flat_map(line => line.markers.map(each => each.expectation))
