@@ -47,14 +47,14 @@ pub fn rewrite(
   draft
 }
 
-fn carry_out(plan: Plan, sample: Sample, style: Style, beside_code: Bool) -> Draft {
+fn carry_out(take plan: Plan, sample: Sample, style: Style, beside_code: Bool) -> Draft {
   proved require is_readable(sample, style)
   claim is_written_from(sample, result, style)
 
   additions = if beside_code {
     put_beside(plan.added, sample.lines, style)
   } else {
-    Additions { apart: plan.added }
+    Additions { apart: take plan.added }
   }
 
   layout = lay_out(sample, plan.versions, additions)
@@ -101,6 +101,7 @@ fn lay_out(sample: Sample, all_versions: [List<Version>], additions: Additions) 
     invariant code_in(layout.lines) == code_in(sample.lines[..index])
     invariant layout.new_numbers.size == index and layout.tracks(sample.lines)
 
+    // The new markers about the lines above go in the first gap that can take them.
     due = if index == last_gap {
       unplaced.size
     } else if index > 0 and can_insert_between(sample.lines[index - 1], line) {
@@ -109,13 +110,15 @@ fn lay_out(sample: Sample, all_versions: [List<Version>], additions: Additions) 
       0
     }
 
-    layout.add_markers(unplaced[..due], sample)
+    layout.add_marker_lines(unplaced[..due], sample)
     unplaced = unplaced[due..]
-    layout.add_line(line, versions[..line.markers.size], additions.beside.get(index + 1) else [])
+
+    added = additions.beside.get(index + 1) else []
+    layout.add_old_line(updated_line(line, versions[..line.markers.size], added))
     versions = versions[line.markers.size..]
   }
 
-  layout.add_markers(unplaced, sample)
+  layout.add_marker_lines(unplaced, sample)
   layout.new_numbers.push(layout.lines.size + 1)
   layout
 }
@@ -135,24 +138,43 @@ fn can_insert_between(above: Line, below: Line) -> Bool {
   not above.is_continued() and not (below.code.is_empty() and points_up)
 }
 
-// Adds an old line with its markers updated and any new ones after them, unless that leaves nothing
-// of it.
-fn Layout.add_line(edit self, line: Line, versions: [List<Version>], added: [Version]) {
+// The line with its markers updated and any new ones after them, or none if that leaves nothing of
+// it.
+fn updated_line(line: Line, versions: [List<Version>], added: [Version]) -> Line? {
   from line
   proved require added.is_empty() or has_room(line)
-  claim code_in(@lines) == code_in(old @lines) + code_in([line])
-  claim @new_numbers == old @new_numbers + [old @lines.size + 1]
-  claim (old @lines).is_prefix_of(@lines)
-  claim if is_kept(line, versions) and added.is_empty() { @lines == old @lines + [line] }
-  claim if is_code(line) {
-    @lines.size > old @lines.size and is_code(@lines[old @lines.size])
+  claim if result is some(after) {
+    after.code == line.code and after.ending == line.ending and is_code(after) == is_code(line)
+  } else {
+    not is_code(line)
   }
 
+  claim if is_kept(line, versions) and added.is_empty() { result == some(line) }
   claim every style: Style {
-    if are_writable(old @lines, style) and is_writable(line, style) { are_writable(@lines, style) }
+    if is_writable(line, style) and result is some(after) { is_writable(after, style) }
   }
 
-  @new_numbers.push(@lines.size + 1)
+  var markers = updated_markers(line, versions)
+  for version in added {
+    markers.push(new_marker(version, if markers.is_empty() { line.gap_after_code() } else { " " }))
+  }
+
+  has_lost_all = markers.is_empty() and not line.markers.is_empty()
+  if has_lost_all and line.code.is_empty() { return none }
+  trailing_blanks = if has_lost_all or not added.is_empty() { "" } else { line.trailing_blanks }
+  Line { ..line, markers, trailing_blanks }
+}
+
+// Puts each marker's versions in its place, one space apart. One that says just what the marker did
+// keeps its spelling.
+fn updated_markers(line: Line, versions: [List<Version>]) -> List<Marker> {
+  from line
+  claim if is_kept(line, versions) { result == line.markers }
+  claim if line.markers.is_empty() { result.is_empty() }
+  claim every style: Style {
+    if is_writable(line, style) { result.all(each => can_be_written(each, style)) }
+  }
+
   var markers = List<Marker>()
   for at, marker in line.markers {
     invariant if is_kept(line, versions) { markers == line.markers[..at] }
@@ -162,41 +184,37 @@ fn Layout.add_line(edit self, line: Line, versions: [List<Version>], added: [Ver
     }
 
     // The line's indentation, or its gap after the code, outlives its first marker.
-    leading_blanks = line.markers[if markers.is_empty() { 0 } else { at }].leading_blanks
-    markers += in_place_of(marker, versions[at], leading_blanks)
+    gap = if markers.is_empty() { line.gap_after_code() } else { marker.leading_blanks }
+    for index, version in versions[at] {
+      invariant if is_kept(line, versions) { markers == line.markers[..at + index] }
+      invariant every style: Style {
+        if is_writable(line, style) { markers.all(each => can_be_written(each, style)) }
+      }
+
+      is_same = version.names == marker.names and version.expectation == marker.expectation
+      markers.push(Marker {
+        leading_blanks: if index == 0 { gap } else { " " },
+        source: if is_same { marker.source } else { none },
+        names: version.names,
+        expectation: version.expectation,
+      })
+    }
   }
 
-  for version in added {
-    markers.push(new_marker(version, if markers.is_empty() { line.gap_after_code() } else { " " }))
-  }
-
-  if markers.is_empty() and not line.markers.is_empty() {
-    if not line.code.is_empty() { @lines.push(Line { ..line, markers, trailing_blanks: "" }) }
-  } else {
-    trailing_blanks = if added.is_empty() { line.trailing_blanks } else { "" }
-    @lines.push(Line { ..line, markers, trailing_blanks })
-  }
+  markers
 }
 
-// The versions are one space apart, and one that says just what the marker did keeps its spelling.
-fn in_place_of(marker: Marker, versions: [Version], leading_blanks: Str) -> List<Marker> {
-  from marker, leading_blanks
+// Notes where the next of the sample's lines is now, and adds what's left of it.
+fn Layout.add_old_line(edit self, take line: Line?) {
+  from line
 
-  List.filled_by(versions.size, at => {
-    version = versions[at]
-    is_same = version.names == marker.names and version.expectation == marker.expectation
-    Marker {
-      leading_blanks: if at == 0 { leading_blanks } else { " " },
-      source: if is_same { marker.source } else { none },
-      names: version.names,
-      expectation: version.expectation,
-    }
-  })
+  @new_numbers.push(@lines.size + 1)
+  if take line is some(left) { @lines.push(left) }
 }
 
 // Each of these gets a line of its own. That's the default, since a marker at the end of a line
 // could land in another comment, or make the line too long for the checker.
-fn Layout.add_markers(edit self, added: [Version], sample: Sample) {
+fn Layout.add_marker_lines(edit self, added: [Version], sample: Sample) {
   from sample
   claim code_in(@lines) == code_in(old @lines)
   claim if added.is_empty() { @lines == old @lines }
