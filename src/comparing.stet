@@ -104,7 +104,7 @@ fn explain(edit report: Report, fit: Fit) {
     if finding.outcome is :missing { missing.push(at) }
   }
 
-  if missing.is_empty() { return }
+  if missing.is_empty() or report.unexpected.is_empty() { return }
 
   expectations = missing.map(at => report.findings[at].expectation)
   partners = pair(expectations, report.unexpected, fit)
@@ -135,7 +135,7 @@ fn explain(edit report: Report, fit: Fit) {
   report.unexpected = unpaired(report.unexpected, partners)
 }
 
-pub fn unpaired(diagnostics: [Diagnostic], partners: [Size?]) -> List<Diagnostic> {
+fn unpaired(diagnostics: [Diagnostic], partners: [Size?]) -> List<Diagnostic> {
   claim every at in 0..diagnostics.size { partners.has(some(at)) or result.has(diagnostics[at]) }
   claim every left in result {
     any at in 0..diagnostics.size { diagnostics[at] == left and not partners.has(some(at)) }

@@ -1,7 +1,6 @@
 // Decides which markers a rewritten sample has. Lines have the numbers that they had before the
 // rewrite, and rewriting.stet works out where everything goes.
 import bitset { BitSet }
-import ./comparing { unpaired }
 import ./configurations { Comparison, Configuration }
 import ./diagnostic { Diagnostic, Expectation }
 import ./pairing { pair }
@@ -20,8 +19,9 @@ pub fn plan_for(sample: Sample, comparison: Comparison) -> Plan {
   var wishes = split_markers(sample, comparison.configurations), needs = List<Need>()
   for number, configuration in comparison.configurations {
     report = configuration.report else continue
-    for diagnostic in join(edit wishes, number, report.unexpected) {
-      needs.push(Need { configuration: number, diagnostic })
+    joined = join(edit wishes, number, report.unexpected)
+    for at, diagnostic in report.unexpected {
+      if not joined.has(at) { needs.push(Need { configuration: number, diagnostic }) }
     }
   }
 
@@ -37,6 +37,7 @@ type Wish { expectation: Expectation, wanted_by: BitSet }
 
 fn as_versions(take wishes: List<Wish>, declared: [Text]) -> List<Version> {
   var versions = List<Version>()
+  versions.reserve(wishes.size)
   for wish in take wishes {
     is_for_all = wish.wanted_by.count() == declared.size
     names: List<Text> = if is_for_all { [] } else { wish.wanted_by.iter().map(at => declared[at]) }
@@ -80,13 +81,9 @@ fn split(marker: Marker, configurations: [Configuration], edit seen: [Size]) -> 
 }
 
 // Adds the configuration to as many markers of others as its unexpected diagnostics can satisfy,
-// one to one, and returns the diagnostics that are left.
-fn join(
-  edit wishes: [List<Wish>],
-  configuration: Size,
-  unexpected: [Diagnostic],
-) -> List<Diagnostic> {
-  if unexpected.is_empty() { return [] }
+// one to one, and returns the indexes of those diagnostics.
+fn join(edit wishes: [List<Wish>], configuration: Size, unexpected: [Diagnostic]) -> BitSet {
+  if unexpected.is_empty() { return BitSet.new() }
   var places = List<(Size, Size)>()
   for at, of_marker in wishes {
     for index, wish in of_marker {
@@ -94,22 +91,31 @@ fn join(
     }
   }
 
-  if places.is_empty() { return unexpected }
+  if places.is_empty() { return BitSet.new() }
   partners =
     pair(places.map(((at, index)) => wishes[at][index].expectation), unexpected, :satisfied)
   for place, (at, index) in places {
     if partners[place] is not none { wishes[at][index].wanted_by.add(configuration) }
   }
 
-  unpaired(unexpected, partners)
+  BitSet.of(partners.filter_map(partner => partner))
 }
 
 // A configuration needs a new marker for this diagnostic.
-type Need { configuration: Size, diagnostic: Diagnostic }
+type Need { configuration: Size, diagnostic: read Diagnostic }
 
 // Runs that need the same marker share it, first copy with first and second with second.
 fn new_markers(take needs: List<Need>) -> List<Wish> {
   needs.sort_by(need => need.diagnostic.sort_key())
+
+  // A lone run has nobody to share with, so its markers needn't be looked up.
+  if needs.all(need => need.configuration == needs[0].configuration) {
+    return needs.map(need => Wish {
+      expectation: marker_for(need.diagnostic),
+      wanted_by: BitSet.of([need.configuration]),
+    })
+  }
+
   var added = List<Wish>(), copies_of = Map<Expectation, List<Size>>()
   for need in needs {
     expectation = marker_for(need.diagnostic)

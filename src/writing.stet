@@ -8,7 +8,10 @@ pub fn write_marker(expectation: Expectation, style: Style, names: [Text] = []) 
   require names.all(name => is_name(name))
   claim result.starts_with(style.open) and not result.bytes.has('\n')
 
-  var marker = "{style.open} "
+  // With room for the usual parts, the text is seldom moved as it grows.
+  var marker = ""
+  marker.reserve(expectation.fragment.size + 48)
+  marker.add("{style.open} ")
   if not names.is_empty() { marker.add("[{names.join(",")}] ") }
   marker.add(expectation.severity.name)
   offset = expectation.offset()
