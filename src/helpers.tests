@@ -1,5 +1,5 @@
 import scan
-import ./diagnostic { Expectation }
+import ./diagnostic { Columns, Diagnostic, Expectation }
 import ./reading { read_marker }
 import ./style { Style }
 
@@ -16,4 +16,12 @@ pub fn parsed(text: Str, style: Style = Style {}) -> Expectation {
 
 pub fn saying(fragment: Str) -> Expectation {
   Expectation { marker_line: 10, line: 10, severity: :error, fragment }
+}
+
+pub fn wanted(line: Int, fragment: Str, columns: Columns? = none) -> Expectation {
+  Expectation { marker_line: 1, line, severity: :error, columns, fragment }
+}
+
+pub fn reported(line: Size, message: Str, columns: Columns? = none) -> Diagnostic {
+  Diagnostic { severity: :error, line, columns, message }
 }

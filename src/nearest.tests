@@ -1,5 +1,6 @@
 import random
 import ./diagnostic { Columns }
+import ./helpers { reported, wanted }
 import ./pairing { pair }
 
 type Few = Int where 0 <= it <= 6
@@ -8,14 +9,6 @@ data Spot { line: Few, column: Bool?, word: Word }
 
 fn Spot.columns(self) -> Columns? {
   @column.map(is_far => Columns { start: 1, end: if is_far { 9 } else { 1 } })
-}
-
-fn wanted(line: Int, fragment: Str, columns: Columns? = none) -> Expectation {
-  Expectation { marker_line: 1, line, severity: :error, columns, fragment }
-}
-
-fn reported(line: Size, message: Str, columns: Columns? = none) -> Diagnostic {
-  Diagnostic { severity: :error, line, columns, message }
 }
 
 // NOTES.md's rule, worked out slowly from a list of every possible pair, closest first.

@@ -1,36 +1,32 @@
 import ./candidates { index_by_line }
 import ./diagnostic { Columns }
+import ./helpers { reported, wanted }
 import ./sieve { sieves_for }
 
-fn wanted(fragment: Str, columns: Columns? = none, line: Int = 1) -> Expectation {
-  Expectation { marker_line: 1, line, severity: :error, columns, fragment }
-}
-
-fn reported(message: Str, columns: Columns? = none, line: Size = 1) -> Diagnostic {
-  Diagnostic { severity: :error, line, columns, message }
-}
-
 test "a vague marker gives way to a precise one" {
-  partners =
-    pair([wanted("un"), wanted("unused")], [reported("unused"), reported("unknown")], :satisfied)
+  partners = pair(
+    [wanted(1, "un"), wanted(1, "unused")],
+    [reported(1, "unused"), reported(1, "unknown")],
+    :satisfied,
+  )
   expect partners == [some(1), some(0)]
 }
 
 test "making room can move a whole chain of pairs" {
-  expectations = [wanted("a"), wanted("b"), wanted("c"), wanted("d")]
-  diagnostics = [reported("ad"), reported("ab"), reported("bc"), reported("c")]
+  expectations = [wanted(1, "a"), wanted(1, "b"), wanted(1, "c"), wanted(1, "d")]
+  diagnostics = [reported(1, "ad"), reported(1, "ab"), reported(1, "bc"), reported(1, "c")]
   expect pair(expectations, diagnostics, :satisfied) == [some(1), some(2), some(3), some(0)]
 }
 
 test "nothing is used twice" {
-  expect pair([wanted("a"), wanted("a")], [reported("a")], :satisfied) == [some(0), none]
-  expect pair([wanted("a")], [reported("a"), reported("a")], :satisfied) == [some(0)]
+  expect pair([wanted(1, "a"), wanted(1, "a")], [reported(1, "a")], :satisfied) == [some(0), none]
+  expect pair([wanted(1, "a")], [reported(1, "a"), reported(1, "a")], :satisfied) == [some(0)]
 }
 
 test "the line, the severity, the fragment and any columns all have to agree" {
   columns = Columns { start: 2, end: 4 }
-  right = reported("an unused name", columns)
-  expect pair([wanted("unused", each(none, some(columns)))], [right], :satisfied) == [some(0)]
+  right = reported(1, "an unused name", columns)
+  expect pair([wanted(1, "unused", each(none, some(columns)))], [right], :satisfied) == [some(0)]
 
   wrong = each(
     Diagnostic { ..right, line: 2 },
@@ -40,7 +36,7 @@ test "the line, the severity, the fragment and any columns all have to agree" {
     Diagnostic { ..right, columns: none },
   )
 
-  expect pair([wanted("unused", columns)], [wrong], :satisfied) == [none]
+  expect pair([wanted(1, "unused", columns)], [wrong], :satisfied) == [none]
 }
 
 // The most pairs that can be made, found by trying every way. Bit i of a diagnostic's mask says
@@ -59,14 +55,14 @@ fn most_pairs(masks: [Int], used: Int) -> Int {
 
 test "every way that four diagnostics can fit four markers is paired as well as it can be" {
   names = ["a", "b", "c", "d"]
-  expectations = names.map(name => wanted(name))
+  expectations = names.map(name => wanted(1, name))
   by_mask = List.filled_by(16, mask => {
     var message = ""
     for bit, name in names {
       if ((mask >> bit) & 1) == 1 { message.add(name) }
     }
 
-    reported(message)
+    reported(1, message)
   })
 
   for world in 0..1 << 16 {
@@ -81,12 +77,12 @@ test "every way that four diagnostics can fit four markers is paired as well as 
 }
 
 test "a line that's crowded enough for a sieve is paired as any other is" {
-  var expectations: List<Expectation> = [wanted(""), wanted("<0>")]
-  var diagnostics: List<Diagnostic> = [reported("<0>"), reported("b")]
+  var expectations: List<Expectation> = [wanted(1, ""), wanted(1, "<0>")]
+  var diagnostics: List<Diagnostic> = [reported(1, "<0>"), reported(1, "b")]
   var partners: List<Size?> = [1, 0]
   for at in 0..400 {
-    expectations += [wanted("<{at}>", line: 2), wanted("<{at}> unused", line: 2)]
-    diagnostics += [reported("<{at}> unused", line: 2), reported("<{at}> unknown", line: 2)]
+    expectations += [wanted(2, "<{at}>"), wanted(2, "<{at}> unused")]
+    diagnostics += [reported(2, "<{at}> unused"), reported(2, "<{at}> unknown")]
     partners += [some(2 * at + 3), some(2 * at + 2)]
   }
 
@@ -95,6 +91,6 @@ test "a line that's crowded enough for a sieve is paired as any other is" {
   expect pair(expectations, diagnostics, :satisfied) == partners
 
   // A rewording needn't have its fragment, so it mustn't be sifted out.
-  stale = expectations.map(each => wanted("old {each.fragment}", line: each.line))
+  stale = expectations.map(each => wanted(each.line, "old {each.fragment}"))
   for at, partner in pair(stale, diagnostics, :reworded) { expect partner == at }
 }

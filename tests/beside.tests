@@ -2,18 +2,9 @@
 import expected {
   Diagnostic, Options, Run, Style, check, check_runs, compare_runs, rewrite, rewrite_runs,
 }
-import ./helpers { both, error, lax, span, strict, warning }
+import ./helpers { both, error, lax, note, rewritten, span, strict, warning }
 
 const beside = Options { beside_code: true }
-
-fn note(line: Size, message: Str) -> Diagnostic { Diagnostic { severity: :note, line, message } }
-
-// The new sample, which has to pass.
-fn rewritten(sample: Str, diagnostics: [Diagnostic], options: Options = beside) -> Text {
-  result = rewrite(sample, diagnostics, options)
-  check(result.sample, result.diagnostics, options)
-  result.sample
-}
 
 test "a new marker goes at the end of its line, so the code below stays where it is" {
   sample = "var a = 1\neval(a)\n"
@@ -34,23 +25,24 @@ test "new markers follow the last that stays, in their usual order" {
   all = [warning(1, "slow call"), note(1, "n"), error(1, "e")]
   (first, second) = each((0, 1), (0, 2), (1, 0), (1, 2), (2, 0), (2, 1))
   diagnostics = [all[first], all[second], all[3 - first - second]]
-  expect rewritten(sample, diagnostics) == `f(x)  //~ warning "slow" //~ error "e" //~ note "n"`
+  expect rewritten(sample, diagnostics, beside)
+    == `f(x)  //~ warning "slow" //~ error "e" //~ note "n"`
   expect rewritten(sample, diagnostics, Options { ..beside, tolerate_below: :warning })
     == `f(x)  //~ warning "slow" //~ error "e"`
 }
 
 test "the first new marker takes the gap of those that are removed" {
-  expect rewritten(`g(y)    //~ warning "old"`, [error(1, "old api")])
+  expect rewritten(`g(y)    //~ warning "old"`, [error(1, "old api")], beside)
     == `g(y)    //~ error "old api"`
 
   gap = each("", "\t", "   ")
-  expect rewritten("g{gap}//~ hint \"a\"  //~ hint \"b\" \n", [note(1, "n"), error(1, "e")])
+  expect rewritten("g{gap}//~ hint \"a\"  //~ hint \"b\" \n", [note(1, "n"), error(1, "e")], beside)
     == "g{gap}//~ error \"e\" //~ note \"n\"\n"
 }
 
 test "the line's ending follows a new marker at once, and other lines keep their blanks" {
   sample = "a //~error\"x\"  //~ hint \"gone\" \t\r\nb //~ error \"y\" \n"
-  expect rewritten(sample, [error(1, "x"), warning(1, "w"), error(2, "y")])
+  expect rewritten(sample, [error(1, "x"), warning(1, "w"), error(2, "y")], beside)
     == "a //~error\"x\" //~ warning \"w\"\r\nb //~ error \"y\" \n"
 }
 
@@ -67,18 +59,19 @@ test "a marker about a line that isn't in the sample, or has only markers, gets 
     b
     """
 
-  expect rewritten("a", [error(1, "x"), error(2, "y")]) == "a //~ error \"x\"\n//~ error@+1 \"y\""
-  expect rewritten("a\n//~ hint \"gone\"\nb", [error(2, "x")]) == "a\n//~ error \"x\"\nb"
+  expect rewritten("a", [error(1, "x"), error(2, "y")], beside)
+    == "a //~ error \"x\"\n//~ error@+1 \"y\""
+  expect rewritten("a\n//~ hint \"gone\"\nb", [error(2, "x")], beside) == "a\n//~ error \"x\"\nb"
 }
 
 test "a marker that's already in the sample never moves to another line" {
-  expect rewritten("a //~ error \"x\"\nb", [error(2, "x"), warning(2, "w")])
+  expect rewritten("a //~ error \"x\"\nb", [error(2, "x"), warning(2, "w")], beside)
     == "a //~ error@+1 \"x\"\nb //~ warning \"w\""
 
   sample = "a\n//~ error@-1 \"x\""
   check(sample, [error(1, "x")], beside)
-  expect rewritten(sample, [error(1, "x")]) == sample
-  expect rewritten(sample, [error(1, "x"), warning(1, "w")])
+  expect rewritten(sample, [error(1, "x")], beside) == sample
+  expect rewritten(sample, [error(1, "x"), warning(1, "w")], beside)
     == "a //~ warning \"w\"\n//~ error@-1 \"x\""
 }
 
@@ -119,18 +112,19 @@ test "where a marker beside the code would change it, the marker goes where it d
   diagnostics = [error(2, "e"), note(2, "n")]
   result = rewrite(sample, diagnostics, beside)
   expect result == rewrite(sample, diagnostics)
-  expect rewritten(result.sample, []) == sample
+  expect rewritten(result.sample, [], beside) == sample
 }
 
 test "a marker can go beside the end of a continued line, or a backslash that already has one" {
-  expect rewritten("x \\\n  y\n", [error(1, "a"), error(2, "b")])
+  expect rewritten("x \\\n  y\n", [error(1, "a"), error(2, "b")], beside)
     == "x \\\n  y //~ error \"b\"\n//~ error@-2 \"a\"\n"
-  expect rewritten("x \\ //~ warning \"a\"\ny\n", [error(1, "a")]) == "x \\ //~ error \"a\"\ny\n"
+  expect rewritten("x \\ //~ warning \"a\"\ny\n", [error(1, "a")], beside)
+    == "x \\ //~ error \"a\"\ny\n"
 }
 
 test "a marker can go beside code that ends with a CR, or with its own first character" {
-  expect rewritten("x\r", [error(1, "a")]) == "x\r //~ error \"a\""
-  expect rewritten("x /", [error(1, "a")]) == `x / //~ error "a"`
+  expect rewritten("x\r", [error(1, "a")], beside) == "x\r //~ error \"a\""
+  expect rewritten("x /", [error(1, "a")], beside) == `x / //~ error "a"`
 }
 
 test "a marker that would be misread together with its code gets its own line" {

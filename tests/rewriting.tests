@@ -1,12 +1,5 @@
-import expected { BadMarker, Diagnostic, Options, Style, check, rewrite }
-import ./helpers { error, span, warning }
-
-// The new sample, which has to pass.
-fn rewritten(sample: Str, diagnostics: [Diagnostic], options: Options = Options {}) -> Text {
-  result = rewrite(sample, diagnostics, options)
-  check(result.sample, result.diagnostics, options)
-  result.sample
-}
+import expected { BadMarker, Options, Style, rewrite }
+import ./helpers { error, rewritten, span, warning }
 
 test "a sample that passes is left exactly as it is" {
   sample = "x\t//~error@+0  1-1\"\\x\{61}\"  \r\ny"
