@@ -1,20 +1,11 @@
 // Checks thousands of markers that compete for the diagnostics of one line, and fails if that takes
 // far longer than it should.
 import expected { Columns, Diagnostic }
-import tasks
+import ./helpers { error, with_time_limit }
 
-data TooSlow { shape: Text }
-
-// The limit is on CPU time, so a busy machine doesn't count against it.
 fn check_quickly(shape: Str, markers: Str, diagnostics: [Diagnostic]) {
-  tasks.isolated(limits: tasks.Limits { cpu: :total(10s) }, () => {
-    expected.check("code {markers}", diagnostics)
-  }) catch tasks.StopReport(_) {
-    fail TooSlow { shape }
-  }
+  with_time_limit(shape, 10s, () => expected.check("code {markers}", diagnostics))
 }
-
-fn error(message: Str) -> Diagnostic { Diagnostic { severity: :error, line: 1, message } }
 
 // Each kind's marker also fits the diagnostics of the kinds after it.
 type Kind = vague | middling | precise
@@ -37,7 +28,7 @@ fn Kind.diagnostic(self, at: Size, column: Size) -> Diagnostic {
     :precise => "unused import x{at};"
   }
 
-  Diagnostic { ..error(message), columns: Columns { start: column, end: column } }
+  Diagnostic { ..error(1, message), columns: Columns { start: column, end: column } }
 }
 
 fn every_order() -> List<List<Kind>> {
@@ -54,7 +45,7 @@ fn main() {
   check_quickly(
     "vague before precise",
     `//~ error "unused"`.repeat(1_500) + `//~ error "unused import"`.repeat(1_500),
-    List.filled(1_500, error("unused import")) + List.filled(1_500, error("unused variable")),
+    List.filled(1_500, error(1, "unused import")) + List.filled(1_500, error(1, "unused variable")),
   )
 
   for written in every_order() {

@@ -1,6 +1,7 @@
 // Runs large samples through the package, in the shapes that cost it the most, and prints how long
 // each one took.
 import expected { Columns, Diagnostic }
+import ./helpers { error }
 
 data WrongReport { shape: Text }
 
@@ -23,8 +24,6 @@ fn try_shape(shape: Str, diagnostics: [Diagnostic], change: fn(Diagnostic) -> Di
   expected.check(updated.sample, updated.diagnostics)
   Console.print("{shape}: marked and checked in {passed_at - started}, explained in {explaining}")
 }
-
-fn error(line: Size, message: Str) -> Diagnostic { Diagnostic { severity: :error, line, message } }
 
 fn reworded(diagnostic: Diagnostic) -> Diagnostic {
   error(diagnostic.line, "nothing has that name")

@@ -1,26 +1,18 @@
 // Explains 10,000 stale markers, in shapes where thousands have to give way, and fails if too few
 // are called misplaced, or if that takes far longer than it should.
-import expected { Diagnostic }
-import tasks
+import expected
+import ./helpers { error, with_time_limit }
 
-data TooSlow { shape: Text }
 data WrongCount { shape: Text, misplaced: Size }
 
 // Each marker has a line of its own, and the messages are reported on the lines below them all. So
 // the last markers are the closest, and take the first messages that they fit.
 fn explain_quickly(shape: Str, fragments: [Text], messages: [Text], most: Size) {
   sample = fragments.map(fragment => "code //~ error \"{fragment}\"\n").join("")
-  diagnostics = List.filled_by(messages.size, at => {
-    Diagnostic { severity: :error, line: fragments.size + 1 + at, message: messages[at] }
-  })
+  diagnostics = List.filled_by(messages.size, at => error(fragments.size + 1 + at, messages[at]))
 
-  // The limit is on CPU time, so a busy machine doesn't count against it.
   started = Clock.monotonic()
-  report = tasks.isolated(limits: tasks.Limits { cpu: :total(30s) }, () => {
-    expected.compare(sample, diagnostics)
-  }) catch tasks.StopReport(_) {
-    fail TooSlow { shape }
-  }
+  report = with_time_limit(shape, 30s, () => expected.compare(sample, diagnostics))
 
   misplaced = report.findings.count(finding => finding.outcome is :misplaced(_))
   if misplaced != most { fail WrongCount { shape, misplaced } }
