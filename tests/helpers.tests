@@ -41,3 +41,15 @@ pub fn rewritten_runs(
   expect rewrite_runs(sample, declared, reversed, options).sample == result.sample
   result.sample
 }
+
+// Every way to put this many of the pieces in a row. A piece may be used more than once.
+pub fn every_sequence(pieces: [Str], length: Size) -> List<List<Text>> {
+  var sequences: List<List<Text>> = [[]]
+  for _ in 0..length {
+    sequences = sequences.flat_map(start => pieces.map(piece => start + ["{piece}"]))
+  }
+
+  sequences
+}
+
+expect every_sequence(["a", ""], 2) == [["a", "a"], ["a", ""], ["", "a"], ["", ""]]

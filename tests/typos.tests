@@ -2,7 +2,7 @@
 // here a second time. Each of its parts returns the text that follows it, or none if it isn't
 // there.
 import expected { BadMarker, Run, Style, compare_runs, expectations }
-import ./helpers { lax }
+import ./helpers { every_sequence, lax }
 
 fn after_blanks(text: Str) -> Str { text.trim_start_chars(ascii_set(" \t")) }
 
@@ -177,13 +177,10 @@ test "a typo in the opening text makes an ordinary comment, unless it's one of t
 test "every spacing of the opening text is read or refused, whatever is around it" {
   open = each("//~", "#~", "-- x:", "※ é", "\"~", "~")
   before = each("", "é ", open.first_chars(1), open.first_chars(1) + " ", "{open.first_chars(2)} a")
-  gaps = ["", " ", "\t", " \t "]
   chars = without_blanks(open).char_list()
-  for number in 0..gaps.size.pow(chars.size) {
+  for gaps in every_sequence(["", " ", "\t", " \t "], chars.size) {
     var line = "{before}"
-    for at, char in chars {
-      line.add("{char}{gaps[number / gaps.size.pow(at) % gaps.size]}")
-    }
+    for at, char in chars { line.add("{char}{gaps[at]}") }
 
     for after in [`hint"`, `info@-2 7 "a"`, "note {open} error \"a\"", `error a "b"`, `"a"`] {
       expect_read_by_the_grammar(line + after, Style { open })
