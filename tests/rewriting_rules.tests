@@ -3,76 +3,7 @@ import expected {
   Diagnostic, Expectation, Options, Rewritten, Run, Severity, Style, check, rewrite, rewrite_runs,
 }
 import ./helpers { both, error, lax, strict }
-import ./worlds { LineNumber, Mark, Said }
-
-table Code  | source: Str {
-  blank     | ""
-  spaces    | " \t"
-  plain     | "é = 1"
-  padded    | "h() \t"
-  indented  | "\t f() // why"
-  continued | "g \\"
-  slash     | "a /"
-  carriage  | "a\rb"
-  script    | "#!/bin/sh"
-}
-
-table Gap | source: Str {
-  nothing | ""
-  spaces  | "  "
-  tab     | "\t"
-}
-
-table Comment | open: Str   | close: Str {
-  slashes     | "//~"       | ""
-  hash        | "# expect:" | ""
-  block       | "/*~"       | "*/"
-  xml         | "<!--~"     | "-->"
-}
-
-data Row { code: Code, marks: [(Gap, Mark)?; 2], after_marks: Gap, is_crlf: Bool }
-
-data World {
-  rows: [Row?; 5],
-  said: List<Said>,
-  comment: Comment,
-  has_byte_order_mark: Bool,
-  has_final_ending: Bool,
-  is_lenient: Bool,
-  beside_code: Bool,
-}
-
-fn World.preamble(self) -> Str {
-  if @has_byte_order_mark { "\u{feff}" } else { "" }
-}
-
-fn World.sample(self) -> Text {
-  var sample = "{@preamble()}", ending = ""
-  for row in @rows.filter_map(row => row) {
-    sample.add(ending + row.code.source)
-    marks = row.marks.filter_map(mark => mark)
-    for (gap, mark) in marks {
-      // A marker that touches its code is refused, which tests/slips.tests shows.
-      if @comment == :slashes and gap == :nothing and sample.ends_with("/") { sample.add(" ") }
-      sample.add(gap.source + mark.source(@options().style))
-    }
-
-    if not marks.is_empty() { sample.add(row.after_marks.source) }
-    ending = if row.is_crlf { "\r\n" } else { "\n" }
-  }
-
-  if @has_final_ending { sample + ending } else { sample }
-}
-
-fn World.diagnostics(self) -> List<Diagnostic> { @said.map(each => each.diagnostic()) }
-
-fn World.options(self) -> Options {
-  Options {
-    style: Style { open: @comment.open, close: @comment.close },
-    tolerate_below: if @is_lenient { :error } else { :hint },
-    beside_code: @beside_code,
-  }
-}
+import ./worlds { LineNumber, Said, World }
 
 fn World.rewritten(self) -> Rewritten { rewrite(@sample(), @diagnostics(), @options()) }
 

@@ -1,67 +1,9 @@
 // The rules about configurations, tried on generated samples against a slow model. The model reads
 // lists for itself, and leaves the rest to the calls that have no configurations.
-import random { Rng }
 import expected {
-  Diagnostic, Expectation, Options, Report, Run, check, compare, compare_runs, expectations,
-  rewrite_runs,
+  Diagnostic, Expectation, Report, Run, check, compare, compare_runs, expectations, rewrite_runs,
 }
-import ./helpers { error, span, warning }
-
-// These aren't in alphabetical order, which shouldn't matter.
-const declared: List<Text> = ["lax", "strict", "old"]
-
-data World { sample: Text, runs: List<Run>, options: Options }
-
-fn one_of(edit rng: Rng, choices: [Text]) -> Text { choices[rng.below(choices.size)] }
-
-// There are few lines and words, so that diagnostics often have markers to compete for.
-fn some_diagnostic(edit rng: Rng) -> Diagnostic {
-  line = 1 + rng.below(3)
-  message = one_of(edit rng, ["a", "b", "ab", "ac", "a\nb"])
-  columns = if rng.below(4) == 0 { some(span(1, 1)) } else { none }
-  if rng.below(4) == 0 { warning(line, message, columns) } else { error(line, message, columns) }
-}
-
-fn some_marker(edit rng: Rng) -> Text {
-  list = one_of(edit rng, ["", "[lax]", "[ strict ]", "[old]", "[old, lax]", "[strict,lax,old]"])
-  head = one_of(edit rng, ["error", "error", "error 1", "error@+1", "error@-1", "warning"])
-  "//~{list}{head} \"{one_of(edit rng, ["", "a", "b", "ab"])}\""
-}
-
-// Each line that has markers ends with a blank, which tells it from one that a rewrite adds.
-fn some_world(edit rng: Rng) -> World {
-  var lines = List<Text>(), runs = List<Run>(), names = copy declared
-  for number in 1..=3 {
-    var line = if rng.below(4) == 0 { "" } else { "code{number}" }
-    for _ in 0..rng.below(4) { line.add(" {some_marker(edit rng)} ") }
-    lines.push(line)
-  }
-
-  rng.shuffle(edit names)
-  for name in names[..1 + rng.below(3)] {
-    runs.push(Run {
-      name,
-      diagnostics: List.filled_by(rng.below(7), _ => some_diagnostic(edit rng)),
-    })
-  }
-
-  options = Options { tolerate_below: if rng.below(3) == 0 { :error } else { :hint } }
-  World { sample: lines.join("\n"), runs, options }
-}
-
-fn worlds(seed: u64) -> List<World> {
-  var rng = random.new(seed)
-  List.filled_by(10, _ => some_world(edit rng))
-}
-
-fn World.beside_code(self) -> World {
-  World { ..self, options: Options { ..@options, beside_code: true } }
-}
-
-// Each world, and then the same with new markers going beside their code.
-fn worlds_both_ways(seed: u64) -> List<World> {
-  worlds(seed) + worlds(seed).map(world => world.beside_code())
-}
+import ./worlds { RunsWorld, declared, runs_worlds, runs_worlds_both_ways }
 
 // `body` is all that follows the list.
 data Marker { names: List<Text>, body: Text }
@@ -86,13 +28,13 @@ fn own_sample(sample: Str, names: [Text]) -> Text {
     .join("\n")
 }
 
-fn World.report(self, name: Text) -> Report? {
+fn RunsWorld.report(self, name: Text) -> Report? {
   run = try @runs.first_where(each => each.name == name)
   compare(own_sample(@sample, [name]), run.diagnostics, @options)
 }
 
 test "each run has the report that its own sample would give it" (seed: u64) {
-  for world in worlds(seed) {
+  for world in runs_worlds(seed) {
     comparison = compare_runs(world.sample, declared, world.runs, world.options)
     for name in declared { expect comparison.report(name) == world.report(name) }
   }
@@ -107,7 +49,7 @@ fn versions_in(sample: Str) -> List<Version> {
 }
 
 // What the configuration wants of the marker that's at this place among its own.
-fn World.wish(self, name: Text, place: Size, wanted: Expectation) -> Expectation? {
+fn RunsWorld.wish(self, name: Text, place: Size, wanted: Expectation) -> Expectation? {
   report = @report(name) else return wanted
   match report.findings[place].outcome {
     :satisfied(_) => wanted
@@ -121,7 +63,7 @@ fn World.wish(self, name: Text, place: Size, wanted: Expectation) -> Expectation
   }
 }
 
-fn World.split_markers(self) -> List<Version> {
+fn RunsWorld.split_markers(self) -> List<Version> {
   markers = versions_in(@sample)
   var versions = List<Version>()
   for at, marker in markers {
@@ -172,7 +114,7 @@ fn Version.unplaced(self) -> Version {
 }
 
 test "markers are split, joined and added as the model says" (seed: u64) {
-  for world in worlds(seed) {
+  for world in runs_worlds(seed) {
     sample = rewrite_runs(world.sample, declared, world.runs, world.options).sample
     lines = sample.split('\n').list()
     kept = versions_in(sample).filter(each => lines[each.wanted.marker_line - 1].ends_with(" "))
@@ -190,7 +132,7 @@ test "markers are split, joined and added as the model says" (seed: u64) {
 
 // What each marker says and to whom, with how many lines of code are above the line that it names.
 // That line itself may differ, if it takes the place of one that was removed.
-fn World.new_contents(self) -> List<Text> {
+fn RunsWorld.new_contents(self) -> List<Text> {
   sample = rewrite_runs(@sample, declared, @runs, @options).sample
   lines = sample.split('\n').list()
   versions_in(sample)
@@ -202,13 +144,13 @@ fn World.new_contents(self) -> List<Text> {
 }
 
 test "the markers are the same whether or not new ones go beside their code" (seed: u64) {
-  for world in worlds(seed) {
+  for world in runs_worlds(seed) {
     expect world.beside_code().new_contents() == world.new_contents()
   }
 }
 
 test "a run that needs a later copy of a new marker shares the earlier ones" (seed: u64) {
-  for world in worlds(seed) {
+  for world in runs_worlds(seed) {
     added = versions_in(rewrite_runs("a\nb\nc", declared, world.runs, world.options).sample)
     for at, later in added {
       for earlier in added[..at] {
@@ -224,7 +166,7 @@ test "a run that needs a later copy of a new marker shares the earlier ones" (se
 test "each run passes with its own part of the new sample, and another rewrite changes nothing" (
   seed: u64,
 ) {
-  for world in worlds_both_ways(seed) {
+  for world in runs_worlds_both_ways(seed) {
     result = rewrite_runs(world.sample, declared, world.runs, world.options)
     for run in result.runs {
       check(own_sample(result.sample, [run.name]), run.diagnostics, world.options)
@@ -235,7 +177,7 @@ test "each run passes with its own part of the new sample, and another rewrite c
 }
 
 test "a configuration that wasn't run expects the same, of the same code" (seed: u64) {
-  for world in worlds_both_ways(seed) {
+  for world in runs_worlds_both_ways(seed) {
     sample = rewrite_runs(world.sample, declared, world.runs, world.options).sample
     for name in declared.filter(each => world.report(each) is none) {
       before = versions_in(world.sample).filter(each => each.names.has(name))
@@ -252,7 +194,7 @@ test "a configuration that wasn't run expects the same, of the same code" (seed:
 }
 
 test "the order of the runs, and of their diagnostics, makes no difference" (seed: u64) {
-  for world in worlds_both_ways(seed) {
+  for world in runs_worlds_both_ways(seed) {
     reversed =
       world.runs.reversed().map(run => Run { ..run, diagnostics: run.diagnostics.reversed() })
     expect rewrite_runs(world.sample, declared, reversed, world.options).sample
