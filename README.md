@@ -1,8 +1,12 @@
 # expected
 
-A Stet package for testing a linter, a validator or a compiler. Write each complaint that you expect in a comment beside the line that causes it, and pass in what your tool really reported. The package pairs the two, explains what's left over, and can rewrite the comments to match.
+This is a Stet package for testing a linter, a validator or a compiler. You write each complaint that you expect in a comment, called a marker, beside the line that causes it. Then you pass in that sample and the diagnostics that your tool really reported. The package pairs the two, explains what's left over, and can rewrite the markers to match.
 
-Add it to your project with `stet add DIR tools/expected`, where DIR is this folder.
+It's proved that a check passes just when it should, and that a rewrite keeps every line of your code. What a marker's text means, and what a rewrite writes in it, is only tested. [What's proved](#whats-proved) has the details.
+
+## Getting started
+
+Add the package to your project with `stet add DIR tools/expected`, where DIR is this folder. This program checks a sample in which one marker is out of date, and then prints the corrected sample. To try it here, run `stet run demo/first.stet`.
 
 ```stet
 import tools/expected { Columns, Diagnostic }
@@ -155,71 +159,89 @@ A rewrite takes these steps:
 
 ## Limits
 
-Run your tool again after a rewrite, and read the diff. Its answer can change if it looks at comments, or if its messages quote line numbers. Also:
-- A match at any distance comes before a rewording in place, since the input can't say which happened. So a rewrite can point a marker far away when its message was only reworded.
-- A new marker may land inside a string, a comment or a tag of several lines. One that's beside its code may also land in a comment that ends the line, or on a line that can't have one.
-- A marker beside its code adds a blank, which counts in some languages. In a Makefile, it becomes part of a variable's value.
-- A rewrite may change or remove text in a string that reads as a marker.
-- A line comment's fragment isn't escaped for `?>`, which ends such a comment in PHP.
-- Removing a marker that comes after a backslash, on its line or alone on the next, may join two lines.
-- In a block comment, a fragment is escaped wherever it has two symbols that are neighbors in the closing text, as in `stray \x{2a}/ here`. A symbol is anything but an ASCII letter, a digit or a blank. If what ends your comments has no such pair, it's only escaped if it's the whole closing text, or a symbol with just a `~` or a word before it. So with `@}` where `}` alone ends a comment, or with `~end`, a message can end the comment early and break your code.
-- Only the fragment is escaped, and not a marker's own punctuation: its quotes, a list's brackets or the `)` of an escape. So lists don't suit a comment that the first `]` closes, and no marker suits one that a quote helps to close, such as `"#`.
-- Where a configuration that wasn't run names a line that isn't code, its marker follows the rules for a diagnostic's line. If that's a line of markers that's removed, it now names the line that takes its place, and if it's a number well past the end, it keeps that number, even if the sample grows that far. Either may then be a line of code.
+**Run your tool again after a rewrite, and read the diff.** Your tool's answer can change if it looks at comments, or if its messages quote line numbers.
 
-The choice of which markers are satisfied doesn't look ahead to the leftovers. Say `"a"` and `"ab"` both name line 1, and the tool reports "ab" there and "a" on line 2. The first marker is satisfied, so the second is missing and line 2 is unexpected, where the other choice would leave one misplaced marker. The check fails either way.
+**The package doesn't know your sample's language,** so a rewrite can change what the sample means.
+- A new marker may land inside a string, a comment or a tag of several lines.
+- Text in a string that reads as a marker may be changed or removed.
+- A marker beside its code may land in a comment that ends the line, or on a line that can't have a comment.
+- A marker beside its code adds a blank, which counts in some languages. In a Makefile, it becomes part of a variable's value.
+- Removing a marker that comes after a backslash, on its line or alone on the next, may join two lines.
+
+**An explanation is a guess.** The check fails either way, but a rewrite follows the guess.
+- A match at any distance comes before a rewording in place, since the input can't say which happened. So a rewrite can point a marker far away when its message was only reworded.
+- The choice of which markers are satisfied doesn't look ahead to the leftovers. Say `"a"` and `"ab"` both name line 1, and the tool reports "ab" there and "a" on line 2. The first marker is satisfied, so the second is missing and line 2 is unexpected. The other choice would leave one misplaced marker.
+
+**In a few styles, a marker can end its comment early and break your code.** Most block comments are safe, because a fragment is escaped wherever it has two symbols that are neighbors in the closing text, as in `stray \x{2a}/ here`. A symbol is anything but an ASCII letter, a digit or a blank.
+- If what ends your comments has no such pair, it's only escaped if it's the whole closing text, or a symbol with just a `~` or a word before it. So `~end` isn't safe, and nor is `@}` where `}` alone ends a comment.
+- A marker's own punctuation is never escaped, which means its quotes, a list's brackets and the `)` of an escape. So lists don't suit a comment that the first `]` closes, and no marker suits one that a quote helps to close, such as `"#`.
+- A line comment's fragment isn't escaped for `?>`, which ends such a comment in PHP.
+
+**A marker that names no line of code may come to name one,** even for a configuration that wasn't run. If it names a line of markers that's removed, it then names the line that takes its place. If it names a number well past the end, it keeps that number, even if the sample grows that far.
 
 ## What's proved
 
-These hold for every call that returns, and none of them rules out a panic. Which markers can be read, and what they mean, is only tested. The claims are on the public calls in expected.stet and in proved.stet, and their terms are in src/rules.stet and src/rows.stet.
+The proofs cover every call that returns, and none of them rules out a panic. The claims are on the public calls in expected.stet and in proved.stet, and their terms are in src/rules.stet and src/rows.stet.
 
-**Reading.** If a sample is accepted, every byte of it is read as code or as markers, and an opening text is never taken for code. Each marker that's read is returned. Finding where a marker ends, and so whether another follows it on its line, is only tested.
+### Proved
 
-**Comparing,** given the markers that were read:
+**Checking.** These take the markers as they were read.
 - `check` passes exactly when every marker can be given a diagnostic of its own that satisfies it, leaving only diagnostics that you chose to tolerate. Otherwise it fails with `compare`'s report, whose `passed()` follows the same rule.
-- Whatever the options, `check` only passes if there are as many errors as error markers, and an error that's reported twice has two markers that fit it.
-- A report has each marker once, and each diagnostic exactly as often as it was reported. No other pairing satisfies more markers.
-- No other pairing of the markers and diagnostics that are left over has more that are misplaced.
+- Whatever the options, `check` only passes if there are as many errors as error markers. An error that's reported twice needs two markers that fit it.
+- A report has each marker once, and each diagnostic exactly as often as it was reported.
+- No other pairing satisfies more markers, and no other pairing of the leftovers has more that are misplaced.
 - A misplaced diagnostic has its marker's severity and fragment, and a reworded one has its severity and place.
-- The report is the same whatever order the diagnostics arrive in.
-- `beside_code` makes no difference to whether a check passes, or to its report, with or without configurations.
+- The order of the diagnostics makes no difference to the report, and neither does `beside_code`.
 
-**Rewriting,** whether or not new markers go beside their code:
-- A sample is refused only if its markers can't be read.
+**Rewriting.** Here a line's code is whatever comes before its first marker and the blanks that lead to it. It isn't proved that your language sees the same code, for the reasons under [Limits](#limits).
 - The new sample has the same lines of code, byte for byte and in the same order, and keeps any byte order mark.
-- Each line of code keeps its ending, except that the last may gain or lose one as markers come and go below it. That a CR LF stays whole where markers come, go or change is only tested.
+- Each line of code keeps its ending, except that the last may gain or lose one as markers come and go below it.
 - The diagnostics come back in the same order, with only their lines changed. One that was on a line of code is still on that line of code.
 - A sample that passes is left exactly as it is, and so are its diagnostics.
-- The new sample is the same whatever order the diagnostics arrive in.
+- The order of the diagnostics makes no difference to the new sample.
+- A sample is refused only if its markers can't be read.
 
-Here a line's code is whatever comes before its first marker and the blanks that lead to it. It isn't proved that your language sees the same code, which takes each marker being a comment and no more. See [Limits](#limits).
+**Reading.** If a sample is accepted, every byte of it is read as code or as markers, and an opening text is never taken for code. Each marker that's read is returned.
 
-**With configurations,** given the markers that apply to each:
-- A call fails with a `BadSetup` exactly when the names or the runs are wrong in one of the ways above. Otherwise it fails with a `BadMarker` exactly when the markers can't be read.
+**Configurations.** These take the markers that apply to each configuration as they were read.
 - `check_runs` passes exactly when every run meets `check`'s rule. Otherwise it fails with `compare_runs`'s comparison.
-- A comparison has each declared configuration, in order, and a report for just those that were run. All that's said of a report under Comparing holds for each.
-- `rewrite_runs` keeps the code as `rewrite` does, and each run's diagnostics come back with their lines of code.
-- A sample that passes for every run is left exactly as it is, and so are the runs.
-- The comparison and the new sample are the same whatever order the runs, and their diagnostics, arrive in.
+- A comparison has each declared configuration, in order, and a report for just those that were run. All that's said above of a report holds for each.
+- `rewrite_runs` keeps the code as `rewrite` does, and each run's diagnostics come back with their lines of code. A sample that passes for every run is left exactly as it is, and so are the runs.
+- The order of the runs, and of their diagnostics, makes no difference to the comparison or the new sample.
+- A call fails with a `BadSetup` exactly when the names or the runs are wrong in one of the ways above. Otherwise it fails with a `BadMarker` exactly when the markers can't be read.
 
-**Checked on every call,** with a panic in place of a wrong answer:
-- Markers and diagnostics are paired one to one, and no pairing has more pairs. The same goes for the leftovers. This check is proved right, and the proofs about comparing rest on it. That it never has to panic is tested, against trying every pairing.
-- A rewritten sample can be read, and passes against the adjusted diagnostics of every run. It's proved that `rewrite` and `rewrite_runs` return no other. That they never have to panic is tested on generated samples.
-- A configuration that wasn't run expects the same in the new sample, in the same order, and a marker that named a line of code still names that line of code. It's proved that `rewrite_runs` returns no other sample, and tested that it never has to panic.
+### Checked on every call
 
-**Only tested,** with examples and generated input:
-- What a marker's text means, that it reads back as it was written, and that a good one is accepted and a bad one refused. That includes the two slips in the opening text. Every one-character typo in some typical markers, and many spacings of their opening texts, are tried against the grammar above.
-- Which characters a name may have, which lists are refused, and which configurations a marker applies to.
-- Which characters are escaped, and that a written marker doesn't close or nest its block comment. That's tried in nine languages with many tags, and with closing texts of three symbols. See [Limits](#limits) for what's left.
-- That a new marker doesn't cut a line that's continued with a backslash.
-- Which leftovers are chosen as misplaced or reworded, `mismatches()`, and the report's wording.
-- Which markers a rewrite keeps, what the new ones say and where they go, and that it keeps the final newline.
-- That `beside_code` changes only where new markers are written, which lines they go beside, that one never stops a backslash from continuing its line, and that a script's `#!` line is left alone.
-- How markers are split, joined and shared, which is tried against a slow model, and that one configuration gets the sample that `rewrite` would give.
+The package checks these answers itself, and panics in place of returning a wrong one. It's proved that no wrong answer gets past, and only tested that it never has to panic.
+- Markers and diagnostics are paired one to one, and no pairing has more pairs. The same goes for the leftovers. The proofs about checking rest on this.
+- A rewritten sample can be read, and passes against the adjusted diagnostics of every run.
+- A configuration that wasn't run expects the same in the new sample, in the same order. Its markers that named a line of code still name that line of code.
+
+### Only tested
+
+The rest is tested with examples, generated samples and slow models.
+- **Reading** is tested against a second copy of the grammar, with every one-character typo in some typical markers. That covers which markers are accepted, what they mean, where each one ends, and the two slips in the opening text.
+- **Reports** are tested for their wording, for `mismatches()`, and for which leftovers are chosen as misplaced or reworded.
+- **Rewrites** are tested for which markers they keep, what the new ones say and where they go. The tests also show that a marker reads back as it was written, that the final newline is kept, that a CR LF stays whole, and that a line that's continued with a backslash isn't cut.
+- **Escapes** are tested for which characters get one, and that a marker doesn't close or nest its block comment. That's tried in nine languages with many tags, and with closing texts of three symbols.
+- **`beside_code`** is tested to change only where new markers are written, and for which lines they go beside. That includes never stopping a backslash from continuing its line, and leaving a script's `#!` line alone.
+- **Configurations** are tested for which names and lists are accepted, which markers apply to each, and how markers are split, joined and shared. One configuration gets the sample that `rewrite` would give.
 
 ## Speed
 
-There's no limit on size. These times are for messages of about 50 bytes. With 250 bytes each, they're up to about three times as long.
+There's no limit on size. Marking and checking a sample with 10,000 diagnostics takes about 20 ms, and ten runs of that size take under a second.
 
-Marking and checking a sample with 10,000 diagnostics takes about 20 ms. The time grows with the square of the number of markers that aren't satisfied, and at worst with the square of the number that name the same line, unless each message there fits many different markers. If all 10,000 name one line, checking them takes about 20 ms if their messages differ, or under half a second if they're alike or have columns. It takes two or three seconds if they differ but have the same pieces of four bytes, as long strings of two letters do. If all are stale, explaining them takes a few seconds, even if thousands have to give way to others. That needs up to a bit for each pair of a stale marker and a leftover diagnostic, or 13 MB at that size.
+Two things make the time grow with the square of the number of markers. One is markers that aren't satisfied. The other, at worst, is markers that name the same line, and it can grow faster still if each message there fits many different markers. Each run is compared by itself, so ten runs cost ten times as much, or up to about half a minute.
 
-Ten runs of 10,000 diagnostics are marked and checked in under a second, or about two if every marker splits ten ways. Each run is compared by itself, so the slow cases above cost that much for each: ten runs take up to about half a minute if all of their markers are stale and different, or name one line. Updating a line that already has half of their markers takes about a second if the messages differ, 5 s if they're alike and 15 s if they have columns, but 40 s for those strings of two letters.
+| With 10,000 diagnostics | Time |
+|-|-|
+| Explaining markers that are all stale, even if thousands have to give way to others | A few seconds |
+| Checking one line whose messages differ | About 20 ms |
+| Checking one line whose messages are alike or have columns | Under half a second |
+| Checking one line whose messages differ but have the same pieces of four bytes, as long strings of two letters do | Two or three seconds |
+| Updating one half-marked line for ten runs, if the messages differ | About a second |
+| The same, if they're alike | 5 s |
+| The same, if they have columns | 15 s |
+| The same, with those strings of two letters | 40 s |
+
+These times are for messages of about 50 bytes. With 250 bytes each, they're up to about three times as long. Explaining needs up to a bit for each pair of a stale marker and a leftover diagnostic, which is 13 MB at this size.
