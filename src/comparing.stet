@@ -99,6 +99,7 @@ fn explain(edit report: Report, fit: Fit) {
 
   var missing = List<Size>()
   for at, finding in report.findings {
+    // Only missing markers are listed. Without this, the proof takes a long search.
     invariant every each in missing { each < at and report.findings[each].outcome is :missing }
 
     if finding.outcome is :missing { missing.push(at) }
@@ -115,6 +116,7 @@ fn explain(edit report: Report, fit: Fit) {
       == count_paired_by(fit, old report.findings)
         + partners[..index].count(partner => partner is not none)
 
+    // Each new outcome is true, since its pair is one that the fit accepts.
     invariant if (old report.findings).all(finding => is_borne_out(finding)) {
       report.findings.all(finding => is_borne_out(finding))
     }

@@ -65,7 +65,6 @@ pub fn read_head(edit scanner: Scanner, marker_line: Size, is_for_all: Bool) -> 
   claim has_only_advanced(old scanner, scanner)
 
   word = scanner.eat_word(letters)
-  prove has_only_advanced(old scanner, scanner)
   severity = Severity.from_name(word) else fail Mistake.bad_severity
   offset = read_offset(edit scanner)
 

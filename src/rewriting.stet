@@ -178,19 +178,10 @@ fn updated_markers(line: Line, versions: [List<Version>]) -> List<Marker> {
   var markers = List<Marker>()
   for at, marker in line.markers {
     invariant if is_kept(line, versions) { markers == line.markers[..at] }
-    invariant if at == 0 { markers.is_empty() }
-    invariant every style: Style {
-      if is_writable(line, style) { markers.all(each => can_be_written(each, style)) }
-    }
 
     // The line's indentation, or its gap after the code, outlives its first marker.
     gap = if markers.is_empty() { line.gap_after_code() } else { marker.leading_blanks }
     for index, version in versions[at] {
-      invariant if is_kept(line, versions) { markers == line.markers[..at + index] }
-      invariant every style: Style {
-        if is_writable(line, style) { markers.all(each => can_be_written(each, style)) }
-      }
-
       is_same = version.names == marker.names and version.expectation == marker.expectation
       markers.push(Marker {
         leading_blanks: if index == 0 { gap } else { " " },
